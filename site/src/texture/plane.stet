@@ -1,0 +1,48 @@
+import ./fixed { Level, half, mix, one }
+import ./space { Point, are_twins, locate }
+
+// The number of pixels along a side.
+pub type Side = Int where 1 <= it <= 4096
+
+// A square of levels, which is a gray mask or one channel of a color picture. Reading past an edge
+// comes back in at the opposite one.
+pub type Plane { pub readonly side: Side, levels: List<u16> }
+  claim @levels.size == @side * @side
+
+pub fn Plane.flat(level: Level) -> Plane { Plane { side: 1, levels: [u16(level)] } }
+
+// Asks `shade` for the level at the middle of each pixel.
+pub fn Plane.shaded(side: Side, shade: fn(Point) -> Level) -> Plane {
+  var levels = List.filled(side * side, u16(0))
+  for row in 0..side {
+    y = (row * one + half) / side
+    for column in 0..side {
+      levels[row * side + column] = u16(shade(Point { x: (column * one + half) / side, y }))
+    }
+  }
+
+  Plane { side, levels }
+}
+
+pub fn Plane.pixel(self, column: Int, row: Int) -> Level { @levels[row * @side + column] }
+
+// The level of the pixel that a point is in.
+pub fn Plane.at(self, point: Point) -> Level {
+  @pixel(locate(point.x, @side).cell, locate(point.y, @side).cell)
+}
+
+// The level at a point, mixed from the four nearest pixels.
+pub fn Plane.smooth_at(self, x: Int, y: Int) -> Level {
+  across = locate(x - half / @side, @side)
+  down = locate(y - half / @side, @side)
+  (right, below) = (across.neighbor(1, @side), down.neighbor(1, @side))
+  top = mix(@pixel(across.cell, down.cell), @pixel(right, down.cell), across.part)
+  bottom = mix(@pixel(across.cell, below), @pixel(right, below), across.part)
+  mix(top, bottom, down.part)
+}
+
+pub proof fn planes_repeat(plane: Plane, a: Point, b: Point) {
+  require are_twins(a, b)
+  claim plane.at(a) == plane.at(b)
+  claim plane.smooth_at(a.x, a.y) == plane.smooth_at(b.x, b.y)
+}

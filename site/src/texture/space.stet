@@ -1,0 +1,31 @@
+// Every box describes an endless picture. Its tile is the square of that from (0, 0) to (one, one).
+import ./fixed { Level, one }
+
+pub type Coordinate = Int where -(1 << 30) <= it <= 1 << 30
+pub data Point { x: Coordinate, y: Coordinate }
+
+// How many equal cells a tile's side is cut into.
+pub type Divisions = Int where 1 <= it <= 1 << 16
+
+// Which cell of its tile a coordinate is in, and how far into that cell it is.
+pub data Spot { cell: Int, part: Level }
+
+// Whether two points are at the same place in their tiles. A picture repeats cleanly if it's always
+// the same at two such points, since copies of its tile then make up the endless picture exactly.
+pub spec fn are_twins(a: Point, b: Point) -> Bool {
+  (a.x - b.x) % one == 0 and (a.y - b.y) % one == 0
+}
+
+pub fn locate(coordinate: Int, cells: Divisions) -> Spot {
+  claim 0 <= result.cell < cells
+
+  scaled = coordinate.floor_mod(one) * cells
+  Spot { cell: scaled / one, part: scaled % one }
+}
+
+// The cell that's `step` cells on, where the first one comes again after the last.
+pub fn Spot.neighbor(self, step: Int, cells: Divisions) -> Int { (@cell + step).floor_mod(cells) }
+
+expect locate(one * 5 / 8, 4) == Spot { cell: 2, part: one / 2 }
+expect locate(-one / 8, 4) == Spot { cell: 3, part: one / 2 }
+expect [-1, 0, 1, 4].map(step => locate(0, 4).neighbor(step, 4)) == [3, 0, 1, 0]
