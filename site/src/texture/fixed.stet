@@ -9,6 +9,7 @@ pub const half = one / 2
 pub type Level = Int where 0 <= it <= one
 pub type Percent = Int where 0 <= it <= 100
 pub type Degrees = Int where 0 <= it <= 360
+pub type Seed = Int where 0 <= it < 1 << 28
 
 pub fn from_percent(percent: Percent) -> Level { percent * one / 100 }
 

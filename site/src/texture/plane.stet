@@ -4,16 +4,18 @@ import ./space { Point, are_twins, locate }
 // The number of pixels along a side.
 pub type Side = Int where 1 <= it <= 4096
 
+type PackedLevel = u16 where it <= one
+
 // A square of levels, which is a gray mask or one channel of a color picture. Reading past an edge
 // comes back in at the opposite one.
-pub type Plane { pub readonly side: Side, levels: List<u16> }
+pub type Plane { pub readonly side: Side, levels: List<PackedLevel> }
   claim @levels.size == @side * @side
 
 pub fn Plane.flat(level: Level) -> Plane { Plane { side: 1, levels: [u16(level)] } }
 
 // Asks `shade` for the level at the middle of each pixel.
 pub fn Plane.shaded(side: Side, shade: fn(Point) -> Level) -> Plane {
-  var levels = List.filled(side * side, u16(0))
+  var levels: List<PackedLevel> = List.filled(side * side, 0)
   for row in 0..side {
     y = (row * one + half) / side
     for column in 0..side {

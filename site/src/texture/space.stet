@@ -7,6 +7,9 @@ pub data Point { x: Coordinate, y: Coordinate }
 // How many equal cells a tile's side is cut into.
 pub type Divisions = Int where 1 <= it <= 1 << 16
 
+// How many columns or rows a pattern has.
+pub type Count = Int where 1 <= it <= 128
+
 // Which cell of its tile a coordinate is in, and how far into that cell it is.
 pub data Spot { cell: Int, part: Level }
 
@@ -26,6 +29,10 @@ pub fn locate(coordinate: Int, cells: Divisions) -> Spot {
 // The cell that's `step` cells on, where the first one comes again after the last.
 pub fn Spot.neighbor(self, step: Int, cells: Divisions) -> Int { (@cell + step).floor_mod(cells) }
 
+// This is the only use of floats in a texture. Their square root is exact in every browser.
+pub fn length(x: Int, y: Int) -> Int { F64(x * x + y * y).sqrt().to_int_clamped(0, 1 << 32) }
+
+expect length(-3000, 4000) == 5000
 expect locate(one * 5 / 8, 4) == Spot { cell: 2, part: one / 2 }
 expect locate(-one / 8, 4) == Spot { cell: 3, part: one / 2 }
 expect [-1, 0, 1, 4].map(step => locate(0, 4).neighbor(step, 4)) == [3, 0, 1, 0]

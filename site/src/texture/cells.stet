@@ -1,0 +1,63 @@
+// Voronoi cells, for stones, scales and cracks. Each square of a grid has one site in it, and every
+// point belongs to the site that's nearest.
+import json { Json }
+import ./fixed { Level, Percent, Seed, half, one, saturate, scatter }
+import ./space { Count, Point, Spot, are_twins, length, locate }
+
+pub type Style = borders | distance | patches
+
+pub data Cells is Json {
+  columns: Count = 5,
+  rows: Count = 5,
+  jitter: Percent = 85,
+  style: Style = :borders,
+}
+
+// A site's square, and where the site is when seen from the point that's being shaded.
+data Site { column: Int, row: Int, x: Int, y: Int }
+
+pub fn Cells.level(self, seed: Seed, point: Point) -> Level {
+  @level_at(seed, locate(point.x, @columns), locate(point.y, @rows))
+}
+
+fn Cells.level_at(self, seed: Seed, across: Spot, down: Spot) -> Level {
+  var nearest = Site { column: 0, row: 0, x: 4 * one, y: 0 }
+  var second = nearest
+  for square in 0..9 {
+    site = @site(seed, across, down, square % 3 - 1, square / 3 - 1)
+    if site.is_nearer_than(nearest) {
+      second = nearest
+      nearest = site
+    } else if site.is_nearer_than(second) {
+      second = site
+    }
+  }
+
+  (near, far) = (length(nearest.x, nearest.y), length(second.x, second.y))
+  match @style {
+    :borders => saturate((far - near) * one / max(far + near, 1))
+    :distance => saturate(near)
+    :patches => scatter(seed * 8 + 2, nearest.column, nearest.row)
+  }
+}
+
+fn Cells.site(self, seed: Seed, across: Spot, down: Spot, step_x: Int, step_y: Int) -> Site {
+  (column, row) = (across.neighbor(step_x, @columns), down.neighbor(step_y, @rows))
+  Site {
+    column,
+    row,
+    x: step_x * one + @jittered(scatter(seed * 8, column, row)) - across.part,
+    y: step_y * one + @jittered(scatter(seed * 8 + 1, column, row)) - down.part,
+  }
+}
+
+fn Cells.jittered(self, chance: Level) -> Int { half + (chance - half) * @jitter / 100 }
+
+fn Site.is_nearer_than(self, other: Site) -> Bool {
+  @x * @x + @y * @y < other.x * other.x + other.y * other.y
+}
+
+pub proof fn repeats(cells: Cells, seed: Seed, a: Point, b: Point) {
+  require are_twins(a, b)
+  claim cells.level(seed, a) == cells.level(seed, b)
+}

@@ -1,0 +1,73 @@
+// Perlin's noise, in layers that each have twice as many cells as the one before.
+import json { Json }
+import ./fixed { Level, Percent, Seed, ease, half, one, saturate, scatter }
+import ./space { Count, Divisions, Point, Spot, are_twins, locate }
+
+pub type Layers = Int where 1 <= it <= 6
+pub type Style = clouds | billows | ridges
+
+pub data Noise is Json {
+  columns: Count = 4,
+  rows: Count = 4,
+  layers: Layers = 4,
+  roughness: Percent = 50,
+  style: Style = :clouds,
+}
+
+// Sixteen directions round a circle, as cosines out of 64. A direction's sine is four places on.
+const slopes: [Int] = [63, 53, 36, 12, -12, -36, -53, -63, -63, -53, -36, -12, 12, 36, 53, 63]
+
+pub fn Noise.level(self, seed: Seed, point: Point) -> Level {
+  @level_in_tile(seed, point.x.floor_mod(one), point.y.floor_mod(one))
+}
+
+fn Noise.level_in_tile(self, seed: Seed, x: Level, y: Level) -> Level {
+  var total = 0, weights = 0, weight = 1024
+  for layer in 0..@layers {
+    // The layers are staggered, or their cells' corners would line up and show as a grid.
+    stagger = layer * 7919
+    swing = swing_at(seed * 8 + layer, x + stagger, y + stagger, @columns << layer, @rows << layer)
+    total += weight * @style.shape(swing)
+    weights += weight
+    weight = weight * @roughness / 100
+  }
+
+  total / weights
+}
+
+fn Style.shape(self, swing: Int) -> Level {
+  match self {
+    :clouds => saturate(half + swing)
+    :billows => saturate(2 * swing.abs())
+    :ridges => saturate(one - 2 * swing.abs())
+  }
+}
+
+// One layer, which swings smoothly to either side of zero.
+fn swing_at(seed: Int, x: Int, y: Int, columns: Divisions, rows: Divisions) -> Int {
+  (left, top) = (locate(x, columns), locate(y, rows))
+  (right, bottom) = (left.neighbor(1, columns), top.neighbor(1, rows))
+  upper = between(
+    slope(scatter(seed, left.cell, top.cell), left.part, top.part),
+    slope(scatter(seed, right, top.cell), left.part - one, top.part),
+    left,
+  )
+  lower = between(
+    slope(scatter(seed, left.cell, bottom), left.part, top.part - one),
+    slope(scatter(seed, right, bottom), left.part - one, top.part - one),
+    left,
+  )
+  between(upper, lower, top)
+}
+
+// The height at (x, y) of a slope through a corner, whose direction is left to chance.
+fn slope(chance: Level, x: Int, y: Int) -> Int {
+  (slopes[chance % 16] * x + slopes[(chance + 4) % 16] * y) / 64
+}
+
+fn between(from: Int, to: Int, spot: Spot) -> Int { from + (to - from) * ease(spot.part) / one }
+
+pub proof fn repeats(noise: Noise, seed: Seed, a: Point, b: Point) {
+  require are_twins(a, b)
+  claim noise.level(seed, a) == noise.level(seed, b)
+}

@@ -1,0 +1,16 @@
+fn along_a_row(noise: Noise, seed: Int) -> List<Level> {
+  List.filled_by(1025, i => noise.level(seed, Point { x: i * one / 1024, y: 5000 }))
+}
+
+test "noise has no jump anywhere along a row, even where it meets the next tile" {
+  levels = along_a_row(Noise { columns: each(1, 3, 4), style: each(Style.all) }, 1)
+  expect (levels.size - 1).all_below(i => (levels[i + 1] - levels[i]).abs() < one / 25)
+}
+
+test "noise has lights and darks, and another seed moves them" {
+  levels = along_a_row(Noise {}, 1)
+  expect levels.any(level => level < one * 2 / 5) and levels.any(level => level > one * 3 / 5)
+  expect levels != along_a_row(Noise {}, 2)
+}
+
+expect along_a_row(Noise { roughness: 0 }, 1) == along_a_row(Noise { layers: 1 }, 1)
