@@ -13,10 +13,20 @@ pub type Count = Int where 1 <= it <= 128
 // Which cell of its tile a coordinate is in, and how far into that cell it is.
 pub data Spot { cell: Int, part: Level }
 
+// The edges at which a tile fails to meet its neighbors.
+pub type Seams = left_and_right | top_and_bottom | all_four
+
 // Whether two points are at the same place in their tiles. A picture repeats cleanly if it's always
 // the same at two such points, since copies of its tile then make up the endless picture exactly.
 pub spec fn are_twins(a: Point, b: Point) -> Bool {
   (a.x - b.x) % one == 0 and (a.y - b.y) % one == 0
+}
+
+pub table seams_unless(fits_across: Bool, fits_down: Bool) -> Seams? {
+  true  | true  => none
+  false | true  => :left_and_right
+  true  | false => :top_and_bottom
+  false | false => :all_four
 }
 
 pub fn locate(coordinate: Int, cells: Divisions) -> Spot {
