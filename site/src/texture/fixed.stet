@@ -47,6 +47,8 @@ pub fn peak(level: Level) -> Level { one - (2 * level - one).abs() }
 
 // Bhaskara's formula, which is within 0.002 of the sine and exact at right angles.
 pub fn sine(degrees: Int) -> Int {
+  claim -one <= result <= one
+
   angle = degrees.floor_mod(180)
   arch = angle * (180 - angle)
   height = 4 * arch * one / (40500 - arch)

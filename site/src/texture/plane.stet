@@ -28,15 +28,27 @@ pub fn Plane.shaded(side: Side, shade: fn(Point) -> Level) -> Plane {
 
 pub fn Plane.pixel(self, column: Int, row: Int) -> Level { @levels[row * @side + column] }
 
+// Changes each row and stands it up as a column. Doing so twice changes the rows and then the
+// columns, and leaves the plane the right way round.
+pub fn Plane.rows_to_columns(self, change: fn([Level]) -> List<Level>) -> Plane {
+  var levels: List<PackedLevel> = List.filled(@side * @side, 0)
+  for row in 0..@side {
+    changed = change(List.filled_by(@side, column => @pixel(column, row)))
+    for column, level in changed { levels[column * @side + row] = u16(level) }
+  }
+
+  Plane { side: @side, levels }
+}
+
 // The level of the pixel that a point is in.
 pub fn Plane.at(self, point: Point) -> Level {
   @pixel(locate(point.x, @side).cell, locate(point.y, @side).cell)
 }
 
 // The level at a point, mixed from the four nearest pixels.
-pub fn Plane.smooth_at(self, x: Int, y: Int) -> Level {
-  across = locate(x - half / @side, @side)
-  down = locate(y - half / @side, @side)
+pub fn Plane.smooth_at(self, point: Point) -> Level {
+  across = locate(point.x - half / @side, @side)
+  down = locate(point.y - half / @side, @side)
   (right, below) = (across.neighbor(1, @side), down.neighbor(1, @side))
   top = mix(@pixel(across.cell, down.cell), @pixel(right, down.cell), across.part)
   bottom = mix(@pixel(across.cell, below), @pixel(right, below), across.part)
@@ -46,5 +58,5 @@ pub fn Plane.smooth_at(self, x: Int, y: Int) -> Level {
 pub proof fn planes_repeat(plane: Plane, a: Point, b: Point) {
   require are_twins(a, b)
   claim plane.at(a) == plane.at(b)
-  claim plane.smooth_at(a.x, a.y) == plane.smooth_at(b.x, b.y)
+  claim plane.smooth_at(a) == plane.smooth_at(b)
 }

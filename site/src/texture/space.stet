@@ -1,5 +1,5 @@
 // Every box describes an endless picture. Its tile is the square of that from (0, 0) to (one, one).
-import ./fixed { Level, one }
+import ./fixed { Degrees, Level, cosine, one, sine }
 
 pub type Coordinate = Int where -(1 << 30) <= it <= 1 << 30
 pub data Point { x: Coordinate, y: Coordinate }
@@ -22,6 +22,17 @@ pub spec fn are_twins(a: Point, b: Point) -> Bool {
   (a.x - b.x) % one == 0 and (a.y - b.y) % one == 0
 }
 
+// Twins within a thousand tiles of the origin, which leaves room to scale and push them.
+pub spec fn are_near_twins(a: Point, b: Point) -> Bool {
+  are_twins(a, b) and is_near(a) and is_near(b)
+}
+
+pub spec fn is_near(point: Point) -> Bool {
+  -1000 * one <= point.x <= 1000 * one and -1000 * one <= point.y <= 1000 * one
+}
+
+pub fn Point.moved(self, x: Int, y: Int) -> Point { Point { x: @x + x, y: @y + y } }
+
 pub table seams_unless(fits_across: Bool, fits_down: Bool) -> Seams? {
   true  | true  => none
   false | true  => :left_and_right
@@ -39,9 +50,21 @@ pub fn locate(coordinate: Int, cells: Divisions) -> Spot {
 // The cell that's `step` cells on, where the first one comes again after the last.
 pub fn Spot.neighbor(self, step: Int, cells: Divisions) -> Int { (@cell + step).floor_mod(cells) }
 
+// Turns an offset clockwise, as it's seen on the screen.
+pub fn turn(x: Int, y: Int, angle: Degrees) -> (Int, Int) {
+  claim if angle == 0 or angle == 360 { result == (x, y) }
+  claim if angle == 90 { result == (-y, x) }
+  claim if angle == 180 { result == (-x, -y) }
+  claim if angle == 270 { result == (y, -x) }
+
+  (cos, sin) = (cosine(angle), sine(angle))
+  ((x * cos - y * sin).floor_div(one), (x * sin + y * cos).floor_div(one))
+}
+
 // This is the only use of floats in a texture. Their square root is exact in every browser.
 pub fn length(x: Int, y: Int) -> Int { F64(x * x + y * y).sqrt().to_int_clamped(0, 1 << 32) }
 
+expect turn(5, 2, 90) == (-2, 5)
 expect length(-3000, 4000) == 5000
 expect locate(one * 5 / 8, 4) == Spot { cell: 2, part: one / 2 }
 expect locate(-one / 8, 4) == Spot { cell: 3, part: one / 2 }
