@@ -1,0 +1,51 @@
+// The page calls these boxes, but Stet has a Box of its own.
+import json { Json }
+import ../texture/kind { SocketIndex, most_sockets }
+import ../texture/op { Op }
+import ../texture/tile { Medium }
+
+// Every node keeps a tile in memory, so there can't be any number of them.
+pub const most_nodes = 200
+pub type Id = Int where 0 <= it < most_nodes
+
+// The node that receives the final tile.
+pub const final_id: Id = 0
+
+pub const board_limit = 100_000
+pub type Position = Int where -board_limit <= it <= board_limit
+
+pub const variations = 100
+pub type Variation = Int where 0 <= it < variations
+
+pub data Node is Json {
+  key id: Id,
+  op: Op,
+  inputs: [Id?; most_sockets] = [none, none, none],
+  medium: Medium = :gray,    // This only matters to a node that can work on either.
+  variation: Variation = 0,  // This makes two random nodes differ though they share a seed.
+  x: Position = 0,
+  y: Position = 0,
+}
+
+// The socket at which a wire ends.
+pub data Inlet { node: Id, socket: SocketIndex }
+
+pub fn Node.name(self) -> Text {
+  if @id == final_id { @op.kind().label } else { "{@op.kind().label} {@id}" }
+}
+
+pub fn Node.gives(self) -> Medium { @op.kind().gives else @medium }
+
+// What a socket takes, or none if the node has no such socket.
+pub fn Node.takes(self, socket: SocketIndex) -> Medium? {
+  sockets = @op.kind().sockets()
+  (try sockets.get(socket)).takes else @gives()
+}
+
+pub fn Node.works_on_either(self) -> Bool { @op.kind().gives is none }
+
+// Whether what a socket takes changes with the node's medium.
+pub fn Node.adapts_at(self, socket: SocketIndex) -> Bool {
+  sockets = @op.kind().sockets()
+  @works_on_either() and socket < sockets.size and sockets[socket].takes is none
+}
