@@ -1,7 +1,7 @@
 import json { Json }
 import ../texture/kind { SocketIndex }
 import ./node { Id, Inlet, Node, final_id, most_nodes }
-import ../texture/tile
+import ../texture/tile { Medium }
 
 pub type Refusal = makes_a_loop | wrong_medium | no_such_node | too_many_nodes
 
@@ -14,6 +14,14 @@ pub Graph is Json
 
 pub fn position(nodes: [Node], id: Id) -> Size? { nodes.find_where(node => node.id == id) }
 
+// The position of the node that feeds a socket of the node at `at`.
+pub fn source(nodes: [Node], at: Size, socket: SocketIndex) -> Size? {
+  claim if result is some(from) { from < at }
+
+  if at >= nodes.size { return none }
+  position(nodes[..at], try nodes[at].inputs[socket])
+}
+
 fn is_well_wired(nodes: [Node], at: Size) -> Bool {
   node = nodes.get(at) else return false
   position(nodes, node.id) == at
@@ -23,7 +31,7 @@ fn is_well_wired(nodes: [Node], at: Size) -> Bool {
     and fits(nodes, at, node.inputs[2], node.takes(2))
 }
 
-fn fits(nodes: [Node], at: Size, input: Id?, wanted: tile.Medium?) -> Bool {
+fn fits(nodes: [Node], at: Size, input: Id?, wanted: Medium?) -> Bool {
   id = input else return true
   from = position(nodes, id) else return false
   from < at and wanted == nodes[from].gives()
@@ -33,8 +41,9 @@ fn fits(nodes: [Node], at: Size, input: Id?, wanted: tile.Medium?) -> Bool {
 // what its socket takes.
 pub proof fn wires_are_sound(graph: Graph, at: Size, socket: SocketIndex, id: Id) {
   require at < graph.nodes.size and graph.nodes[at].inputs[socket] == id
-  claim position(graph.nodes, id) is some(from)
+  claim source(graph.nodes, at, socket) is some(from)
     and from < at
+    and graph.nodes[from].id == id
     and graph.nodes[at].takes(socket) == graph.nodes[from].gives()
 }
 
@@ -119,11 +128,11 @@ pub fn Graph.disconnect(edit self, to: Inlet) {
 pub fn Graph.connect(edit self, from: Id, to: Inlet) {
   claim if fails { identical(self, old self) }
 
-  source = @get(from) else fail Refusal.no_such_node
+  giver = @get(from) else fail Refusal.no_such_node
   nodes = @rewired(from, to)
   group = adapting_group(nodes, from, to)
-  self = Graph.of(converted(nodes, group, source.gives())) catch :wrong_medium {
-    Graph.of(converted(nodes, group, if source.gives() == :gray { :color } else { :gray }))
+  self = Graph.of(converted(nodes, group, giver.gives())) catch :wrong_medium {
+    Graph.of(converted(nodes, group, if giver.gives() == :gray { :color } else { :gray }))
   }
 }
 
@@ -157,6 +166,6 @@ fn adapting_group(nodes: [Node], from: Id, to: Inlet) -> Set<Id> {
   group
 }
 
-fn converted(nodes: [Node], group: Set<Id>, medium: tile.Medium) -> List<Node> {
+fn converted(nodes: [Node], group: Set<Id>, medium: Medium) -> List<Node> {
   nodes.map(node => if group.has(node.id) { Node { ..node, medium } } else { node })
 }

@@ -1,0 +1,101 @@
+// Works out which nodes are guaranteed to repeat cleanly, and who's to blame where one isn't. Nodes
+// are known here by their positions in the graph, so the first of several is the lowest.
+import ../texture/kind { SocketIndex, handling }
+import ./graph { source }
+import ./node { Node }
+
+// A seam starts along a tile's edges, where it can still be healed. A warp or a blur then drags it
+// into the picture, where it can't. This has the first node responsible for each sort.
+pub data Verdict { at_edge: Size? = none, inside: Size? = none }
+
+pub fn Verdict.culprit(self) -> Size? { earlier(@at_edge, @inside) }
+
+pub fn judge(nodes: [Node]) -> List<Verdict> {
+  claim are_right(nodes, result) and result.size == nodes.size
+
+  var verdicts = List<Verdict>()
+  for at in 0..nodes.size {
+    invariant are_right(nodes, verdicts) and verdicts.size == at
+
+    verdicts.push(next_verdict(nodes, verdicts))
+  }
+
+  verdicts
+}
+
+fn next_verdict(nodes: [Node], verdicts: [Verdict]) -> Verdict {
+  proved require are_right(nodes, verdicts) and verdicts.size < nodes.size
+  claim is_right(nodes, verdicts.size, result)
+
+  at = verdicts.size
+  arriving = merged(
+    merged(incoming(nodes, verdicts, 0), incoming(nodes, verdicts, 1)),
+    incoming(nodes, verdicts, 2),
+  )
+  passed_on = match handling(nodes[at].op.kind()) {
+    :leaves_it => arriving
+    :moves_it_inside => Verdict { inside: arriving.culprit() }
+    :hides_it => Verdict { inside: arriving.inside }
+  }
+
+  if nodes[at].op.seams() is none { passed_on } else { merged(passed_on, Verdict { at_edge: at }) }
+}
+
+fn incoming(nodes: [Node], verdicts: [Verdict], socket: SocketIndex) -> Verdict {
+  verdicts[source(nodes, verdicts.size, socket) else return Verdict {}]
+}
+
+fn merged(a: Verdict, b: Verdict) -> Verdict {
+  Verdict { at_edge: earlier(a.at_edge, b.at_edge), inside: earlier(a.inside, b.inside) }
+}
+
+fn earlier(a: Size?, b: Size?) -> Size? { min(a else return b, b else return a) }
+
+// The rest of this file says what a verdict means, by following one node's seam along the wires.
+
+// Whether a seam that's made by `origin` lies along the edges of the tile of the node at `at`.
+spec fn is_at_edge(nodes: [Node], origin: Size, at: Size) -> Bool {
+  decreases (at, 1)
+
+  if at >= nodes.size { return false }
+  (origin == at and nodes[at].op.seams() is not none)
+    or (handling(nodes[at].op.kind()) == :leaves_it and arrives_at_edge(nodes, origin, at))
+}
+
+spec fn arrives_at_edge(nodes: [Node], origin: Size, at: Size) -> Bool {
+  decreases (at, 0)
+
+  (source(nodes, at, 0) is some(first) and is_at_edge(nodes, origin, first))
+    or (source(nodes, at, 1) is some(second) and is_at_edge(nodes, origin, second))
+    or (source(nodes, at, 2) is some(third) and is_at_edge(nodes, origin, third))
+}
+
+spec fn is_inside(nodes: [Node], origin: Size, at: Size) -> Bool {
+  decreases at
+
+  if at >= nodes.size { return false }
+  (handling(nodes[at].op.kind()) == :moves_it_inside and arrives_at_edge(nodes, origin, at))
+    or (source(nodes, at, 0) is some(first) and is_inside(nodes, origin, first))
+    or (source(nodes, at, 1) is some(second) and is_inside(nodes, origin, second))
+    or (source(nodes, at, 2) is some(third) and is_inside(nodes, origin, third))
+}
+
+// A verdict only names a node whose seam is really there, and it misses no earlier one.
+spec fn is_right(nodes: [Node], at: Size, verdict: Verdict) -> Bool {
+  (if verdict.at_edge is some(named) { is_at_edge(nodes, named, at) })
+    and (if verdict.inside is some(named) { is_inside(nodes, named, at) })
+    and every origin: Size {
+      (if is_at_edge(nodes, origin, at) { verdict.at_edge is some(named) and named <= origin })
+        and (if is_inside(nodes, origin, at) { verdict.inside is some(named) and named <= origin })
+    }
+}
+
+spec fn are_right(nodes: [Node], verdicts: [Verdict]) -> Bool {
+  every at in 0..verdicts.size { is_right(nodes, at, verdicts[at]) }
+}
+
+// Nobody is sent to mend a node that has nothing wrong with it, or one that comes later.
+pub proof fn blames_no_innocent(nodes: [Node], origin: Size, at: Size) {
+  require is_at_edge(nodes, origin, at) or is_inside(nodes, origin, at)
+  claim origin <= at < nodes.size and nodes[origin].op.seams() is not none
+}

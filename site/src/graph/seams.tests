@@ -1,0 +1,56 @@
+import ../texture/op { Op }
+import ../texture/stripes { Stripes }
+import ../texture/transform { Transform }
+import ./edits { Edit, built_by, feeds, finish, put }
+import ./graph { Graph, position }
+import ./node { Id, final_id }
+
+const uneven_stripes = Op.stripes(Stripes { tenths_across: 45 })
+const tilt = Op.transform(Transform { angle: 30 })
+
+fn blamed(graph: Graph, id: Id) -> Id? {
+  graph.nodes[try judge(graph.nodes)[try position(graph.nodes, id)].culprit()].id
+}
+
+test "of two nodes in a row that leave seams, the first is named" {
+  var graph = Graph()
+  stripes = put(edit graph, uneven_stripes)
+  finish(edit graph, put(edit graph, tilt, [stripes]))
+  expect blamed(graph, final_id) == stripes
+}
+
+test "of two branches, the one whose seam starts nearer the beginning is named" {
+  var graph = Graph()
+  noise = put(edit graph, Op(:noise))
+  tilted = put(edit graph, tilt, [noise])
+  stripes = put(edit graph, uneven_stripes)
+  blend = put(edit graph, Op(:blend), [tilted, noise, stripes])
+  expect [noise, tilted, blend].map(id => blamed(graph, id)) == [none, tilted, stripes]
+}
+
+test "a seam that isn't wired to the final tile doesn't count against it" {
+  var graph = Graph()
+  _ = put(edit graph, uneven_stripes)
+  finish(edit graph, put(edit graph, Op(:noise)))
+  expect blamed(graph, final_id) is none
+}
+
+test "healing hides a seam at the edge, but not one that a warp has moved" {
+  var graph = Graph()
+  stripes = put(edit graph, uneven_stripes)
+  healed = put(edit graph, Op(:heal), [stripes])
+  warped = put(edit graph, Op(:warp), [stripes, healed])
+  too_late = put(edit graph, Op(:heal), [warped])
+  spoiled_again = put(edit graph, tilt, [healed])
+  expect [healed, too_late, spoiled_again].map(id => blamed(graph, id))
+    == [none, stripes, spoiled_again]
+}
+
+test "whoever is named is upstream, and has only clean inputs" (changes: List<Edit>) {
+  graph = built_by(changes)
+  for node in graph.nodes {
+    culprit = graph.get(blamed(graph, node.id) else continue) else panic("it's in the graph")
+    expect feeds(graph, culprit.id, node.id)
+    expect not culprit.inputs.any(input => input is some(id) and blamed(graph, id) is not none)
+  }
+}
