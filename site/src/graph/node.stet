@@ -1,5 +1,6 @@
 // The page calls these boxes, but Stet has a Box of its own.
 import json { Json }
+import ../texture/fixed { Seed }
 import ../texture/kind { SocketIndex, most_sockets }
 import ../texture/op { Op }
 import ../texture/tile { Medium }
@@ -14,13 +15,19 @@ pub const final_id: Id = 0
 pub const board_limit = 100_000
 pub type Position = Int where -board_limit <= it <= board_limit
 
+// For each socket, the node that feeds it.
+pub type Wires = [Id?; most_sockets]
+
+pub const largest_seed = 999_999
+pub type RecipeSeed = Int where 0 <= it <= largest_seed, "A seed is from 0 to 999999."
+
 pub const variations = 100
 pub type Variation = Int where 0 <= it < variations
 
 pub data Node is Json {
   key id: Id,
   op: Op,
-  inputs: [Id?; most_sockets] = [none, none, none],
+  inputs: Wires = [none, none, none],
   medium: Medium = :gray,    // This only matters to a node that can work on either.
   variation: Variation = 0,  // This makes two random nodes differ though they share a seed.
   x: Position = 0,
@@ -35,6 +42,11 @@ pub fn Node.name(self) -> Text {
 }
 
 pub fn Node.gives(self) -> Medium { @op.kind().gives else @medium }
+
+// A node that isn't random ignores the recipe's seed, so a new seed doesn't redraw it.
+pub fn Node.seed(self, seed: RecipeSeed) -> Seed {
+  if @op.is_random() { seed * variations + @variation } else { 0 }
+}
 
 // What a socket takes, or none if the node has no such socket.
 pub fn Node.takes(self, socket: SocketIndex) -> Medium? {
