@@ -1,19 +1,35 @@
 import site
-import ./examples { examples }
-import ./graph/node { final_id }
-import ./state/editor
-import ./state/pictures
-import ./views/tiles { Tiles }
+import extra/panes { Pane, Panes }
+import widgets/tooltips
+import ./views/preview { Preview }
+import ./views/top_bar { TopBar }
 
 const config = site.Config { base: "./", wasm: ["site/src/painter"] }
 
+const layout = [
+  Pane { label: "Graph", least: 200 },
+  Pane { label: "Preview and settings", size: 360, least: 280 },
+]
+
+var is_narrow = false
+
+task follow_window {
+  loop {
+    @is_narrow = Window.matches_media("(max-width: 760px)")
+    await Window.wait_for(["resize"])
+  }
+}
+
 view Page() {
-  <main class="flow">
-    <div class="row">
-      for example in examples key example.name {
-        <button on.click={editor.open(example)}>{example.name}</button>
-      }
-    </div>
-    <Tiles picture={pictures.drafts.get(final_id)} label="The final tile, repeated" repeats={2}/>
-  </main>
+  <div class="studio dark">
+    <TopBar/>
+    <main>
+      <Panes key={@is_narrow} panes={layout} is_stacked={@is_narrow}>
+        view pane(index) {
+          if index == 1 { <div class="side"><Preview/></div> }
+        }
+      </Panes>
+    </main>
+    <tooltips.Tooltips/>
+  </div>
 }

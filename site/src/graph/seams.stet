@@ -1,14 +1,24 @@
 // Works out which nodes are guaranteed to repeat cleanly, and who's to blame where one isn't. Nodes
 // are known here by their positions in the graph, so the first of several is the lowest.
 import ../texture/kind { SocketIndex, handling }
-import ./graph { source }
-import ./node { Node }
+import ./graph { Graph, source }
+import ./node { Id, Node }
 
 // A seam starts along a tile's edges, where it can still be healed. A warp or a blur then drags it
 // into the picture, where it can't. This has the first node responsible for each sort.
 pub data Verdict { at_edge: Size? = none, inside: Size? = none }
 
 pub fn Verdict.culprit(self) -> Size? { earlier(@at_edge, @inside) }
+
+// For each node that isn't guaranteed to repeat, the first node that's responsible.
+pub fn culprits(graph: Graph) -> Map<Id, Node> {
+  var found = Map<Id, Node>()
+  for at, verdict in judge(graph.nodes) {
+    if verdict.culprit() is some(origin) { found[graph.nodes[at].id] = graph.nodes[origin] }
+  }
+
+  found
+}
 
 pub fn judge(nodes: [Node]) -> List<Verdict> {
   claim are_right(nodes, result) and result.size == nodes.size

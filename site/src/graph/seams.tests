@@ -2,15 +2,12 @@ import ../texture/op { Op }
 import ../texture/stripes { Stripes }
 import ../texture/transform { Transform }
 import ./edits { Edit, built_by, feeds, finish, put }
-import ./graph { Graph, position }
-import ./node { Id, final_id }
+import ./node { final_id }
 
 const uneven_stripes = Op.stripes(Stripes { tenths_across: 45 })
 const tilt = Op.transform(Transform { angle: 30 })
 
-fn blamed(graph: Graph, id: Id) -> Id? {
-  graph.nodes[try judge(graph.nodes)[try position(graph.nodes, id)].culprit()].id
-}
+fn blamed(graph: Graph, id: Id) -> Id? { culprits(graph).get(id)?.id }
 
 test "of two nodes in a row that leave seams, the first is named" {
   var graph = Graph()

@@ -1,0 +1,11 @@
+.studio {
+  display: grid;
+  grid-template: auto minmax(0, 1fr) / minmax(0, 1fr);
+  height: 100dvh;
+}
+
+.side {
+  height: 100%;
+  overflow-y: auto;
+  background: var(--card);
+}

@@ -1,7 +1,0 @@
-import test_tabs { css, open_tab, wait }
-
-test "the first example is drawn" with test_tabs {
-  tab = open_tab("/")
-  wait(1s)
-  expect tab.count(css("canvas")) == 1
-}

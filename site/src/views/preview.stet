@@ -1,0 +1,66 @@
+// The final tile in a grid, and whether it's guaranteed to repeat.
+import icons { Icon }
+import ../graph/node { Node, final_id }
+import ../state/editor
+import ../state/pictures
+import ../words
+import ./tiles { Tiles }
+
+var repeats = 2
+var shows_edges = false
+
+pub view Preview() {
+  <section aria-label="Preview">
+    <header>
+      <h2>"Preview"</h2>
+      <div class="segmented" role="group" aria-label="Tiles in the grid">
+        for count in [1, 2, 3, 5] {
+          <button class="small" aria-pressed={@repeats == count} on.click={@repeats = count}>
+            "{count}×{count}"
+          </button>
+        }
+      </div>
+      <button
+        class="small ghost icon"
+        aria-label="Mark the tiles' edges"
+        data-tip="Mark the tiles' edges"
+        aria-pressed={@shows_edges}
+        on.click={@shows_edges = not @shows_edges}
+      >
+        <Icon name={icons.frame}/>
+      </button>
+    </header>
+    <div class="grid">
+      <Tiles
+        picture={pictures.drafts.get(final_id)}
+        label="The final tile, repeated"
+        repeats={@repeats}
+      />
+      if @shows_edges { <Edges repeats={@repeats}/> }
+    </div>
+    <div class="verdict" role="status">
+      if editor.culprits.get(final_id) is some(culprit) {
+        <Blame culprit={culprit}/>
+      } else if editor.has_final_tile {
+        <p class="alert success">"Guaranteed to repeat without a seam."</p>
+      } else {
+        <p class="alert">"Wire a box into the final tile to see it here."</p>
+      }
+    </div>
+  </section>
+}
+
+view Edges(repeats: Int) {
+  <svg class="edges" viewBox="0 0 {repeats} {repeats}" aria-hidden="true">
+    for line in 1..repeats {
+      <path d="M {line} 0 V {repeats} M 0 {line} H {repeats}"/>
+    }
+  </svg>
+}
+
+view Blame(culprit: Node) {
+  <div class="alert danger blame">
+    <strong>"The seam starts at {culprit.name()}."</strong>
+    <p>{words.flaw(culprit) else ""}</p>
+  </div>
+}

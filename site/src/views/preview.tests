@@ -1,0 +1,27 @@
+import test_tabs { css }
+import ../steps { guaranteed, open_example, open_page, verdict }
+
+with test_tabs
+
+test "the page opens on a tile that's guaranteed" { expect verdict(open_page()) == guaranteed }
+
+test "a tile with a seam has its first culprit named, and not the boxes that pass the seam on" {
+  expect verdict(open_example("Dunes with a seam"))
+    == "The seam starts at Stripes 1. It ends partway through a stripe, so its left and right edges don't meet."
+}
+
+test "the grid has as many tiles as it says, and their edges can be marked" {
+  tab = open_example("Glazed tiles")
+  tab.click("3×3")
+  grid = css(".grid canvas")
+  tile = tab.bounding_box(grid).width / 3.0
+
+  // Each tile has a gold dot a quarter of the way in.
+  for place in [0.25, 1.25, 2.25] {
+    color = tab.color_at(grid, place * tile, place * tile)
+    expect color.r > color.b + 40
+  }
+
+  tab.click("Mark the tiles' edges")
+  expect tab.count(css(".edges path")) == 2
+}

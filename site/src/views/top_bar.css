@@ -1,0 +1,19 @@
+header {
+  display: flex;
+  flex-wrap: wrap;
+  align-items: center;
+  gap: 8px;
+  padding: 8px 14px;
+  border-bottom: 1px solid var(--border);
+  background: var(--card);
+}
+
+h1 {
+  display: flex;
+  align-items: center;
+  gap: 8px;
+  margin: 0 12px 0 0;
+  font-size: 1rem;
+}
+
+h1 :global(svg) { color: var(--color-wire) }
