@@ -1,6 +1,7 @@
 import site
 import extra/panes { Pane, Panes }
 import widgets/tooltips
+import ./views/board { Board }
 import ./views/preview { Preview }
 import ./views/top_bar { TopBar }
 
@@ -26,7 +27,7 @@ view Page() {
     <main>
       <Panes key={@is_narrow} panes={layout} is_stacked={@is_narrow}>
         view pane(index) {
-          if index == 1 { <div class="side"><Preview/></div> }
+          if index == 0 { <Board/> } else { <div class="side"><Preview/></div> }
         }
       </Panes>
     </main>

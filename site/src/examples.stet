@@ -34,8 +34,8 @@ fn cobblestones() -> Recipe {
     at(2, 3, 7, :threshold(Threshold { cutoff: 14, softness: 36 }), [5]),
     at(2, 5, 8, :noise(Noise { columns: 12, rows: 12, layers: 5, roughness: 65 })),
     at(3, 4, 9, :blend(Blend { mode: :multiply, amount: 45 }), [7, 8]),
-    at(3, 1, 10, :light(Light { depth: 35, shadow: 70 }), [6, 9]),
-    at(4, 2, final_id, :output, [10], medium: :color),
+    at(4, 2, 10, :light(Light { depth: 35, shadow: 70 }), [6, 9]),
+    at(5, 2, final_id, :output, [10], medium: :color),
   ])
 }
 

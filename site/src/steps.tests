@@ -1,5 +1,5 @@
 // Steps and questions that the page tests share.
-import test_tabs { BrowserTab, css, open_blank_tab, wait }
+import test_tabs { BrowserTab, TestColor, css, open_blank_tab, wait }
 
 pub fn open_page() -> BrowserTab {
   tab = open_blank_tab()
@@ -20,3 +20,10 @@ pub fn open_example(name: Str) -> BrowserTab {
 pub const guaranteed = "Guaranteed to repeat without a seam."
 
 pub fn verdict(tab: BrowserTab) -> Text { tab.texts(css(".verdict strong, .verdict p")).join(" ") }
+
+// The color in a box's thumbnail, at a fraction of the way across and down.
+pub fn thumbnail(tab: BrowserTab, id: Int, across: F64 = 0.3, down: F64 = 0.3) -> TestColor {
+  canvas = css("#box-{id} canvas")
+  side = tab.bounding_box(canvas).width
+  tab.color_at(canvas, across * side, down * side)
+}

@@ -1,9 +1,10 @@
 // The final tile in a grid, and whether it's guaranteed to repeat.
-import icons { Icon }
+import icons
 import ../graph/node { Node, final_id }
 import ../state/editor
 import ../state/pictures
 import ../words
+import ./icon_button { IconButton }
 import ./tiles { Tiles }
 
 var repeats = 2
@@ -20,15 +21,12 @@ pub view Preview() {
           </button>
         }
       </div>
-      <button
-        class="small ghost icon"
-        aria-label="Mark the tiles' edges"
-        data-tip="Mark the tiles' edges"
+      <IconButton
+        label="Mark the tiles' edges"
+        icon={icons.frame}
         aria-pressed={@shows_edges}
         on.click={@shows_edges = not @shows_edges}
-      >
-        <Icon name={icons.frame}/>
-      </button>
+      />
     </header>
     <div class="grid">
       <Tiles

@@ -1,6 +1,7 @@
 import icons { Icon }
 import widgets/menus
 import ../examples { examples }
+import ../state/camera
 import ../state/editor
 
 pub view TopBar() {
@@ -14,7 +15,14 @@ view Examples() {
   <menus.Menu>
     view label() { "Examples" <Icon name={icons.chevron_down}/> }
     for example in examples key example.name {
-      <menus.MenuItem on.click={editor.open(example)}>{example.name}</menus.MenuItem>
+      <menus.MenuItem
+        on.click={
+          editor.open(example)
+          camera.fit()
+        }
+      >
+        {example.name}
+      </menus.MenuItem>
     }
   </menus.Menu>
 }

@@ -1,0 +1,38 @@
+import test_tabs { css }
+import ../steps { open_example, open_page, thumbnail }
+
+with test_tabs
+
+test "every box shows its own picture, and says whether that repeats" {
+  tab = open_example("Dunes with a seam")
+  expect tab.texts(css(".box .name"))
+    == ["Final tile", "Stripes 1", "Noise 2", "Warp 3", "Colorize 4", "Light 5"]
+  marks = [1, 2, 5].map(id => tab.attribute(css("#box-{id} .mark"), "aria-label") else "")
+  expect marks == ["Seam from Stripes 1", "Repeats cleanly", "Seam from Stripes 1"]
+
+  (mask, sand) = (thumbnail(tab, 3), thumbnail(tab, 4))
+  expect mask.r == mask.b and mask.a == 255
+  expect (sand.r - (0xc9 + (0xec - 0xc9) * mask.r / 255)).abs() <= 1
+}
+
+test "wires run from socket to socket, and those that carry a seam are marked" {
+  tab = open_example("Dunes with a seam")
+  expect tab.count(css(".wire")) == 6
+
+  // The only clean wire is from Noise 2, at (0, 192), to the lower socket of Warp 3, at (184, 96).
+  expect tab.attribute(css(".wire:not(.seamed)"), "d") == "M 128 284 C 164 284 148 205 184 205"
+}
+
+test "the board pans and zooms, and can show the whole graph again" {
+  tab = open_page()
+  before = tab.bounding_box(css("#box-1"))
+  tab.point_at(css("#board"), 400.0, 10.0)
+  tab.pointer_down()
+  tab.point_at(css("#board"), 460.0, 10.0)
+  tab.pointer_up()
+  expect (tab.bounding_box(css("#box-1")).x - before.x).round() == 60.0
+  tab.click("Zoom in")
+  expect (tab.bounding_box(css("#box-1")).width - before.width * 1.25).abs() < 0.5
+  tab.click("Show the whole graph")
+  expect tab.bounding_box(css("#box-1")) == before
+}

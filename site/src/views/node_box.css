@@ -1,0 +1,67 @@
+.box {
+  --edge: #ffffff24;
+  position: absolute;
+  border-radius: 9px;
+  background: var(--secondary);
+  box-shadow: 0 0 0 1px var(--edge), 0 6px 18px #0008;
+  font-size: 12.5px;
+}
+
+.box.final { --edge: var(--color-wire); background: var(--selected) }
+.box.culprit { --edge: var(--seam); background: var(--destructive-soft) }
+
+header { display: flex; align-items: center; justify-content: space-between; padding: 0 7px 0 10px }
+.name { font-weight: 600; white-space: nowrap }
+.mark { display: flex; color: var(--success) }
+.mark.seamed { color: var(--seam) }
+
+.thumbnail { aspect-ratio: 1; overflow: hidden; border-radius: 0 0 9px 9px; background: var(--muted) }
+
+/* A socket is larger than it looks, so that it's easy to grab. */
+.socket { position: absolute; width: 32px; height: 32px; translate: -50% -50%; cursor: crosshair }
+.inlet { left: 0 }
+.outlet { left: 100% }
+
+/* The two media differ in shape as well as in color. */
+.socket::before {
+  content: "";
+  position: absolute;
+  inset: 9.5px;
+  border-radius: 50%;
+  background: var(--gray-wire);
+  box-shadow: 0 0 0 2.5px var(--sidebar);
+  transition: scale 0.12s;
+}
+
+.socket.color::before {
+  border-radius: 2px;
+  background: conic-gradient(#ff6b6b, #f2b544, #5fd38d, #54a9ff, #c77dff, #ff6b6b);
+  rotate: 45deg;
+}
+
+.socket:hover::before { scale: 1.3 }
+
+.socket.unwired::after {
+  content: "";
+  position: absolute;
+  inset: 12.5px;
+  border-radius: 50%;
+  background: var(--sidebar);
+}
+
+.socket span {
+  position: absolute;
+  top: 7px;
+  left: 28px;
+  padding: 0 6px;
+  border-radius: 9px;
+  background: #000b;
+  color: white;
+  font-size: 11px;
+  line-height: 18px;
+  opacity: 0;
+  pointer-events: none;
+  transition: opacity 0.12s;
+}
+
+.box:hover .socket span, .socket.unwired span { opacity: 1 }

@@ -1,0 +1,64 @@
+// A box on the board, with its thumbnail and its sockets.
+import icons { Icon }
+import ../graph/node { Node, final_id }
+import ../layout
+import ../state/editor
+import ../state/pictures
+import ./tiles { Tiles }
+
+pub view NodeBox(node: Node) {
+  <div
+    id="box-{node.id}"
+    class="box"
+    class.final={node.id == final_id}
+    class.culprit={node.op.seams() is not none}
+    style.left="{node.x}px"
+    style.top="{node.y}px"
+    style.width="{layout.box_width}px"
+    role="group"
+    aria-label={node.name()}
+  >
+    <header style.height="{layout.title_height}px">
+      <span class="name">{node.name()}</span>
+      <SeamMark node={node}/>
+    </header>
+    <div class="thumbnail">
+      <Tiles picture={pictures.drafts.get(node.id)} label="What {node.name()} makes"/>
+    </div>
+    <Sockets node={node}/>
+  </div>
+}
+
+view SeamMark(node: Node) {
+  if editor.culprits.get(node.id) is some(culprit) {
+    label = "Seam from {culprit.name()}"
+    <span class="mark seamed" role="img" aria-label={label} data-tip={label}>
+      <Icon name={icons.triangle_alert}/>
+    </span>
+  } else {
+    <span class="mark" role="img" aria-label="Repeats cleanly" data-tip="Repeats cleanly">
+      <Icon name={icons.check}/>
+    </span>
+  }
+}
+
+view Sockets(node: Node) {
+  for index, socket in node.op.kind().sockets() key index {
+    medium = node.takes(index) else continue
+    <div
+      id="inlet-{node.id}-{index}"
+      class="socket inlet {medium.name}"
+      class.unwired={node.inputs[index] is none}
+      style.top="{layout.inlet_top(node, index)}px"
+    >
+      <span>{socket.label}</span>
+    </div>
+  }
+  if node.id != final_id {
+    <div
+      id="outlet-{node.id}"
+      class="socket outlet {node.gives().name}"
+      style.top="{layout.outlet_top}px"
+    ></div>
+  }
+}
