@@ -10,3 +10,16 @@
   --color-wire: #f2b544;
   --seam: #ff6b6b;
 }
+
+/* A row of settings has a name, a control and a number. */
+.control {
+  display: grid;
+  grid-template-columns: 5.75rem minmax(0, 1fr) 3.5rem;
+  align-items: center;
+  gap: 8px;
+  min-height: 28px;
+}
+
+.control > span { color: var(--muted-foreground); font-weight: normal }
+.control input[type="range"] { width: 100%; min-width: 0 }
+.control input:not([type]) { width: 100%; min-height: 26px; padding: 0 6px; text-align: right }

@@ -1,7 +1,9 @@
 import site
 import extra/panes { Pane, Panes }
+import widgets/toasts
 import widgets/tooltips
 import ./views/board { Board }
+import ./views/inspector { Inspector }
 import ./views/preview { Preview }
 import ./views/top_bar { TopBar }
 
@@ -27,10 +29,11 @@ view Page() {
     <main>
       <Panes key={@is_narrow} panes={layout} is_stacked={@is_narrow}>
         view pane(index) {
-          if index == 0 { <Board/> } else { <div class="side"><Preview/></div> }
+          if index == 0 { <Board/> } else { <div class="side"><Preview/><Inspector/></div> }
         }
       </Panes>
     </main>
+    <toasts.ToastList/>
     <tooltips.Tooltips/>
   </div>
 }

@@ -17,13 +17,21 @@ pub fn open_example(name: Str) -> BrowserTab {
   tab
 }
 
-pub const guaranteed = "Guaranteed to repeat without a seam."
+pub const guaranteed = "Guaranteed to repeat cleanly."
 
-pub fn verdict(tab: BrowserTab) -> Text { tab.texts(css(".verdict strong, .verdict p")).join(" ") }
+pub fn verdict(tab: BrowserTab) -> Text { tab.texts(css(".verdict strong")).join(" ") }
 
 // The color in a box's thumbnail, at a fraction of the way across and down.
 pub fn thumbnail(tab: BrowserTab, id: Int, across: F64 = 0.3, down: F64 = 0.3) -> TestColor {
   canvas = css("#box-{id} canvas")
   side = tab.bounding_box(canvas).width
   tab.color_at(canvas, across * side, down * side)
+}
+
+pub fn select(tab: BrowserTab, id: Int) { tab.click(css("#box-{id} header")) }
+
+pub fn enter(tab: BrowserTab, field: Str, text: Str) {
+  tab.type(field, text)
+  tab.press("enter")
+  wait(1s)
 }

@@ -1,9 +1,36 @@
 // The sentences in which the page explains itself.
+import ./graph/graph { Refusal }
 import ./graph/node { Node }
+import ./texture/kind { Kind }
 import ./texture/space { Seams }
 
-pub fn tenths(count: Int) -> Text {
-  if count % 10 == 0 { "{count / 10}" } else { (F64(count) / 10.0).to_fixed(1) }
+pub table purpose(kind: Kind) -> Str {
+  :noise     => "Soft, random clouds. Stretch them for grain or fibers."
+  :cells     => "Irregular cells, for stones, scales and cracks."
+  :stripes   => "Stripes, counted along each side. Use both to slant them."
+  :bricks    => "Rows of blocks, for walls, planks and floor tiles."
+  :weave     => "Threads that pass over and under each other."
+  :dots      => "A grid of simple shapes."
+  :gradient  => "A fade from black to white."
+  :blur      => "Softens its source, or streaks it one way."
+  :warp      => "Bends its source by the lights and darks of a guide."
+  :transform => "Turns, repeats or shifts its source."
+  :heal      => "Fades out a seam. Put it right after the box that makes one."
+  :threshold => "Splits a mask into black and white."
+  :levels    => "Raises a mask's contrast, or inverts it."
+  :bands     => "Turns slopes into contour lines, like the rings in wood."
+  :colorize  => "Paints a mask, with a color for each shade of gray."
+  :blend     => "Lays the top over the base, wherever the mask is white."
+  :light     => "Lights a picture as if it were as bumpy as a mask."
+  :grayscale => "Turns a color picture into a gray mask."
+  :output    => "Whatever is wired in here is previewed and saved."
+}
+
+pub table refusal(reason: Refusal) -> Str {
+  :makes_a_loop   => "That wire would make a loop."
+  :wrong_medium   => "Gray and color sockets don't join. Put a Colorize or a Grayscale box between them."
+  :no_such_node   => "That box isn't there any more."
+  :too_many_nodes => "There's no room for more boxes in this recipe."
 }
 
 // Says what's wrong with a node's own settings, if anything is.
@@ -27,8 +54,6 @@ table edges(seams: Seams) -> Str {
   :top_and_bottom => "top and bottom edges"
   :all_four       => "opposite edges"
 }
-
-expect [40, -5, 0].map(tenths) == ["4", "-0.5", "0"]
 
 test "every seam has an explanation" (node: Node) {
   expect (flaw(node) is none) == (node.op.seams() is none)

@@ -1,12 +1,76 @@
-// The recipe that's being edited.
+// The recipe that's being edited, and every way of changing it.
+import extra/undo
+import widgets/toasts
 import ../examples { examples }
-import ../graph/node { final_id }
+import ../graph/graph { Graph, Refusal }
+import ../graph/node { Id, Node, RecipeSeed, final_id, largest_seed }
 import ../graph/recipe { Recipe }
 import ../graph/seams
+import ../words
 
 pub var recipe = examples[0]
+var history = undo.History<Recipe>.new()
+var selected_id: Id? = none
 
+// While this node's slider is being dragged, all of its changes make one step to undo.
+var tuning: Id? = none
+
+pub live selected = @recipe.graph.get(try @selected_id)
 pub live culprits = seams.culprits(@recipe.graph)
 pub live has_final_tile = @recipe.graph.get(final_id)?.inputs[0] is not none
+pub live can_undo = @history.can_undo()
+pub live can_redo = @history.can_redo()
 
-pub fn open(other: Recipe) { @recipe = other }
+pub fn select(id: Id?) { @selected_id = id }
+
+pub fn open(other: Recipe) {
+  commit(other)
+  select(none)
+}
+
+pub fn set_seed(seed: RecipeSeed) { commit(Recipe { ..@recipe, seed }) }
+
+pub fn shuffle_seed() {
+  set_seed((@recipe.seed + 1 + Random.below(largest_seed)) % (largest_seed + 1))
+}
+
+// Changes a node's settings. Further changes join the same step, until `settle` is called.
+pub fn tune(changed: Node) {
+  if @recipe.graph.get(changed.id) == changed { return }
+  var graph = @recipe.graph
+  graph.replace(changed) catch _ { panic("settings can't break a wire") }
+  commit(Recipe { ..@recipe, graph }, joins_last_step: @tuning == changed.id)
+  @tuning = changed.id
+}
+
+pub fn settle() { @tuning = none }
+
+pub fn mend(id: Id) {
+  node = @recipe.graph.get(id) else return
+  change_graph(graph => graph.replace(Node { ..node, op: node.op.mended() }))
+  select(id)
+}
+
+pub fn step_back() {
+  @history.undo(edit @recipe)
+  settle()
+}
+
+pub fn step_forward() {
+  @history.redo(edit @recipe)
+  settle()
+}
+
+fn change_graph(change: fn(edit Graph) fails Refusal) {
+  var graph = @recipe.graph
+  change(edit graph) catch refusal { return toasts.show(words.refusal(refusal), kind: :warning) }
+
+  commit(Recipe { ..@recipe, graph })
+}
+
+fn commit(next: Recipe, joins_last_step: Bool = false) {
+  settle()
+  if next == @recipe { return }
+  if not joins_last_step { @history.record(@recipe) }
+  @recipe = next
+}

@@ -9,6 +9,7 @@
 
 .box.final { --edge: var(--color-wire); background: var(--selected) }
 .box.culprit { --edge: var(--seam); background: var(--destructive-soft) }
+.box[aria-current="true"] { z-index: 1; outline: 2px solid white; outline-offset: 2px }
 
 header { display: flex; align-items: center; justify-content: space-between; padding: 0 7px 0 10px }
 .name { font-weight: 600; white-space: nowrap }

@@ -17,6 +17,9 @@ pub view NodeBox(node: Node) {
     style.width="{layout.box_width}px"
     role="group"
     aria-label={node.name()}
+    aria-current={editor.selected?.id == node.id}
+    tabindex="0"
+    on.focus={editor.select(node.id)}
   >
     <header style.height="{layout.title_height}px">
       <span class="name">{node.name()}</span>

@@ -25,5 +25,14 @@ h2 { flex: 1; margin: 0; font-size: 0.95rem }
   vector-effect: non-scaling-stroke;
 }
 
-.blame { display: grid; gap: 6px }
-.blame p { color: var(--foreground) }
+/* Every verdict is as tall as the others, so that a slider doesn't move while it's being dragged. */
+.alert {
+  display: grid;
+  grid-template: minmax(26px, auto) minmax(2lh, auto) / 1fr auto;
+  align-items: center;
+  gap: 0 8px;
+  padding: 6px 10px;
+  font-size: 13px;
+}
+
+.alert p { grid-column: span 2; align-self: start; color: var(--foreground) }

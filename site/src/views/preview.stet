@@ -40,9 +40,15 @@ pub view Preview() {
       if editor.culprits.get(final_id) is some(culprit) {
         <Blame culprit={culprit}/>
       } else if editor.has_final_tile {
-        <p class="alert success">"Guaranteed to repeat without a seam."</p>
+        <div class="alert success">
+          <strong>"Guaranteed to repeat cleanly."</strong>
+          <p>"No box leaves a seam that reaches the final tile, whatever the seed."</p>
+        </div>
       } else {
-        <p class="alert">"Wire a box into the final tile to see it here."</p>
+        <div class="alert">
+          <strong>"There's no tile yet."</strong>
+          <p>"Add a pattern, and drag a wire from its socket to the final tile."</p>
+        </div>
       }
     </div>
   </section>
@@ -57,8 +63,9 @@ view Edges(repeats: Int) {
 }
 
 view Blame(culprit: Node) {
-  <div class="alert danger blame">
+  <div class="alert danger">
     <strong>"The seam starts at {culprit.name()}."</strong>
+    <button class="small" on.click={editor.mend(culprit.id)}>"Mend it"</button>
     <p>{words.flaw(culprit) else ""}</p>
   </div>
 }

@@ -6,8 +6,12 @@ with test_tabs
 test "the page opens on a tile that's guaranteed" { expect verdict(open_page()) == guaranteed }
 
 test "a tile with a seam has its first culprit named, and not the boxes that pass the seam on" {
-  expect verdict(open_example("Dunes with a seam"))
-    == "The seam starts at Stripes 1. It ends partway through a stripe, so its left and right edges don't meet."
+  tab = open_example("Dunes with a seam")
+  expect verdict(tab) == "The seam starts at Stripes 1."
+  expect tab.texts(css(".verdict p"))
+    == ["It ends partway through a stripe, so its left and right edges don't meet."]
+  tab.click("Mend it")
+  expect verdict(tab) == guaranteed and tab.value("Across, exactly") == "2"
 }
 
 test "the grid has as many tiles as it says, and their edges can be marked" {

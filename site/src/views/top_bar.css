@@ -17,3 +17,7 @@ h1 {
 }
 
 h1 :global(svg) { color: var(--color-wire) }
+
+.group { display: flex; align-items: center; gap: 2px }
+.seed { display: flex; align-items: center; gap: 8px; color: var(--muted-foreground) }
+.seed input { width: 5.25rem }

@@ -1,0 +1,4 @@
+.segmented { grid-column: span 2; display: grid; grid-auto-flow: column; width: 100% }
+.segmented.many { grid-auto-flow: row; grid-template-columns: repeat(3, 1fr) }
+.segmented button { padding-inline: 2px; text-transform: capitalize }
+input[type="checkbox"] { justify-self: start }

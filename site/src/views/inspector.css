@@ -1,0 +1,11 @@
+section {
+  display: grid;
+  gap: 6px;
+  padding: 10px 16px 20px;
+  border-top: 1px solid var(--border);
+}
+
+header { display: flex; align-items: center; min-height: 30px }
+h2 { flex: 1; margin: 0; font-size: 0.95rem }
+p { font-size: 13px }
+header + p { margin: -4px 0 4px }

@@ -1,0 +1,82 @@
+import test_tabs { TestColor, css, wait }
+import ../steps { enter, guaranteed, open_example, open_page, select, thumbnail, verdict }
+
+with test_tabs
+
+test "a setting that spoils the repeat is named at once, and undoing it brings the guarantee back" {
+  tab = open_example("Old wall")
+  select(tab, 3)
+  enter(tab, "Rows, exactly", "7")
+  expect verdict(tab) == "The seam starts at Bricks 3."
+  expect tab.has_text(css(".flaw"), "It staggers an odd number of rows (7), so its top and bottom")
+  tab.click("Undo")
+  expect verdict(tab) == guaranteed and tab.value("Rows") == "8"
+  tab.click("Redo")
+  tab.click("Mend this box")
+  expect verdict(tab) == guaranteed
+}
+
+test "a number that's too large is brought within the limits, and words change nothing" {
+  tab = open_page()
+  select(tab, 2)
+  for _ in 0..2 {
+    enter(tab, "Layers, exactly", "99")
+    expect tab.value("Layers, exactly") == "6"
+  }
+
+  enter(tab, "Layers, exactly", "many")
+  expect tab.value("Layers") == "6"
+}
+
+test "a number that's left half typed goes to its own box, and not to the next one selected" {
+  tab = open_page()
+  select(tab, 2)
+  tab.type("Columns, exactly", "9")
+  select(tab, 8)
+  expect tab.value("Columns") == "12"
+  select(tab, 2)
+  expect tab.value("Columns") == "9"
+}
+
+test "each drag of a slider is one step to undo" {
+  tab = open_page()
+  select(tab, 4)
+  var amounts = List<Text>()
+  for start in [60.0, 120.0] {
+    tab.point_at("Amount", start, 8.0)
+    tab.pointer_down()
+    for step in [10.0, 20.0] { tab.point_at("Amount", start + step, 8.0) }
+    tab.pointer_up()
+    amounts.push(tab.value("Amount"))
+  }
+
+  tab.click("Undo")
+  expect tab.value("Amount") == amounts[0] and amounts[0] != amounts[1]
+  tab.click("Undo")
+  expect tab.value("Amount") == "16" and tab.is_disabled("Undo")
+}
+
+test "the colors that are chosen reach the final tile" {
+  tab = open_example("Walnut")
+  select(tab, 5)
+  tab.click("Remove color 2")
+  expect tab.is_disabled("Remove color 1")
+  tab.type("Color 1", "#1080f0")
+  tab.type("Color 2", "#1080f0")
+  tab.click("Add a color")
+  wait(1s)
+  expect tab.value("Place of color 3") == "50"
+  expect thumbnail(tab, 0) == TestColor { r: 0x10, g: 0x80, b: 0xf0, a: 255 }
+}
+
+test "another seed gives other pixels, and the first seed gives the first ones again" {
+  tab = open_page()
+  before = thumbnail(tab, 0)
+  tab.click("Try another seed")
+  wait(1s)
+  expect thumbnail(tab, 0) != before
+  enter(tab, "Seed", "7")
+  expect thumbnail(tab, 0) == before
+  enter(tab, "Seed", "-1")
+  expect thumbnail(tab, 0) == before
+}
