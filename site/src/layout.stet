@@ -1,10 +1,13 @@
 // Where boxes, sockets and wires are on the board.
-import ./graph/node { Node }
+import ./graph/node { Inlet, Node }
 
 pub const box_width = 128
 pub const title_height = 28
 pub const box_height = title_height + box_width
 const socket_spacing = 34
+
+// How near a wire has to be dropped to count as being on something.
+const reach = socket_spacing / 2
 
 pub data Place { x: Int, y: Int }
 pub data Area { x: Int, y: Int, width: Int, height: Int }
@@ -34,3 +37,23 @@ pub fn bounds(nodes: [Node]) -> Area? {
   (x, y) = (try xs.min(), try ys.min())
   Area { x, y, width: (try xs.max()) - x + box_width, height: (try ys.max()) - y + box_height }
 }
+
+// Of boxes that overlap, the one with the highest id is drawn on top.
+pub fn node_at(nodes: [Node], at: Place) -> Node? {
+  nodes
+    .filter(node => {
+      -reach <= at.x - node.x <= box_width + reach and 0 <= at.y - node.y <= box_height
+    })
+    .max_by(node => node.id)
+}
+
+// The socket that's meant when a wire is dropped on a box. That's the one that it's right on, or
+// else the first that's willing and empty, or else the nearest, preferring those that are willing.
+pub fn inlet_for(node: Node, at: Place, willing: [Inlet]) -> Inlet? {
+  inlets = node.inlets()
+  inlets.first_where(it => distance(inlet(node, it.socket), at) <= reach)
+    else inlets.first_where(it => willing.has(it) and node.inputs[it.socket] is none)
+    else inlets.min_by(it => (not willing.has(it), (inlet(node, it.socket).y - at.y).abs()))
+}
+
+fn distance(a: Place, b: Place) -> Int { max((a.x - b.x).abs(), (a.y - b.y).abs()) }

@@ -35,3 +35,16 @@ pub fn enter(tab: BrowserTab, field: Str, text: Str) {
   tab.press("enter")
   wait(1s)
 }
+
+// Presses on the middle of one element, and drags to a point of another, without letting go.
+pub fn pull(tab: BrowserTab, from: Str, to: Str, x: F64 = 12.0, y: F64 = 12.0) {
+  tab.hover(css(from))
+  tab.pointer_down()
+  tab.point_at(css(to), x, y)
+}
+
+pub fn drag(tab: BrowserTab, from: Str, to: Str, x: F64 = 12.0, y: F64 = 12.0) {
+  pull(tab, from, to, x: x, y: y)
+  tab.pointer_up()
+  wait(1s)
+}

@@ -136,6 +136,24 @@ pub fn Graph.connect(edit self, from: Id, to: Inlet) {
   }
 }
 
+// Whether a wire could be connected, once it had been pulled out of `lifted`.
+pub fn Graph.accepts(self, from: Id, to: Inlet, lifted: Inlet? = none) -> Bool {
+  var trial = copy self
+  {
+    if lifted is some(inlet) { trial.disconnect(inlet) }
+    trial.connect(from, to)
+  } catch _ {
+    return false
+  }
+
+  true
+}
+
+// The nodes that could be wired to a socket. The final tile has no outlet.
+pub fn Graph.givers_for(self, to: Inlet) -> List<Node> {
+  @nodes.filter(node => node.id != final_id and @accepts(node.id, to))
+}
+
 fn Graph.rewired(self, from: Id?, to: Inlet) -> List<Node> {
   var nodes = copy @nodes
   at = position(nodes, to.node) else fail Refusal.no_such_node

@@ -61,3 +61,12 @@ pub fn Node.adapts_at(self, socket: SocketIndex) -> Bool {
   sockets = @op.kind().sockets()
   @works_on_either() and socket < sockets.size and sockets[socket].takes is none
 }
+
+pub fn Node.inlets(self) -> List<Inlet> {
+  List.filled_by(@op.kind().sockets().size, socket => Inlet { node: @id, socket })
+}
+
+pub fn Node.move_by(edit self, x: Int, y: Int) {
+  @x = (@x + x).clamp(-board_limit, board_limit)
+  @y = (@y + y).clamp(-board_limit, board_limit)
+}

@@ -3,7 +3,7 @@ import extra/undo
 import widgets/toasts
 import ../examples { examples }
 import ../graph/graph { Graph, Refusal }
-import ../graph/node { Id, Node, RecipeSeed, final_id, largest_seed }
+import ../graph/node { Id, Inlet, Node, RecipeSeed, final_id, largest_seed }
 import ../graph/recipe { Recipe }
 import ../graph/seams
 import ../words
@@ -50,6 +50,22 @@ pub fn mend(id: Id) {
   change_graph(graph => graph.replace(Node { ..node, op: node.op.mended() }))
   select(id)
 }
+
+pub fn move_by(id: Id, x: Int, y: Int) {
+  var node = @recipe.graph.get(id) else return
+  node.move_by(x, y)
+  change_graph(graph => graph.replace(node))
+}
+
+// If the wire was pulled out of another socket and is refused here, it goes back there.
+pub fn connect(from: Id, to: Inlet, lifted: Inlet? = none) {
+  change_graph(graph => {
+    if lifted is some(inlet) { graph.disconnect(inlet) }
+    graph.connect(from, to)
+  })
+}
+
+pub fn disconnect(inlet: Inlet) { change_graph(graph => graph.disconnect(inlet)) }
 
 pub fn step_back() {
   @history.undo(edit @recipe)

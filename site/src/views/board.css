@@ -18,6 +18,7 @@ section { position: relative; height: 100%; min-width: 0; min-height: 0 }
 .gray { --wire: var(--gray-wire) }
 .color { --wire: var(--color-wire) }
 .seamed { --wire: var(--seam) }
+.loose { --wire: white }
 
 .wire { fill: none; stroke: var(--wire); stroke-width: 2; stroke-linecap: round }
 .wire.color { stroke-width: 3.5 }

@@ -5,34 +5,73 @@ import extra/gestures
 import ../graph/node { Node }
 import ../layout
 import ../state/camera
+import ../state/dragging { Grip }
 import ../state/editor
 import ./icon_button { IconButton }
 import ./node_box { NodeBox }
 
-pub view Board() {
-  var pointers = gestures.Pointers.new()
+var pointers = gestures.Pointers.new()
+var is_panning = false
 
+// A box notes here what was pressed, just before the press reaches the board.
+var pressed: Grip? = none
+
+fn press(event: PointerEvent) {
+  grip = @pressed.take()
+  if event.button > 1 { return }
+  @pointers.press(event)
+
+  // A second finger turns any drag into a pinch.
+  dragging.cancel()
+  if grip is some(held) and event.button == 0 and @pointers.count() == 1 {
+    dragging.begin(held, camera.place_at(event.x, event.y))
+  }
+
+  @is_panning = not dragging.is_holding
+}
+
+fn move(event: PointerEvent) {
+  motion = @pointers.move(event) else return
+  if @is_panning {
+    camera.follow(motion)
+  } else {
+    dragging.move_to(camera.place_at(event.x, event.y))
+  }
+}
+
+fn lift(event: PointerEvent) {
+  if @pointers.lift(event) and @is_panning { editor.select(none) }
+  dragging.finish()
+}
+
+pub view Board() {
   task follow_frame {
     await page.watch_rect("#board", found => if found is some(rect) { camera.resize(rect) })
   }
 
   (x, y, scale) = (camera.placement.x, camera.placement.y, camera.placement.scale)
 
-  <section aria-label="Graph">
+  <section aria-label="Graph" on.keydown.escape={dragging.cancel()}>
     <div
       id="board"
       style.background-position="{x}px {y}px"
       style.background-size="{24.0 * scale}px {24.0 * scale}px"
-      on.pointerdown={@pointers.press(event)}
-      on.pointermove={if @pointers.move(event) is some(motion) { camera.follow(motion) }}
-      on.pointerup={@pointers.lift(event)}
-      on.pointercancel={@pointers.cancel(event)}
+      tabindex="-1"
+      on.pointerdown={press(event)}
+      on.pointermove={move(event)}
+      on.pointerup={lift(event)}
+      on.pointercancel={
+        @pointers.cancel(event)
+        dragging.cancel()
+      }
       on.wheel.prevent={camera.follow(gestures.wheel(event))}
     >
       <div class="world" style.translate="{x}px {y}px" style.scale="{scale}">
-        <Wires nodes={editor.recipe.graph.nodes}/>
+        <Wires nodes={dragging.nodes}/>
         // In the order of their ids, boxes keep their places in the document as they're rewired.
-        for node in editor.recipe.graph.nodes.sorted_by(it => it.id) { <NodeBox node={node}/> }
+        for node in dragging.nodes.sorted_by(it => it.id) {
+          <NodeBox node={node} on.grab={@pressed = @pressed else value}/>
+        }
       </div>
     </div>
     <Legend/>
@@ -52,6 +91,7 @@ view Wires(nodes: [Node]) {
         />
       }
     }
+    if dragging.loose_wire is some(path) { <path class="wire loose" d={path}/> }
   </svg>
 }
 

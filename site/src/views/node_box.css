@@ -66,3 +66,8 @@ header { display: flex; align-items: center; justify-content: space-between; pad
 }
 
 .box:hover .socket span, .socket.unwired span { opacity: 1 }
+
+/* While a wire is dragged, the sockets that would take it stand out. */
+.socket.willing::before { box-shadow: 0 0 0 2px var(--sidebar), 0 0 0 4px white; scale: 1.15 }
+.socket.willing span { opacity: 1 }
+.wiring .socket:not(.willing)::before { filter: brightness(0.4) }

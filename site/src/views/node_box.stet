@@ -1,15 +1,17 @@
 // A box on the board, with its thumbnail and its sockets.
 import icons { Icon }
-import ../graph/node { Node, final_id }
+import ../graph/node { Inlet, Node, final_id }
 import ../layout
+import ../state/dragging { Grip }
 import ../state/editor
 import ../state/pictures
 import ./tiles { Tiles }
 
-pub view NodeBox(node: Node) {
+pub view NodeBox(node: Node, on.grab: Grip) {
   <div
     id="box-{node.id}"
     class="box"
+    class.wiring={dragging.is_wiring}
     class.final={node.id == final_id}
     class.culprit={node.op.seams() is not none}
     style.left="{node.x}px"
@@ -19,6 +21,7 @@ pub view NodeBox(node: Node) {
     aria-label={node.name()}
     aria-current={editor.selected?.id == node.id}
     tabindex="0"
+    on.pointerdown={on.grab(:box(node.id))}
     on.focus={editor.select(node.id)}
   >
     <header style.height="{layout.title_height}px">
@@ -28,7 +31,7 @@ pub view NodeBox(node: Node) {
     <div class="thumbnail">
       <Tiles picture={pictures.drafts.get(node.id)} label="What {node.name()} makes"/>
     </div>
-    <Sockets node={node}/>
+    <Sockets node={node} on.grab={on.grab(value)}/>
   </div>
 }
 
@@ -45,14 +48,19 @@ view SeamMark(node: Node) {
   }
 }
 
-view Sockets(node: Node) {
+view Sockets(node: Node, on.grab: Grip) {
   for index, socket in node.op.kind().sockets() key index {
     medium = node.takes(index) else continue
+    inlet = Inlet { node: node.id, socket: index }
     <div
       id="inlet-{node.id}-{index}"
       class="socket inlet {medium.name}"
       class.unwired={node.inputs[index] is none}
       style.top="{layout.inlet_top(node, index)}px"
+      class.willing={dragging.willing_inlets.has(inlet)}
+      on.pointerdown={on.grab(
+        if node.inputs[index] is some(from) { :wire_from(from, inlet) } else { :wire_to(inlet) }
+      )}
     >
       <span>{socket.label}</span>
     </div>
@@ -61,7 +69,9 @@ view Sockets(node: Node) {
     <div
       id="outlet-{node.id}"
       class="socket outlet {node.gives().name}"
+      class.willing={dragging.willing_outlets.has(node.id)}
       style.top="{layout.outlet_top}px"
+      on.pointerdown={on.grab(:wire_from(node.id, none))}
     ></div>
   }
 }
