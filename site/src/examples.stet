@@ -23,6 +23,9 @@ pub const examples: List<Recipe> = [
   bad_seam(),
 ]
 
+pub const blank: Recipe =
+  recipe("New texture", 1, [at(0, 0, 1, Op(:noise)), at(4, 0, final_id, :output)])
+
 fn cobblestones() -> Recipe {
   recipe("Cobblestones", 7, [
     at(0, 0, 1, :cells(Cells { style: :patches })),

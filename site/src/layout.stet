@@ -6,6 +6,9 @@ pub const title_height = 28
 pub const box_height = title_height + box_width
 const socket_spacing = 34
 
+// The room that's left round a new box.
+const clearance = 32
+
 // How near a wire has to be dropped to count as being on something.
 const reach = socket_spacing / 2
 
@@ -57,3 +60,29 @@ pub fn inlet_for(node: Node, at: Place, willing: [Inlet]) -> Inlet? {
 }
 
 fn distance(a: Place, b: Place) -> Int { max((a.x - b.x).abs(), (a.y - b.y).abs()) }
+
+// Moves a node to a nearby place where it covers no other, searching outward in square rings.
+pub fn moved_clear_of(others: [Node], node: Node) -> Node {
+  var ring = 0
+  loop {
+    for (x, y) in square_ring(ring) {
+      var moved = node
+      moved.move_by(x * clearance, y * clearance)
+      if not others.any(other => is_crowding(moved, other)) { return moved }
+    }
+
+    ring += 1
+  }
+}
+
+// The middles of the sides come first, since they're the nearest.
+fn square_ring(radius: Int) -> List<(Int, Int)> {
+  List
+    .filled_by(radius + 1, step => step)
+    .flat_map(step => [step, -step])
+    .flat_map(along => [(along, radius), (along, -radius), (radius, along), (-radius, along)])
+}
+
+fn is_crowding(a: Node, b: Node) -> Bool {
+  (a.x - b.x).abs() < box_width + clearance and (a.y - b.y).abs() < box_height + clearance
+}

@@ -66,6 +66,14 @@ pub fn Node.inlets(self) -> List<Inlet> {
   List.filled_by(@op.kind().sockets().size, socket => Inlet { node: @id, socket })
 }
 
+// This unwired node, with `giver` wired to the first socket that can take it.
+pub fn Node.fed_by(self, giver: Node) -> Node? {
+  var fed = Node { ..self, medium: giver.gives() }
+  inlet = try fed.inlets().first_where(it => fed.takes(it.socket) == giver.gives())
+  fed.inputs[inlet.socket] = giver.id
+  fed
+}
+
 pub fn Node.move_by(edit self, x: Int, y: Int) {
   @x = (@x + x).clamp(-board_limit, board_limit)
   @y = (@y + y).clamp(-board_limit, board_limit)

@@ -1,7 +1,7 @@
 // Which part of the board is in view.
 import page { Rect }
 import extra/gestures { Motion, Placement }
-import ../graph/node { board_limit }
+import ../graph/node { Node, board_limit }
 import ../layout { Place }
 import ./editor
 
@@ -41,6 +41,27 @@ pub fn follow(motion: Motion) {
 
 pub fn zoom(scale: F64) {
   follow(Motion { x: @frame.width / 2.0, y: @frame.height / 2.0, scale })
+}
+
+// Pans as little as it takes to show all of a box.
+pub fn bring_into_view(node: Node) {
+  (left, top) = in_frame(Place { x: node.x, y: node.y })
+  (right, bottom) = in_frame(Place { x: node.x + layout.box_width, y: node.y + layout.box_height })
+  (dx, dy) = (nudge(left, right, @frame.width), nudge(top, bottom, @frame.height))
+  if dx != 0.0 or dy != 0.0 { follow(Motion { x: 0.0, y: 0.0, dx, dy }) }
+}
+
+fn nudge(start: F64, end: F64, room: F64) -> F64 {
+  if start < 0.0 { margin - start } else if end > room { room - margin - end } else { 0.0 }
+}
+
+pub fn in_window(place: Place) -> (F64, F64) {
+  (x, y) = in_frame(place)
+  (@frame.x + x, @frame.y + y)
+}
+
+fn in_frame(place: Place) -> (F64, F64) {
+  (@placement.x + F64(place.x) * @placement.scale, @placement.y + F64(place.y) * @placement.scale)
 }
 
 // The place on the board that's drawn at a point of its frame.

@@ -2,6 +2,7 @@
 // that's interrupted leaves no trace.
 import ../graph/node { Id, Inlet, Node, final_id }
 import ../layout { Place }
+import ./adding
 import ./editor
 
 pub type Grip =
@@ -45,6 +46,7 @@ pub fn cancel() { @drag = none }
 
 pub fn finish() {
   ended = @drag.take() else return
+  if ended.grip is :box(id) { editor.select(id) }
   if not ended.has_moved { return }
   match ended.grip {
     :box(id) => editor.move_by(id, ended.at.x - ended.start.x, ended.at.y - ended.start.y)
@@ -63,6 +65,8 @@ fn drop_wire(from: Id, lifted: Inlet?, at: Place) {
     editor.connect(from, to, lifted: lifted)
   } else if lifted is some(inlet) {
     editor.disconnect(inlet)
+  } else {
+    adding.make_offer(at, from: from)
   }
 }
 

@@ -51,6 +51,19 @@ pub fn mend(id: Id) {
   select(id)
 }
 
+pub fn add(node: Node) -> Id? {
+  var added: Id? = none
+  change_graph(graph => added = graph.add(node))
+  added
+}
+
+pub fn remove_selected() {
+  node = @selected else return
+  if node.id == final_id { return }
+  change_graph(graph => graph.remove(node.id))
+  select(none)
+}
+
 pub fn move_by(id: Id, x: Int, y: Int) {
   var node = @recipe.graph.get(id) else return
   node.move_by(x, y)

@@ -1,8 +1,13 @@
-section { position: relative; height: 100%; min-width: 0; min-height: 0 }
+section {
+  position: relative;
+  display: grid;
+  grid-template: auto minmax(0, 1fr) / minmax(0, 1fr);
+  height: 100%;
+}
 
 #board {
-  position: absolute;
-  inset: 0;
+  position: relative;
+  outline: none;
   /* Unlike hidden, this keeps the browser from scrolling to a box that gets the focus. */
   overflow: clip;
   background-color: var(--sidebar);

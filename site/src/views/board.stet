@@ -4,11 +4,13 @@ import page
 import extra/gestures
 import ../graph/node { Node }
 import ../layout
+import ../state/adding
 import ../state/camera
 import ../state/dragging { Grip }
 import ../state/editor
 import ./icon_button { IconButton }
 import ./node_box { NodeBox }
+import ./palette { AddMenu, Palette }
 
 var pointers = gestures.Pointers.new()
 var is_panning = false
@@ -52,6 +54,7 @@ pub view Board() {
   (x, y, scale) = (camera.placement.x, camera.placement.y, camera.placement.scale)
 
   <section aria-label="Graph" on.keydown.escape={dragging.cancel()}>
+    <Palette/>
     <div
       id="board"
       style.background-position="{x}px {y}px"
@@ -63,6 +66,9 @@ pub view Board() {
       on.pointercancel={
         @pointers.cancel(event)
         dragging.cancel()
+      }
+      on.contextmenu.prevent={
+        if event.target_is_self { adding.make_offer(camera.place_at(event.x, event.y)) }
       }
       on.wheel.prevent={camera.follow(gestures.wheel(event))}
     >
@@ -76,6 +82,7 @@ pub view Board() {
     </div>
     <Legend/>
     <ZoomButtons/>
+    if adding.offer is some(offer) { <AddMenu offer={offer}/> }
   </section>
 }
 

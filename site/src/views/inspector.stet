@@ -1,5 +1,7 @@
 // The selected box's settings.
-import ../graph/node { Node, variations }
+import icons
+import ../graph/node { Id, Inlet, Node, final_id, variations }
+import ../state/adding
 import ../state/editor
 import ../texture/op { Op }
 import ../words
@@ -9,6 +11,7 @@ import ./filter_settings {
   BandsSettings, BlendSettings, BlurSettings, HealSettings, LevelsSettings, LightSettings,
   ThresholdSettings, TransformSettings, WarpSettings,
 }
+import ./icon_button { IconButton }
 import ./pattern_settings {
   BricksSettings, CellsSettings, DotsSettings, GradientSettings, NoiseSettings, StripesSettings,
   WeaveSettings,
@@ -17,12 +20,39 @@ import ./pattern_settings {
 pub view Inspector() {
   // A control's change or click comes when it's let go, which ends that step.
   <section aria-label="Settings" on.change={editor.settle()} on.click={editor.settle()}>
-    if editor.selected is some(node) { <Details key={node.id} node={node}/> }
+    if editor.selected is some(node) {
+      <Details key={node.id} node={node}/>
+    } else {
+      <Introduction/>
+    }
   </section>
 }
 
+view Introduction() {
+  <header><h2>"Make it your own"</h2></header>
+  <ul>
+    <li><strong>"Click a box"</strong>" to change its settings."</li>
+    <li>
+      <strong>"Drag between sockets"</strong>
+      " to wire two boxes. Round sockets carry gray masks, and diamonds carry color pictures."
+    </li>
+    <li><strong>"Drop a new wire on the board"</strong>" to add a box at its end."</li>
+    <li><strong>"Pull a wire out"</strong>" of the box that it feeds to remove it."</li>
+  </ul>
+}
+
 view Details(node: Node) {
-  <header><h2>{node.name()}</h2></header>
+  <header>
+    <h2>{node.name()}</h2>
+    if node.id != final_id {
+      <IconButton
+        label="Duplicate this box"
+        icon={icons.copy_plus}
+        on.click={adding.duplicate_selected()}
+      />
+      <IconButton label="Delete this box" icon={icons.trash_2} on.click={editor.remove_selected()}/>
+    }
+  </header>
   <p class="muted">{words.purpose(node.op.kind())}</p>
   <Settings node={node}/>
   if node.op.is_random() {
@@ -38,6 +68,31 @@ view Details(node: Node) {
       "{flaw} " <button class="link" on.click={editor.mend(node.id)}>"Mend this box"</button>
     </p>
   }
+  for index, socket in node.op.kind().sockets() key index {
+    <InputPicker
+      label={socket.label}
+      inlet={Inlet { node: node.id, socket: index }}
+      from={node.inputs[index]}
+    />
+  }
+}
+
+// Wires a socket without any dragging.
+view InputPicker(label: Str, inlet: Inlet, from: Id?) {
+  <label class="control">
+    <span>{label}</span>
+    <select
+      value={from}
+      on.change={
+        if value is some(id) { editor.connect(id, inlet) } else { editor.disconnect(inlet) }
+      }
+    >
+      <option value="">"Nothing"</option>
+      for giver in editor.recipe.graph.givers_for(inlet) {
+        <option value={giver.id}>{giver.name()}</option>
+      }
+    </select>
+  </label>
 }
 
 view Settings(node: Node) {

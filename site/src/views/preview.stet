@@ -47,7 +47,7 @@ pub view Preview() {
       } else {
         <div class="alert">
           <strong>"There's no tile yet."</strong>
-          <p>"Add a pattern, and drag a wire from its socket to the final tile."</p>
+          <p>"Drag a wire from the socket on the right of any box to the final tile."</p>
         </div>
       }
     </div>

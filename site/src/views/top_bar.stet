@@ -1,6 +1,6 @@
 import icons { Icon }
 import widgets/menus
-import ../examples { examples }
+import ../examples { blank, examples }
 import ../state/camera
 import ../state/editor
 import ./icon_button { IconButton }
@@ -30,7 +30,7 @@ pub view TopBar() {
 view Examples() {
   <menus.Menu>
     view label() { "Examples" <Icon name={icons.chevron_down}/> }
-    for example in examples key example.name {
+    for example in examples + [blank] key example.name {
       <menus.MenuItem
         on.click={
           editor.open(example)

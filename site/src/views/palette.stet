@@ -1,0 +1,75 @@
+// The two ways to add a box: a row of buttons, and a menu on the board.
+import icons { Icon }
+import widgets/menus
+import ../state/adding { Offer }
+import ../texture/kind { Kind }
+import ../words
+
+table Shelf | label: Str {
+  patterns  | "Patterns"
+  filters   | "Filters"
+  colors    | "Color and light"
+}
+
+table kinds_on(shelf: Shelf) -> List<Kind> {
+  :patterns => [:noise, :cells, :stripes, :bricks, :weave, :dots, :gradient]
+  :filters  => [:blend, :warp, :blur, :threshold, :levels, :bands, :transform, :heal]
+  :colors   => [:colorize, :light, :grayscale]
+}
+
+table icon_of(kind: Kind) -> icons.Drawing {
+  :noise     => icons.cloud
+  :cells     => icons.hexagon
+  :stripes   => icons.tally_4
+  :bricks    => icons.brick_wall
+  :weave     => icons.hash
+  :dots      => icons.grip
+  :gradient  => icons.triangle_right
+  :blur      => icons.droplet
+  :warp      => icons.wind
+  :transform => icons.rotate_cw_square
+  :heal      => icons.bandage
+  :threshold => icons.contrast
+  :levels    => icons.sliders_horizontal
+  :bands     => icons.rainbow
+  :colorize  => icons.palette
+  :blend     => icons.blend
+  :light     => icons.sun
+  :grayscale => icons.droplet_off
+  :output    => icons.grid_2x2
+}
+
+pub view Palette() {
+  <div class="shelves" role="group" aria-label="Add a box">
+    for shelf in Shelf.all {
+      <div class="shelf {shelf.name}" role="group" aria-label={shelf.label}>
+        for kind in kinds_on(shelf) {
+          <button
+            class="ghost"
+            aria-label="Add {kind.label}"
+            data-tip={words.purpose(kind)}
+            on.click={adding.add_in_view(kind)}
+          >
+            <Icon name={icon_of(kind)}/>{kind.label}
+          </button>
+        }
+      </div>
+    }
+  </div>
+}
+
+pub view AddMenu(offer: Offer) {
+  <menus.ContextMenu
+    anchor={offer.anchor}
+    popup_label="Add a box"
+    on.close={adding.withdraw_offer()}
+  >
+    for kind in Shelf.all.flat_map(kinds_on).filter(it => offer.suits(it)) {
+      <menus.MenuItem on.click={adding.accept_offer(kind)}>
+        <Icon name={icon_of(kind)}/>{kind.label}
+      </menus.MenuItem>
+    }
+  </menus.ContextMenu>
+}
+
+expect Kind.all.filter(kind => not Shelf.all.flat_map(kinds_on).has(kind)) == [:output]
