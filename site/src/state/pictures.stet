@@ -1,35 +1,70 @@
 // Keeps a picture of every box, as the recipe changes.
 import browser
 import worker
-import ../graph/node { Id }
-import ../painter
+import widgets/toasts
+import ../graph/node { Id, final_id }
+import ../painter { Picture }
 import ./editor
 
 const draft_side = 256
+const sharp_side = 512
 
 // A new stamp tells a canvas to show its image afresh.
 pub data Shown { stamp: Int, image: ImageData }
 
+// How much work the latest edit took.
+pub data Effort { redrawn: Size, boxes: Size }
+
 pub var drafts = Map<Id, Shown>()
+pub var effort: Effort? = none
+var sharp: Shown? = none
 var stamp = 0
 
+// The stamp of the draft that `sharp` is a larger version of.
+var sharpened: Int? = none
+live final_stamp = @drafts.get(final_id)?.stamp
+
+pub live final_tile = if @sharpened == @final_stamp { @sharp } else { @drafts.get(final_id) }
+
+// The recipe that the drafts show.
+var drafted = editor.recipe
+
 task keep_drafts {
-  var helper = await worker.keep(() => painter.new_painter()) else return
+  var helper = await worker.keep(() => painter.new_painter()) else return toasts.show(
+    "Nothing can be drawn, since part of the page didn't load. Try reloading it.",
+    kind: :error,
+    duration: 0s,
+  )
+
   loop {
     // Edits that come while the worker is busy are drawn together, the next time round.
     recipe = editor.recipe
     (nodes, seed) = (recipe.graph.nodes, recipe.seed)
-    for picture in await helper.run(
-      (edit it) => painter.repaint(edit it, nodes, seed, draft_side)
-    ) {
-      @drafts[picture.node] = shown(picture)
-    }
-
+    pictures = await helper.run((edit it) => painter.repaint(edit it, nodes, seed, draft_side))
+    for picture in pictures { @drafts[picture.node] = shown(picture) }
+    @drafts.retain((id, _) => recipe.graph.get(id) is not none)
+    @effort = Effort { redrawn: pictures.size, boxes: nodes.size }
+    @drafted = recipe
     await until editor.recipe != recipe
   }
 }
 
-fn shown(picture: painter.Picture) -> Shown {
+// When the edits pause, a second worker draws the final tile larger, without holding up the drafts.
+task keep_sharp {
+  var helper = await worker.keep(() => painter.new_painter()) else return
+  loop {
+    await until @sharpened != @final_stamp
+    wanted = @final_stamp
+    await sleep(250ms)
+    if wanted != @final_stamp { continue }
+    (nodes, seed) = (@drafted.graph.nodes, @drafted.seed)
+    picture = await helper.run((edit it) => painter.paint_final(edit it, nodes, seed, sharp_side))
+    @sharp = shown(picture)
+    @sharpened = wanted
+  }
+}
+
+fn shown(picture: Picture) -> Shown {
   @stamp += 1
   Shown { stamp: @stamp, image: ImageData(Uint8ClampedArray(picture.rgba), picture.side) }
 }

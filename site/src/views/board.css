@@ -56,3 +56,5 @@ section {
   border-radius: 8px;
   background: var(--card);
 }
+
+.effort { align-self: center; padding: 0 10px; color: var(--muted-foreground); font-size: 12px }

@@ -8,6 +8,7 @@ import ../state/adding
 import ../state/camera
 import ../state/dragging { Grip }
 import ../state/editor
+import ../state/pictures
 import ./icon_button { IconButton }
 import ./node_box { NodeBox }
 import ./palette { AddMenu, Palette }
@@ -112,6 +113,11 @@ view Legend() {
 
 view ZoomButtons() {
   <div class="zoom">
+    if pictures.effort is some(effort) {
+      <span class="effort">
+        "Redrew {effort.redrawn} of {effort.boxes.with_noun("box", "boxes")}"
+      </span>
+    }
     <IconButton label="Zoom out" icon={icons.minus} on.click={camera.zoom(0.8)}/>
     <IconButton label="Zoom in" icon={icons.plus} on.click={camera.zoom(1.25)}/>
     <IconButton label="Show the whole graph" icon={icons.scan} on.click={camera.fit()}/>

@@ -71,3 +71,19 @@ header { display: flex; align-items: center; justify-content: space-between; pad
 .socket.willing::before { box-shadow: 0 0 0 2px var(--sidebar), 0 0 0 4px white; scale: 1.15 }
 .socket.willing span { opacity: 1 }
 .wiring .socket:not(.willing)::before { filter: brightness(0.4) }
+
+/* A box glows for a moment whenever it's redrawn. */
+.flash {
+  position: absolute;
+  inset: 0;
+  border-radius: inherit;
+  box-shadow: 0 0 16px 3px #7cc4ff;
+  opacity: 0;
+  pointer-events: none;
+}
+
+@media (prefers-reduced-motion: no-preference) {
+  .flash { animation: fade 0.7s ease-out }
+}
+
+@keyframes fade { from { opacity: 0.6 } }

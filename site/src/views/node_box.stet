@@ -31,6 +31,7 @@ pub view NodeBox(node: Node, on.grab: Grip) {
     <div class="thumbnail">
       <Tiles picture={pictures.drafts.get(node.id)} label="What {node.name()} makes"/>
     </div>
+    if pictures.drafts.get(node.id) is some(draft) { <div key={draft.stamp} class="flash"></div> }
     <Sockets node={node} on.grab={on.grab(value)}/>
   </div>
 }

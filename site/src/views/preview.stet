@@ -6,9 +6,11 @@ import ../state/pictures
 import ../words
 import ./icon_button { IconButton }
 import ./tiles { Tiles }
+import ./wallpaper { Wallpaper }
 
 var repeats = 2
 var shows_edges = false
+var fills_window = false
 
 pub view Preview() {
   <section aria-label="Preview">
@@ -27,13 +29,13 @@ pub view Preview() {
         aria-pressed={@shows_edges}
         on.click={@shows_edges = not @shows_edges}
       />
+      <IconButton label="Fill the window" icon={icons.maximize_2} on.click={@fills_window = true}/>
     </header>
+    if @fills_window and pictures.final_tile is some(picture) {
+      <Wallpaper picture={picture} on.close={@fills_window = false}/>
+    }
     <div class="grid">
-      <Tiles
-        picture={pictures.drafts.get(final_id)}
-        label="The final tile, repeated"
-        repeats={@repeats}
-      />
+      <Tiles picture={pictures.final_tile} label="The final tile, repeated" repeats={@repeats}/>
       if @shows_edges { <Edges repeats={@repeats}/> }
     </div>
     <div class="verdict" role="status">

@@ -29,3 +29,16 @@ test "the grid has as many tiles as it says, and their edges can be marked" {
   tab.click("Mark the tiles' edges")
   expect tab.count(css(".edges path")) == 2
 }
+
+test "the tile fills the window at the size that's chosen" {
+  tab = open_example("Glazed tiles")
+  tab.click("Fill the window")
+  tab.type("Tile size", "400")
+  for x in [100.0, 500.0, 1300.0] {
+    color = tab.color_at(css("dialog canvas"), x, 500.0)
+    expect color.r > color.b + 40
+  }
+
+  tab.press("escape")
+  expect tab.count(css("dialog")) == 0
+}
