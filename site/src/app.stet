@@ -2,9 +2,11 @@ import site
 import extra/panes { Pane, Panes }
 import widgets/toasts
 import widgets/tooltips
+import ./state/files
 import ./views/board { Board }
 import ./views/inspector { Inspector }
 import ./views/preview { Preview }
+import ./views/save_dialog { SaveDialog }
 import ./views/top_bar { TopBar }
 
 const config = site.Config { base: "./", wasm: ["site/src/painter"] }
@@ -15,6 +17,7 @@ const layout = [
 ]
 
 var is_narrow = false
+var is_saving = false
 
 task follow_window {
   loop {
@@ -24,8 +27,8 @@ task follow_window {
 }
 
 view Page() {
-  <div class="studio dark">
-    <TopBar/>
+  <div class="studio dark" on.drop={for file in event.files { files.open_file(file) }}>
+    <TopBar on.save={@is_saving = true}/>
     <main>
       <Panes key={@is_narrow} panes={layout} is_stacked={@is_narrow}>
         view pane(index) {
@@ -33,6 +36,7 @@ view Page() {
         }
       </Panes>
     </main>
+    if @is_saving { <SaveDialog on.close={@is_saving = false}/> }
     <toasts.ToastList/>
     <tooltips.Tooltips/>
   </div>

@@ -68,7 +68,7 @@ pub fn Node.inlets(self) -> List<Inlet> {
 
 // This unwired node, with `giver` wired to the first socket that can take it.
 pub fn Node.fed_by(self, giver: Node) -> Node? {
-  var fed = Node { ..self, medium: giver.gives() }
+  var fed = Node { ..copy self, medium: giver.gives() }
   inlet = try fed.inlets().first_where(it => fed.takes(it.socket) == giver.gives())
   fed.inputs[inlet.socket] = giver.id
   fed

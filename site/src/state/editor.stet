@@ -1,7 +1,7 @@
 // The recipe that's being edited, and every way of changing it.
 import extra/undo
 import widgets/toasts
-import ../examples { examples }
+import ../examples { blank, examples }
 import ../graph/graph { Graph, Refusal }
 import ../graph/node { Id, Inlet, Node, RecipeSeed, final_id, largest_seed }
 import ../graph/recipe { Recipe }
@@ -18,6 +18,7 @@ var tuning: Id? = none
 pub live selected = @recipe.graph.get(try @selected_id)
 pub live culprits = seams.culprits(@recipe.graph)
 pub live has_final_tile = @recipe.graph.get(final_id)?.inputs[0] is not none
+pub live is_own_work = not examples.has(@recipe) and @recipe != blank
 pub live can_undo = @history.can_undo()
 pub live can_redo = @history.can_redo()
 
@@ -27,6 +28,8 @@ pub fn open(other: Recipe) {
   commit(other)
   select(none)
 }
+
+pub fn rename(name: Str) { commit(Recipe { ..@recipe, name }) }
 
 pub fn set_seed(seed: RecipeSeed) { commit(Recipe { ..@recipe, seed }) }
 

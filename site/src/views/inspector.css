@@ -1,4 +1,4 @@
-section {
+.rows {
   display: grid;
   gap: 6px;
   padding: 10px 16px 20px;

@@ -18,13 +18,15 @@ import ./pattern_settings {
 }
 
 pub view Inspector() {
-  // A control's change or click comes when it's let go, which ends that step.
-  <section aria-label="Settings" on.change={editor.settle()} on.click={editor.settle()}>
-    if editor.selected is some(node) {
-      <Details key={node.id} node={node}/>
-    } else {
-      <Introduction/>
-    }
+  <section aria-label="Settings">
+    // A control's change or click comes when it's let go, which ends that step.
+    <div class="rows" role="presentation" on.change={editor.settle()} on.click={editor.settle()}>
+      if editor.selected is some(node) {
+        <Details key={node.id} node={node}/>
+      } else {
+        <Introduction/>
+      }
+    </div>
   </section>
 }
 

@@ -21,3 +21,4 @@ h1 :global(svg) { color: var(--color-wire) }
 .group { display: flex; align-items: center; gap: 2px }
 .seed { display: flex; align-items: center; gap: 8px; color: var(--muted-foreground) }
 .seed input { width: 5.25rem }
+.files { display: flex; gap: 8px; margin-left: auto }

@@ -1,11 +1,12 @@
 import icons { Icon }
+import uploads
 import widgets/menus
 import ../examples { blank, examples }
-import ../state/camera
 import ../state/editor
+import ../state/files
 import ./icon_button { IconButton }
 
-pub view TopBar() {
+pub view TopBar(on.save) {
   <header>
     <h1><Icon name={icons.grid_2x2}/><span>"Tiling Texture Nodes"</span></h1>
     <Examples/>
@@ -24,6 +25,12 @@ pub view TopBar() {
       />
     </div>
     <Seed/>
+    <div class="files">
+      <uploads.FileButton accept=".png,.json" multiple={false} on.files={for file in value { files.open_file(file) }}>
+        <Icon name={icons.folder_open}/>"Open"
+      </uploads.FileButton>
+      <button class="primary" on.click={on.save()}><Icon name={icons.download}/>"Save"</button>
+    </div>
   </header>
 }
 
@@ -32,10 +39,7 @@ view Examples() {
     view label() { "Examples" <Icon name={icons.chevron_down}/> }
     for example in examples + [blank] key example.name {
       <menus.MenuItem
-        on.click={
-          editor.open(example)
-          camera.fit()
-        }
+        on.click={files.open(example)}
       >
         {example.name}
       </menus.MenuItem>

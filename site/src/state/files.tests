@@ -1,0 +1,50 @@
+import test_tabs { css, wait }
+import ../examples { examples }
+import ../steps { enter, open_example, open_page, thumbnail }
+
+with test_tabs
+
+test "a saved tile opens again as the same graph, with the same pixels" {
+  tab = open_example("Walnut")
+  enter(tab, "Seed", "345")
+  before = thumbnail(tab, 0)
+  tab.click("Save")
+  tab.type("Name", "My desk")
+  tab.type("Size", "256 × 256 pixels")
+  tab.click("Save PNG")
+  wait(2s)
+  [saved] = tab.downloads() else panic("one file should be saved")
+  expect saved.name == "my-desk-256.png" and saved.body.be32(16) == 256
+
+  tab.click("Examples")
+  tab.click("New texture")
+  tab.add_file(saved.name, "image/png", saved.body)
+  tab.drop_files(css("#board"), [saved.name])
+  wait(1s)
+  expect tab.value("Seed") == "345" and tab.count(css(".box")) == 6
+  expect thumbnail(tab, 0) == before
+}
+
+test "a recipe can be saved alone, and a seam is mentioned first" {
+  tab = open_example("Dunes with a seam")
+  tab.click("Save")
+  expect tab.is_visible("This tile may show a seam, because of Stripes 1.")
+  tab.click("Recipe only")
+  [saved] = tab.downloads() else panic("one file should be saved")
+  expect saved.name == "dunes-with-a-seam.json"
+  expect recipe.from_file(saved.body) == examples.last()
+}
+
+test "a file with no recipe is refused, and the work stays" {
+  tab = open_page()
+  tab.add_file("list.json", "application/json", "[1, 2]")
+  tab.add_file("photo.png", "image/png", png.assemble(1, [], ""))
+  for name in ["list.json", "photo.png"] {
+    tab.drop_files(css("#board"), [name])
+    wait(200ms)
+  }
+
+  expect tab.is_visible("list.json isn't a recipe that this page can read.")
+  expect tab.is_visible("photo.png has no recipe in it that this page can read.")
+  expect tab.count(css(".box")) == 11 and tab.is_disabled("Undo")
+}

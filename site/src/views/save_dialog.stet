@@ -1,0 +1,55 @@
+import widgets/dialog
+import widgets/toasts
+import ../graph/node { final_id }
+import ../state/editor
+import ../state/files
+import ../state/pictures
+import ../texture/plane { Side }
+import ./tiles { Tiles }
+
+const sides: [Side] = [256, 512, 1024, 2048]
+
+var side: Side = 1024
+
+pub view SaveDialog(on.close) {
+  var name = editor.recipe.name
+
+  // Closing the dialog stops this.
+  action save() {
+    skip if running
+
+    editor.rename(@name)
+    if await files.save_tile(editor.recipe, @side) {
+      await on.close()
+    } else {
+      toasts.show("The tile couldn't be drawn. Try reloading the page.", kind: :error)
+    }
+  }
+
+  <dialog.Dialog aria-label="Save the tile" on.close={on.close()}>
+    <form on.submit={save()}>
+      <h2>"Save the tile"</h2>
+      <div class="choices">
+        <div class="tile"><Tiles picture={pictures.final_tile} label="The final tile"/></div>
+        <label>"Name" <input value={edit @name}/></label>
+        <label>
+          "Size"
+          <select value={edit @side}>
+            for choice in sides { <option value={choice}>"{choice} × {choice} pixels"</option> }
+          </select>
+        </label>
+      </div>
+      if editor.culprits.get(final_id) is some(culprit) {
+        <p class="alert danger">"This tile may show a seam, because of {culprit.name()}."</p>
+      } else if not editor.has_final_tile {
+        <p class="alert warning">"Nothing is wired to the final tile, so it's plain gray."</p>
+      }
+      <p class="muted">"The recipe is saved inside the picture. Open the picture here to go on editing it."</p>
+      <footer>
+        <button type="button" class="ghost" on.click={on.close()}>"Cancel"</button>
+        <button type="button" on.click={editor.rename(@name); files.save_recipe(editor.recipe); on.close()}>"Recipe only"</button>
+        <button class="primary" aria-busy={save.running}>if save.running { "Drawing…" } else { "Save PNG" }</button>
+      </footer>
+    </form>
+  </dialog.Dialog>
+}
