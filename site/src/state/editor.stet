@@ -1,4 +1,5 @@
 // The recipe that's being edited, and every way of changing it.
+import storage
 import extra/undo
 import widgets/toasts
 import ../examples { blank, examples }
@@ -8,7 +9,9 @@ import ../graph/recipe { Recipe }
 import ../graph/seams
 import ../words
 
-pub var recipe = examples[0]
+live kept = storage.slot("recipe", examples[0], on.outside_change: follow_other_tab())
+
+pub var recipe = @kept.value
 var history = undo.History<Recipe>.new()
 var selected_id: Id? = none
 
@@ -85,11 +88,13 @@ pub fn disconnect(inlet: Inlet) { change_graph(graph => graph.disconnect(inlet))
 
 pub fn step_back() {
   @history.undo(edit @recipe)
+  @kept.set(@recipe)
   settle()
 }
 
 pub fn step_forward() {
   @history.redo(edit @recipe)
+  @kept.set(@recipe)
   settle()
 }
 
@@ -105,4 +110,12 @@ fn commit(next: Recipe, joins_last_step: Bool = false) {
   if next == @recipe { return }
   if not joins_last_step { @history.record(@recipe) }
   @recipe = next
+  @kept.set(next)
+}
+
+// The history is cleared, or Undo here would erase the work that was done there.
+fn follow_other_tab() {
+  @recipe = @kept.found else return
+  @history.clear()
+  settle()
 }
