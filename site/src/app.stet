@@ -2,8 +2,10 @@ import site
 import extra/panes { Pane, Panes }
 import widgets/toasts
 import widgets/tooltips
+import ./state/commands
 import ./state/files
 import ./views/board { Board }
+import ./views/help_dialog { HelpDialog }
 import ./views/inspector { Inspector }
 import ./views/preview { Preview }
 import ./views/save_dialog { SaveDialog }
@@ -17,7 +19,6 @@ const layout = [
 ]
 
 var is_narrow = false
-var is_saving = false
 
 task follow_window {
   loop {
@@ -27,8 +28,12 @@ task follow_window {
 }
 
 view Page() {
-  <div class="studio dark" on.drop={for file in event.files { files.open_file(file) }}>
-    <TopBar on.save={@is_saving = true}/>
+  <div
+    class="studio dark"
+    on.keydown={commands.hear(event)}
+    on.drop={for file in event.files { files.open_file(file) }}
+  >
+    <TopBar/>
     <main>
       <Panes key={@is_narrow} panes={layout} is_stacked={@is_narrow}>
         view pane(index) {
@@ -36,7 +41,11 @@ view Page() {
         }
       </Panes>
     </main>
-    if @is_saving { <SaveDialog on.close={@is_saving = false}/> }
+    match commands.open_dialog {
+      some(:save) => <SaveDialog on.close={commands.close_dialog()}/>
+      some(:help) => <HelpDialog on.close={commands.close_dialog()}/>
+      none => {}
+    }
     <toasts.ToastList/>
     <tooltips.Tooltips/>
   </div>

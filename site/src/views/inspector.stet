@@ -18,7 +18,7 @@ import ./pattern_settings {
 }
 
 pub view Inspector() {
-  <section aria-label="Settings">
+  <section id="settings" tabindex="-1" aria-label="Settings">
     // A control's change or click comes when it's let go, which ends that step.
     <div class="rows" role="presentation" on.change={editor.settle()} on.click={editor.settle()}>
       if editor.selected is some(node) {

@@ -2,10 +2,13 @@
 import icons { Icon }
 import ../graph/node { Inlet, Node, final_id }
 import ../layout
+import ../state/camera
 import ../state/dragging { Grip }
 import ../state/editor
 import ../state/pictures
 import ./tiles { Tiles }
+
+const arrow_step = 24
 
 pub view NodeBox(node: Node, on.grab: Grip) {
   <div
@@ -22,7 +25,8 @@ pub view NodeBox(node: Node, on.grab: Grip) {
     aria-current={editor.selected?.id == node.id}
     tabindex="0"
     on.pointerdown={on.grab(:box(node.id))}
-    on.focus={editor.select(node.id)}
+    on.focus={take_focus(node)}
+    on.keydown={hear(node, event)}
   >
     <header style.height="{layout.title_height}px">
       <span class="name">{node.name()}</span>
@@ -34,6 +38,24 @@ pub view NodeBox(node: Node, on.grab: Grip) {
     if pictures.drafts.get(node.id) is some(draft) { <div key={draft.stamp} class="flash"></div> }
     <Sockets node={node} on.grab={on.grab(value)}/>
   </div>
+}
+
+fn take_focus(node: Node) {
+  editor.select(node.id)
+  if not dragging.is_holding { camera.bring_into_view(node) }
+}
+
+fn hear(node: Node, event: KeyEvent) {
+  match event.key {
+    "ArrowLeft" => editor.move_by(node.id, -arrow_step, 0)
+    "ArrowRight" => editor.move_by(node.id, arrow_step, 0)
+    "ArrowUp" => editor.move_by(node.id, 0, -arrow_step)
+    "ArrowDown" => editor.move_by(node.id, 0, arrow_step)
+    "Enter" => Window.focus("settings")
+    else => return
+  }
+
+  event.prevent_default()
 }
 
 view SeamMark(node: Node) {

@@ -22,3 +22,10 @@ h1 :global(svg) { color: var(--color-wire) }
 .seed { display: flex; align-items: center; gap: 8px; color: var(--muted-foreground) }
 .seed input { width: 5.25rem }
 .files { display: flex; gap: 8px; margin-left: auto }
+
+/* On a phone, the title shares the first row with Open and Save. */
+@media (max-width: 760px) {
+  header { justify-content: space-between; gap: 6px; padding-inline: 10px }
+  h1 { order: -2; margin: 0; font-size: 14px }
+  .files { order: -1; gap: 6px }
+}

@@ -2,11 +2,12 @@ import icons { Icon }
 import uploads
 import widgets/menus
 import ../examples { blank, examples }
+import ../state/commands
 import ../state/editor
 import ../state/files
 import ./icon_button { IconButton }
 
-pub view TopBar(on.save) {
+pub view TopBar() {
   <header>
     <h1><Icon name={icons.grid_2x2}/><span>"Tiling Texture Nodes"</span></h1>
     <Examples/>
@@ -15,21 +16,22 @@ pub view TopBar(on.save) {
         label="Undo"
         icon={icons.undo_2}
         disabled={not editor.can_undo}
-        on.click={editor.step_back()}
+        on.click={commands.run(:undo)}
       />
       <IconButton
         label="Redo"
         icon={icons.redo_2}
         disabled={not editor.can_redo}
-        on.click={editor.step_forward()}
+        on.click={commands.run(:redo)}
       />
     </div>
     <Seed/>
     <div class="files">
+      <span class="wide-only"><IconButton label="Keys and gestures" icon={icons.keyboard} on.click={commands.run(:help)}/></span>
       <uploads.FileButton accept=".png,.json" multiple={false} on.files={for file in value { files.open_file(file) }}>
         <Icon name={icons.folder_open}/>"Open"
       </uploads.FileButton>
-      <button class="primary" on.click={on.save()}><Icon name={icons.download}/>"Save"</button>
+      <button class="primary" on.click={commands.run(:save)}><Icon name={icons.download}/>"Save"</button>
     </div>
   </header>
 }

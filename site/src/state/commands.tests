@@ -1,0 +1,42 @@
+import test_tabs { css, role }
+import ../steps { open_example, pull, select }
+
+with test_tabs
+
+test "keys duplicate, move and delete a box, and undo that" {
+  tab = open_example("Walnut")
+  select(tab, 1)
+  tab.press("d")
+  before = tab.bounding_box(css("#box-6"))
+  tab.press("down")
+  expect tab.bounding_box(css("#box-6")).y > before.y
+  tab.press("backspace")
+  expect tab.count(css(".box")) == 6
+  tab.press("ctrl+z")
+  expect tab.count(css(".box")) == 7
+}
+
+test "Delete spares the final tile, and a box whose number is being typed" {
+  tab = open_example("Walnut")
+  select(tab, 0)
+  tab.press("delete")
+  select(tab, 1)
+  tab.press_in("Rows, exactly", "delete")
+  expect tab.count(css(".box")) == 6
+}
+
+test "Enter goes from a box to its settings" {
+  tab = open_example("Walnut")
+  select(tab, 1)
+  tab.press("enter")
+  tab.press("tab")
+  expect tab.is_focused(role(:button, "Duplicate this box"))
+}
+
+test "deleting a box while its wire is held drops the wire" {
+  tab = open_example("Walnut")
+  pull(tab, "#outlet-3", "#board")
+  tab.press("delete")
+  tab.pointer_up()
+  expect tab.count(css(".box")) == 5 and tab.count(css(".loose, [role=menu]")) == 0
+}
