@@ -16,6 +16,11 @@ pub data Cells is Json {
 // A site's square, and where the site is when seen from the point that's being shaded.
 data Site { column: Int, row: Int, x: Int, y: Int }
 
+// The two nearest sites are always within two squares. Trying the closer squares first lets most of
+// the others be skipped.
+const squares: List<(Int, Int)> =
+  List.filled_by(25, i => (i % 5 - 2, i / 5 - 2)).sorted_by(((x, y)) => x * x + y * y)
+
 pub fn Cells.level(self, seed: Seed, point: Point) -> Level {
   @level_at(seed, locate(point.x, @columns), locate(point.y, @rows))
 }
@@ -23,12 +28,14 @@ pub fn Cells.level(self, seed: Seed, point: Point) -> Level {
 fn Cells.level_at(self, seed: Seed, across: Spot, down: Spot) -> Level {
   var nearest = Site { column: 0, row: 0, x: 4 * one, y: 0 }
   var second = nearest
-  for square in 0..9 {
-    site = @site(seed, across, down, square % 3 - 1, square / 3 - 1)
-    if site.is_nearer_than(nearest) {
+  for (step_x, step_y) in squares {
+    (gap_x, gap_y) = (gap(across, step_x), gap(down, step_y))
+    if gap_x * gap_x + gap_y * gap_y >= second.squared_distance() { continue }
+    site = @site(seed, across, down, step_x, step_y)
+    if site.squared_distance() < nearest.squared_distance() {
       second = nearest
       nearest = site
-    } else if site.is_nearer_than(second) {
+    } else if site.squared_distance() < second.squared_distance() {
       second = site
     }
   }
@@ -53,8 +60,11 @@ fn Cells.site(self, seed: Seed, across: Spot, down: Spot, step_x: Int, step_y: I
 
 fn Cells.jittered(self, chance: Level) -> Int { half + (chance - half) * @jitter / 100 }
 
-fn Site.is_nearer_than(self, other: Site) -> Bool {
-  @x * @x + @y * @y < other.x * other.x + other.y * other.y
+fn Site.squared_distance(self) -> Int { @x * @x + @y * @y }
+
+// How far it is to the near side of the square that's `step` squares away.
+fn gap(spot: Spot, step: Int) -> Int {
+  max(max(step * one - spot.part, spot.part - (step + 1) * one), 0)
 }
 
 pub proof fn repeats(cells: Cells, seed: Seed, a: Point, b: Point) {

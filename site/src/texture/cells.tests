@@ -15,3 +15,13 @@ test "a patch has one shade, which its neighbor doesn't share" {
   expect level_in_squares(:patches, 10) == level_in_squares(:patches, half - 10)
   expect level_in_squares(:patches, half - 10) != level_in_squares(:patches, half + 10)
 }
+
+// The second nearest site can be two squares away. If it's missed, the grid's lines show.
+test "borders don't jump at the tile's edge" {
+  cells = Cells { jitter: 100 }
+  seed = each(1..=8)
+  for y in 0..one by 64 {
+    jump = cells.level(seed, Point { x: one - 1, y }) - cells.level(seed, Point { x: 0, y })
+    expect jump.abs() < one / 100
+  }
+}
