@@ -4,6 +4,7 @@
 @palette { color: #f2b544; gray: neutral }
 
 :root {
+  color-scheme: dark;
   --font-size: 14px;
   --spacing: 3.5px;
   --gray-wire: #a9adb5;
@@ -23,3 +24,6 @@
 .control > span { color: var(--muted-foreground); font-weight: normal }
 .control input[type="range"] { width: 100%; min-width: 0 }
 .control input:not([type]) { width: 100%; min-height: 26px; padding: 0 6px; text-align: right }
+
+/* Notices appear over the board, and leave the settings clear. */
+.toasts { --toasts-inset: auto auto 3rem 1rem }

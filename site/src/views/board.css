@@ -1,4 +1,5 @@
 section {
+  container-type: inline-size;
   position: relative;
   display: grid;
   grid-template: auto minmax(0, 1fr) / minmax(0, 1fr);
@@ -27,7 +28,7 @@ section {
 
 .wire { fill: none; stroke: var(--wire); stroke-width: 2; stroke-linecap: round }
 .wire.color { stroke-width: 3.5 }
-.wire.seamed { stroke-dasharray: 6 6 }
+.wire.seamed { stroke-dasharray: 5 8 }
 
 .legend {
   position: absolute;
@@ -58,3 +59,7 @@ section {
 }
 
 .effort { align-self: center; padding: 0 10px; color: var(--muted-foreground); font-size: 12px }
+
+@container (max-width: 640px) {
+  .legend, .effort { display: none }
+}

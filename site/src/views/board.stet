@@ -104,7 +104,7 @@ view Wires(nodes: [Node]) {
 }
 
 view Legend() {
-  <ul class="legend wide-only" aria-label="What the wires carry">
+  <ul class="legend" aria-label="What the wires carry">
     <li class="gray">"Gray mask"</li>
     <li class="color">"Color picture"</li>
     <li class="seamed">"Has a seam"</li>

@@ -1,8 +1,9 @@
+section { overflow-y: auto; border-top: 1px solid var(--border); outline: none }
+
 .rows {
   display: grid;
   gap: 6px;
   padding: 10px 16px 20px;
-  border-top: 1px solid var(--border);
 }
 
 header { display: flex; align-items: center; min-height: 30px }

@@ -9,7 +9,7 @@ h2 { flex: 1; margin: 0; font-size: 0.95rem }
 
 .grid {
   position: relative;
-  width: min(100%, 42dvh);
+  width: clamp(140px, 100dvh - 490px, 100%);
   aspect-ratio: 1;
   justify-self: center;
   overflow: hidden;
@@ -36,3 +36,10 @@ h2 { flex: 1; margin: 0; font-size: 0.95rem }
 }
 
 .alert p { grid-column: span 2; align-self: start; color: var(--foreground) }
+
+@media (max-width: 760px) {
+  section { grid-template-columns: 132px minmax(0, 1fr); gap: 6px 10px; padding: 6px 16px 10px }
+  header { grid-column: span 2 }
+  .grid { width: 100% }
+  .alert { grid-template-rows: auto 1fr; min-height: 132px; font-size: 12px }
+}
