@@ -40,3 +40,23 @@ test "deleting a box while its wire is held drops the wire" {
   tab.pointer_up()
   expect tab.count(css(".box")) == 5 and tab.count(css(".loose, [role=menu]")) == 0
 }
+
+test "a letter that picks from a menu or a list isn't taken as a shortcut" {
+  tab = open_example("Walnut")
+  select(tab, 2)
+  tab.press_in("Mask", "d")
+  expect tab.count(css(".box")) == 6
+  tab.click("Examples")
+  tab.press("d")
+  tab.press("r")
+  expect tab.count(css(".box")) == 6 and tab.value("Seed") == "12"
+}
+
+test "undo works while a slider has the focus" {
+  tab = open_example("Walnut")
+  select(tab, 2)
+  tab.press_in("Count", "right")
+  expect tab.value("Count") == "21"
+  tab.press("ctrl+z")
+  expect tab.value("Count") == "20"
+}

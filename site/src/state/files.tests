@@ -48,3 +48,29 @@ test "a file with no recipe is refused, and the work stays" {
   expect tab.is_visible("photo.png has no recipe in it that this page can read.")
   expect tab.count(css(".box")) == 11 and tab.is_disabled("Undo")
 }
+
+test "a save that's pressed twice makes one file, and one that's canceled makes none" {
+  tab = open_example("New texture")
+  for second_press in ["escape", "enter"] {
+    tab.click("Save")
+    tab.type("Size", "256 × 256 pixels")
+    tab.press_in("Name", "enter")
+    expect tab.is_visible("Drawing…")
+    tab.press(second_press)
+    wait(2s)
+  }
+
+  expect tab.downloads().size == 1 and tab.count(css("dialog")) == 0
+}
+
+test "the Open button takes a recipe, and takes the same one again" {
+  tab = open_page()
+  tab.add_file("walnut.json", "application/json", examples[1].to_json())
+  for _ in 0..2 {
+    enter(tab, "Seed", "500")
+    tab.click("Open")
+    tab.type(css("input[type=file]"), "walnut.json")
+    wait(1s)
+    expect tab.value("Seed") == "12"
+  }
+}

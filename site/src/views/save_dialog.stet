@@ -14,7 +14,6 @@ var side: Side = 1024
 pub view SaveDialog(on.close) {
   var name = editor.recipe.name
 
-  // Closing the dialog stops this.
   action save() {
     skip if running
 
@@ -26,7 +25,12 @@ pub view SaveDialog(on.close) {
     }
   }
 
-  <dialog.Dialog aria-label="Save the tile" on.close={on.close()}>
+  fn cancel() {
+    save.stop()
+    on.close()
+  }
+
+  <dialog.Dialog aria-label="Save the tile" on.close={cancel()}>
     <form on.submit={save()}>
       <h2>"Save the tile"</h2>
       <div class="choices">
@@ -46,8 +50,8 @@ pub view SaveDialog(on.close) {
       }
       <p class="muted">"The recipe is saved inside the picture. Open the picture here to go on editing it."</p>
       <footer>
-        <button type="button" class="ghost" on.click={on.close()}>"Cancel"</button>
-        <button type="button" on.click={editor.rename(@name); files.save_recipe(editor.recipe); on.close()}>"Recipe only"</button>
+        <button type="button" class="ghost" on.click={cancel()}>"Cancel"</button>
+        <button type="button" disabled={save.running} on.click={editor.rename(@name); files.save_recipe(editor.recipe); on.close()}>"Recipe only"</button>
         <button class="primary" aria-busy={save.running}>if save.running { "Drawing…" } else { "Save PNG" }</button>
       </footer>
     </form>
