@@ -34,7 +34,7 @@ fn is_well_wired(nodes: [Node], at: Size) -> Bool {
 fn fits(nodes: [Node], at: Size, input: Id?, wanted: Medium?) -> Bool {
   id = input else return true
   from = position(nodes, id) else return false
-  from < at and wanted == nodes[from].gives()
+  from < at and id != final_id and wanted == nodes[from].gives()
 }
 
 // Every wire comes from an earlier node, so none dangles and there's no loop. It also carries just
@@ -149,9 +149,9 @@ pub fn Graph.accepts(self, from: Id, to: Inlet, lifted: Inlet? = none) -> Bool {
   true
 }
 
-// The nodes that could be wired to a socket. The final tile has no outlet.
+// The nodes that could be wired to a socket.
 pub fn Graph.givers_for(self, to: Inlet) -> List<Node> {
-  @nodes.filter(node => node.id != final_id and @accepts(node.id, to))
+  @nodes.filter(node => @accepts(node.id, to))
 }
 
 fn Graph.rewired(self, from: Id?, to: Inlet) -> List<Node> {

@@ -11,7 +11,9 @@ pub Recipe is Json { is_saved = true }
 pub fn Recipe.to_json(self) -> Text { json.encode(self) }
 
 // Reads a recipe by itself, or from inside a tile that was saved with one.
-pub fn from_file(file: [u8]) -> Recipe? { json.try_decode<Recipe>(try (png.note_in(file) else file).utf8()) }
+pub fn from_file(file: [u8]) -> Recipe? {
+  json.try_decode<Recipe>(try (png.note_in(file) else file).utf8())
+}
 
 // The name, without the marks that a file's name can't have.
 pub fn Recipe.file_stem(self) -> Text {
