@@ -13,7 +13,9 @@ pub fn scanlines(side: Size, rgba: [u8]) -> List<u8> {
     lines.push(1)
     for column in 0..side {
       pixel = 4 * (row * side + column)
-      for at in pixel..pixel + 3 { lines.push(if column == 0 { rgba[at] } else { rgba[at] -% rgba[at - 4] }) }
+      for at in pixel..pixel + 3 {
+        lines.push(if column == 0 { rgba[at] } else { rgba[at] -% rgba[at - 4] })
+      }
     }
   }
 
@@ -52,7 +54,10 @@ pub fn note_in(file: [u8]) -> [u8]? {
   while rest.be32(0) is some(length) {
     size = Int(length)
     if size > rest.size - 12 { return none }
-    if rest[4..8] == "iTXt" and rest[8..8 + size].strip_prefix(note_heading) is some(note) { return note }
+    if rest[4..8] == "iTXt" and rest[8..8 + size].strip_prefix(note_heading) is some(note) {
+      return note
+    }
+
     rest = rest[12 + size..]
   }
 

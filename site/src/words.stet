@@ -46,7 +46,7 @@ pub fn flaw(node: Node) -> Text? {
     else => panic("no other kind of node leaves a seam")
   }
 
-  "{cause}, so its {edges(seams)} don't meet."
+  "{cause}, so its {edges(seams)} may not meet."
 }
 
 table edges(seams: Seams) -> Str {

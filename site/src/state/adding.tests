@@ -8,7 +8,7 @@ test "a texture is built from nothing, spoiled by a gradient, and healed" {
   expect verdict(tab) == "There's no tile yet."
   tab.click("Add Gradient")
   drag(tab, "#outlet-2", "#box-0")
-  expect verdict(tab) == "The seam starts at Gradient 2."
+  expect verdict(tab) == "Gradient 2 breaks the guarantee."
   expect (thumbnail(tab, 0, across: 0.8).r - 204).abs() <= 2
 
   tab.click("Add Heal edges")

@@ -107,7 +107,7 @@ view Legend() {
   <ul class="legend" aria-label="What the wires carry">
     <li class="gray">"Gray mask"</li>
     <li class="color">"Color picture"</li>
-    <li class="seamed">"Has a seam"</li>
+    <li class="seamed">"May have a seam"</li>
   </ul>
 }
 

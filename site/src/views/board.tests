@@ -8,7 +8,8 @@ test "every box shows its own picture, and says whether that repeats" {
   expect tab.texts(css(".box .name"))
     == ["Final tile", "Stripes 1", "Noise 2", "Warp 3", "Colorize 4", "Light 5"]
   marks = [1, 2, 5].map(id => tab.attribute(css("#box-{id} .mark"), "aria-label") else "")
-  expect marks == ["Seam from Stripes 1", "Repeats cleanly", "Seam from Stripes 1"]
+  expect marks
+    == ["May have a seam from Stripes 1", "Repeats cleanly", "May have a seam from Stripes 1"]
 
   (mask, sand) = (thumbnail(tab, 3), thumbnail(tab, 4))
   expect mask.r == mask.b and mask.a == 255

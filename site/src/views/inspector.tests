@@ -7,7 +7,7 @@ test "a setting that spoils the repeat is named at once, and undoing it brings t
   tab = open_example("Old wall")
   select(tab, 3)
   enter(tab, "Rows, exactly", "7")
-  expect verdict(tab) == "The seam starts at Bricks 3."
+  expect verdict(tab) == "Bricks 3 breaks the guarantee."
   expect tab.has_text(css(".flaw"), "It staggers an odd number of rows (7), so its top and bottom")
   tab.click("Undo")
   expect verdict(tab) == guaranteed and tab.value("Rows") == "8"

@@ -60,7 +60,7 @@ fn hear(node: Node, event: KeyEvent) {
 
 view SeamMark(node: Node) {
   if editor.culprits.get(node.id) is some(culprit) {
-    label = "Seam from {culprit.name()}"
+    label = "May have a seam from {culprit.name()}"
     <span class="mark seamed" role="img" aria-label={label} data-tip={label}>
       <Icon name={icons.triangle_alert}/>
     </span>

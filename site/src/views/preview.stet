@@ -66,7 +66,7 @@ view Edges(repeats: Int) {
 
 view Blame(culprit: Node) {
   <div class="alert danger">
-    <strong>"The seam starts at {culprit.name()}."</strong>
+    <strong>"{culprit.name()} breaks the guarantee."</strong>
     <button class="small" on.click={editor.mend(culprit.id)}>"Mend it"</button>
     <p>{words.flaw(culprit) else ""}</p>
   </div>

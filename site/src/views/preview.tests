@@ -7,9 +7,9 @@ test "the page opens on a tile that's guaranteed" { expect verdict(open_page()) 
 
 test "a tile with a seam has its first culprit named, and not the boxes that pass the seam on" {
   tab = open_example("Dunes with a seam")
-  expect verdict(tab) == "The seam starts at Stripes 1."
+  expect verdict(tab) == "Stripes 1 breaks the guarantee."
   expect tab.texts(css(".verdict p"))
-    == ["It ends partway through a stripe, so its left and right edges don't meet."]
+    == ["It ends partway through a stripe, so its left and right edges may not meet."]
   tab.click("Mend it")
   expect verdict(tab) == guaranteed and tab.value("Across, exactly") == "2"
 }

@@ -39,7 +39,9 @@ pub view SaveDialog(on.close) {
         <label>
           "Size"
           <select value={edit @side}>
-            for choice in sides { <option value={choice}>"{choice} × {choice} pixels"</option> }
+            for choice in sides {
+              <option value={choice}>"{choice} × {choice} pixels"</option>
+            }
           </select>
         </label>
       </div>
@@ -48,11 +50,25 @@ pub view SaveDialog(on.close) {
       } else if not editor.has_final_tile {
         <p class="alert warning">"Nothing is wired to the final tile, so it's plain gray."</p>
       }
-      <p class="muted">"The recipe is saved inside the picture. Open the picture here to go on editing it."</p>
+      <p class="muted">
+        "The recipe is saved inside the picture. Open the picture here to go on editing it."
+      </p>
       <footer>
         <button type="button" class="ghost" on.click={cancel()}>"Cancel"</button>
-        <button type="button" disabled={save.running} on.click={editor.rename(@name); files.save_recipe(editor.recipe); on.close()}>"Recipe only"</button>
-        <button class="primary" aria-busy={save.running}>if save.running { "Drawing…" } else { "Save PNG" }</button>
+        <button
+          type="button"
+          disabled={save.running}
+          on.click={
+            editor.rename(@name)
+            files.save_recipe(editor.recipe)
+            on.close()
+          }
+        >
+          "Recipe only"
+        </button>
+        <button class="primary" aria-busy={save.running}>
+          if save.running { "Drawing…" } else { "Save PNG" }
+        </button>
       </footer>
     </form>
   </dialog.Dialog>

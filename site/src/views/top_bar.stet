@@ -27,11 +27,19 @@ pub view TopBar() {
     </div>
     <Seed/>
     <div class="files">
-      <span class="wide-only"><IconButton label="Keys and gestures" icon={icons.keyboard} on.click={commands.run(:help)}/></span>
-      <uploads.FileButton accept=".png,.json" multiple={false} on.files={for file in value { files.open_file(file) }}>
+      <span class="wide-only">
+        <IconButton label="Keys and gestures" icon={icons.keyboard} on.click={commands.run(:help)}/>
+      </span>
+      <uploads.FileButton
+        accept=".png,.json"
+        multiple={false}
+        on.files={for file in value { files.open_file(file) }}
+      >
         <Icon name={icons.folder_open}/>"Open"
       </uploads.FileButton>
-      <button class="primary" on.click={commands.run(:save)}><Icon name={icons.download}/>"Save"</button>
+      <button class="primary" on.click={commands.run(:save)}>
+        <Icon name={icons.download}/>"Save"
+      </button>
     </div>
   </header>
 }
@@ -40,11 +48,7 @@ view Examples() {
   <menus.Menu>
     view label() { "Examples" <Icon name={icons.chevron_down}/> }
     for example in examples + [blank] key example.name {
-      <menus.MenuItem
-        on.click={files.open(example)}
-      >
-        {example.name}
-      </menus.MenuItem>
+      <menus.MenuItem on.click={files.open(example)}>{example.name}</menus.MenuItem>
     }
   </menus.Menu>
 }
