@@ -34,6 +34,11 @@ export fn paint_final(
   painter.picture(final_id, side)
 }
 
+export fn paint_once(nodes: List<Node>, seed: RecipeSeed, side: Side) -> Picture {
+  var painter = new_painter()
+  paint_final(edit painter, nodes, seed, side)
+}
+
 fn needed(nodes: [Node]) -> List<Node> {
   var ids = Set.of([final_id])
   for node in reverse nodes {

@@ -15,10 +15,8 @@ const largest_file = 32_000_000
 // Returns whether it was saved.
 pub fn save_tile(saved: Recipe, side: Side) -> Bool {
   (nodes, seed) = (saved.graph.nodes, saved.seed)
-  lines = await worker.run(() => {
-    var fresh = painter.new_painter()
-    png.scanlines(side, painter.paint_final(edit fresh, nodes, seed, side).rgba)
-  }) else return false
+  lines = await worker.run(() => png.scanlines(side, painter.paint_once(nodes, seed, side).rgba))
+    else return false
 
   stream = Blob([Uint8Array(lines)]).stream().pipe_through(CompressionStream(:deflate))
   compressed = (await Response(stream).array_buffer()).list()

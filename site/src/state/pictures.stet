@@ -2,10 +2,12 @@
 import browser
 import worker
 import widgets/toasts
+import ../examples { examples }
 import ../graph/node { Id, final_id }
 import ../painter { Picture }
 import ./editor
 
+const swatch_side = 96
 const draft_side = 256
 const sharp_side = 512
 
@@ -16,6 +18,7 @@ pub data Shown { stamp: Int, image: ImageData }
 pub data Effort { redrawn: Size, boxes: Size }
 
 pub var drafts = Map<Id, Shown>()
+pub var swatches = Map<Text, Shown>()  // These show the examples, by name.
 pub var effort: Effort? = none
 var sharp: Shown? = none
 var stamp = 0
@@ -61,6 +64,14 @@ task keep_sharp {
     picture = await helper.run((edit it) => painter.paint_final(edit it, nodes, seed, sharp_side))
     @sharp = shown(picture)
     @sharpened = wanted
+  }
+}
+
+task draw_swatches {
+  for example in examples {
+    (nodes, seed) = (example.graph.nodes, example.seed)
+    picture = await worker.run(() => painter.paint_once(nodes, seed, swatch_side)) else return
+    @swatches[example.name] = shown(picture)
   }
 }
 

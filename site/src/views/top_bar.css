@@ -23,6 +23,17 @@ h1 :global(svg) { color: var(--color-wire) }
 .seed input { width: 5.25rem }
 .files { display: flex; gap: 8px; margin-left: auto }
 
+.swatch {
+  display: grid;
+  place-items: center;
+  width: 48px;
+  height: 48px;
+  margin: 2px 4px 2px 0;
+  overflow: hidden;
+  border-radius: 6px;
+  background: var(--secondary);
+}
+
 /* On a phone, the title shares the first row with Open and Save. */
 @media (max-width: 760px) {
   header { justify-content: space-between; gap: 6px; padding-inline: 10px }

@@ -6,6 +6,8 @@ import ../state/commands
 import ../state/editor
 import ../state/files
 import ./icon_button { IconButton }
+import ./tiles { Tiles }
+import ../state/pictures
 
 pub view TopBar() {
   <header>
@@ -47,9 +49,18 @@ pub view TopBar() {
 view Examples() {
   <menus.Menu>
     view label() { "Examples" <Icon name={icons.chevron_down}/> }
-    for example in examples + [blank] key example.name {
-      <menus.MenuItem on.click={files.open(example)}>{example.name}</menus.MenuItem>
+    for example in examples key example.name {
+      <menus.MenuItem on.click={files.open(example)}>
+        <span class="swatch" aria-hidden="true">
+          <Tiles picture={pictures.swatches.get(example.name)} label=""/>
+        </span>
+        {example.name}
+      </menus.MenuItem>
     }
+    <menus.MenuItem on.click={files.open(blank)}>
+      <span class="swatch"><Icon name={icons.plus}/></span>
+      {blank.name}
+    </menus.MenuItem>
   </menus.Menu>
 }
 
