@@ -74,3 +74,17 @@ test "the Open button takes a recipe, and takes the same one again" {
     expect tab.value("Seed") == "12"
   }
 }
+
+test "a saved tile's pixels follow the seed, and are the same each time" {
+  tab = open_example("Walnut")
+  for seed in ["5", "6", "5"] {
+    enter(tab, "Seed", seed)
+    tab.click("Save")
+    tab.type("Size", "256 × 256 pixels")
+    tab.click("Save PNG")
+    wait(2s)
+  }
+
+  pixels = tab.downloads().map(file => concat([file.body.cut_bytes("IDAT").1 else []]))
+  expect pixels[0] != pixels[1] and pixels[0] == pixels[2]
+}

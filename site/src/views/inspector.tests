@@ -1,5 +1,6 @@
 import test_tabs { TestColor, css, wait }
 import ../steps { enter, guaranteed, open_example, open_page, select, thumbnail, verdict }
+import ../texture/kind { Kind }
 
 with test_tabs
 
@@ -79,4 +80,21 @@ test "another seed gives other pixels, and the first seed gives the first ones a
   expect thumbnail(tab, 0) == before
   enter(tab, "Seed", "-1")
   expect thumbnail(tab, 0) == before
+}
+
+test "every slider goes to both of its ends, and moves no other" {
+  set_time_limit(240s)
+  tab = open_example("New texture")
+  for kind in Kind.all.filter(it => it != :output) {
+    tab.click("Add {kind.label}")
+    labels = tab.texts(css(".control:has([type=range]) > span"))
+    var expected = labels.map(label => tab.value(label))
+    for index, label in labels {
+      for end in ["max", "min"] {
+        expected[index] = tab.attribute(label, end) else panic("a slider has two ends")
+        tab.type(label, expected[index])
+        expect labels.map(other => tab.value("{other}, exactly")) == expected
+      }
+    }
+  }
 }
