@@ -45,6 +45,7 @@ pub fn Cache.update(edit self, graph: Graph, seed: RecipeSeed, side: Side) -> Se
       }
     }
 
+    // This node has no entry yet, and every node that feeds it has one.
     prove every other in 0..graph.nodes.size {
       other == at or graph.nodes[other].id != node.id
     } by {

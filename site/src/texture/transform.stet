@@ -64,5 +64,5 @@ proof fn keeps_twins(transform: Transform, a: Point, b: Point) {
 
 proof fn stretches_by_whole_tiles(a: Coordinate, b: Coordinate, shift: Percent, tenths: Tenths) {
   require (a - b) % one == 0 and tenths % 10 == 0
-  claim (stretch(a, shift, tenths) - stretch(b, shift, tenths)) % one == 0 by { cases tenths / 10 }
+  claim (stretch(a, shift, tenths) - stretch(b, shift, tenths)) % one == 0
 }
