@@ -1,5 +1,6 @@
 import json { Json }
 import ../texture/kind { SocketIndex }
+import ./media { adapting_group, converted, undecided }
 import ./node { Id, Inlet, Node, final_id, most_nodes }
 import ../texture/tile { Medium }
 
@@ -136,22 +137,27 @@ pub fn Graph.connect(edit self, from: Id, to: Inlet) {
   }
 }
 
-// Whether a wire could be connected, once it had been pulled out of `lifted`.
-pub fn Graph.accepts(self, from: Id, to: Inlet, lifted: Inlet? = none) -> Bool {
-  var trial = copy self
-  {
-    if lifted is some(inlet) { trial.disconnect(inlet) }
-    trial.connect(from, to)
-  } catch _ {
-    return false
-  }
-
-  true
+// The nodes that `connect` would wire to a socket. Trying each one would be too slow for the page.
+pub fn Graph.givers_for(self, to: Inlet) -> List<Node> {
+  taker = @get(to.node) else return []
+  wanted = taker.takes(to.socket) else return []
+  free = undecided(@rewired(none, to) catch _ { panic("the node was just found") })
+  takes_either = taker.adapts_at(to.socket) and free.has(taker.id)
+  fed = @downstream_of(taker.id)
+  @nodes.filter(node => {
+    suits = takes_either or free.has(node.id) or node.gives() == wanted
+    suits and node.id != final_id and not fed.has(node.id)
+  })
 }
 
-// The nodes that could be wired to a socket.
-pub fn Graph.givers_for(self, to: Inlet) -> List<Node> {
-  @nodes.filter(node => @accepts(node.id, to))
+// A node, and all that it feeds.
+fn Graph.downstream_of(self, id: Id) -> Set<Id> {
+  var ids = Set.of([id])
+  for node in @nodes {
+    if node.inputs.any(input => input is some(giver) and ids.has(giver)) { ids.add(node.id) }
+  }
+
+  ids
 }
 
 fn Graph.rewired(self, from: Id?, to: Inlet) -> List<Node> {
@@ -159,31 +165,4 @@ fn Graph.rewired(self, from: Id?, to: Inlet) -> List<Node> {
   at = position(nodes, to.node) else fail Refusal.no_such_node
   nodes[at].inputs[to.socket] = from
   nodes
-}
-
-// The nodes that can work on either medium, and have to work on the same one as a wire.
-fn adapting_group(nodes: [Node], from: Id, to: Inlet) -> Set<Id> {
-  adaptable = nodes.filter(node => node.works_on_either()).map(node => node.id)
-  var group = Set<Id>()
-  if adaptable.has(from) { group.add(from) }
-  if nodes.any(node => node.id == to.node and node.adapts_at(to.socket)) { group.add(to.node) }
-
-  var known = 0
-  while known < group.size {
-    known = group.size
-    for node in nodes {
-      for socket, input in node.inputs {
-        source = input else continue
-        is_linked = node.adapts_at(socket) and adaptable.has(source)
-        if is_linked and group.has(source) { group.add(node.id) }
-        if is_linked and group.has(node.id) { group.add(source) }
-      }
-    }
-  }
-
-  group
-}
-
-fn converted(nodes: [Node], group: Set<Id>, medium: Medium) -> List<Node> {
-  nodes.map(node => if group.has(node.id) { Node { ..node, medium } } else { node })
 }

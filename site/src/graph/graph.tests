@@ -65,3 +65,25 @@ test "a wire is called a loop just when it is one, and otherwise changes only it
     expect graph.get(node.id)?.inputs == some([first, node.inputs[1], node.inputs[2]])
   }
 }
+
+fn can_connect(graph: Graph, from: Id, to: Inlet) -> Bool {
+  var trial = copy graph
+  trial.connect(from, to) catch _ { return false }
+  true
+}
+
+test "the nodes that are offered for a socket are just those that it accepts" (
+  changes: List<Edit>,
+  to: u8,
+  socket: SocketIndex,
+) {
+  var graph = built_by(changes)
+
+  // These two are tied to neither medium, which generated nodes seldom are.
+  if graph.nodes.size + 2 <= most_nodes {
+    _ = put(edit graph, Op(:blur), [put(edit graph, Op(:blend))])
+  }
+
+  inlet = Inlet { node: pick(graph, to).id, socket }
+  expect graph.givers_for(inlet) == graph.nodes.filter(node => can_connect(graph, node.id, inlet))
+}

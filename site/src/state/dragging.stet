@@ -71,8 +71,16 @@ fn drop_wire(from: Id, lifted: Inlet?, at: Place) {
 }
 
 fn inlets_for(from: Id, lifted: Inlet?) -> List<Inlet> {
-  graph = editor.recipe.graph
-  graph.nodes.flat_map(node => node.inlets()).filter(to => graph.accepts(from, to, lifted: lifted))
+  var graph = copy editor.recipe.graph
+
+  // Another tab may have removed the box while its wire was held.
+  if lifted is some(inlet) {
+    graph.disconnect(inlet) catch _ { return [] }
+  }
+
+  graph.nodes
+    .flat_map(node => node.inlets())
+    .filter(to => graph.givers_for(to).any(giver => giver.id == from))
 }
 
 fn outlets_for(to: Inlet) -> List<Id> { editor.recipe.graph.givers_for(to).map(node => node.id) }
