@@ -51,8 +51,8 @@ It repeats cleanly if every other square is the same.
   wires, and no earlier box's does. If none is blamed, no seam reaches it.
 - Proved: a mended box's own settings leave no seam.
 - Those proofs take as given a table of which boxes pass a seam on, move it or hide it. Tested: that
-  *Heal edges* hides one, that a blur treats the edges like anywhere else, that noise and cell
-  borders don't jump at an edge, and that the examples' verdicts match seams measured in their pixels.
+  table, that *Heal edges* hides a seam, that a blur treats the edges like anywhere else, that noise
+  and cell borders don't jump at an edge, and that the examples' verdicts match their pixels.
 
 **Sockets tell gray from color, and wires never loop** (`graph/graph.stet`).
 - Checked on every edit, and on every recipe that's read. It's proved that no graph gets round that

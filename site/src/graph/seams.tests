@@ -1,3 +1,8 @@
+import ../texture/draw { Inputs, draw }
+import ../texture/fixed { one }
+import ../texture/kind { Kind }
+import ../texture/plane { Plane }
+import ../texture/tile { Tile }
 import ../texture/op { Op }
 import ../texture/stripes { Stripes }
 import ../texture/transform { Transform }
@@ -50,4 +55,19 @@ test "whoever is named is upstream, and has only clean inputs" (changes: List<Ed
     expect feeds(graph, culprit.id, node.id)
     expect not culprit.inputs.any(input => input is some(id) and blamed(graph, id) is not none)
   }
+}
+
+// Draws a kind of node from inputs that are flat but for their first column.
+fn drawn_with_edge(kind: Kind, edge: Int) -> Plane {
+  input =
+    Tile(:gray, _ => Plane.shaded(32, point => if point.x < one / 32 { edge } else { one / 4 }))
+  op = if kind == :transform { tilt } else { Op(kind) }
+  draw(op, :gray, 0, 32, Inputs { first: input, second: input, third: input }).red.into_owned()
+}
+
+test "a kind is said to move a seam inside just when its inputs' edges affect other pixels" {
+  kind = each(Kind.all)
+  (dark, light) = (drawn_with_edge(kind, 0), drawn_with_edge(kind, one))
+  spreads = 31.any_below(column => dark.pixel(column + 1, 9) != light.pixel(column + 1, 9))
+  expect spreads == (handling(kind) == :moves_it_inside)
 }

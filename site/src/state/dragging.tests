@@ -83,3 +83,9 @@ test "a touch that's canceled, or joined by another finger, puts the wire back" 
 
   expect is_wired(tab, "#inlet-5-0") and tab.count(css(".loose")) == 0
 }
+
+test "a wire that's moved to another socket leaves the first" {
+  tab = open_example("Walnut")
+  drag(tab, "#inlet-4-1", "#inlet-4-2")
+  expect is_wired(tab, "#inlet-4-2") and not is_wired(tab, "#inlet-4-1")
+}

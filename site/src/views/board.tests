@@ -37,3 +37,12 @@ test "the board pans and zooms, and can show the whole graph again" {
   tab.click("Show the whole graph")
   expect tab.bounding_box(css("#box-1")) == before
 }
+
+test "each socket shows whether it's for gray or for color" {
+  tab = open_example("Dunes with a seam")
+  for socket in ["#outlet-4", "#inlet-5-0", "#outlet-5", "#inlet-0-0"] {
+    expect tab.count(css("{socket}.color")) == 1
+  }
+
+  expect tab.count(css(".socket.color")) == 4 and tab.count(css(".socket.gray")) == 7
+}
