@@ -77,7 +77,7 @@ the pixels of its thumbnail was checked by hand.
 - Thumbnails are drawn at 256 pixels, and the preview at 512 once the edits pause. A larger tile has
   finer grain. Cobblestones, the heaviest example, took 0.15 s to redraw in full and 10 s to save at
   2048. At that size each color box takes 25 MB, so a huge graph may need a smaller one.
-- A recipe has at most 200 boxes. One that's written by hand has to list each box after its inputs.
+- A recipe has at most 200 boxes. One that's written by hand may list them in any order.
 - Tabs share one recipe, and a change in one clears the others' undo history.
 
 ## The code

@@ -8,10 +8,38 @@ pub type Refusal = makes_a_loop | wrong_medium | no_such_node | too_many_nodes
 
 // Every edit ends in `Graph.of`, which puts the nodes in order and refuses any that break this.
 pub type Graph { pub readonly nodes: List<Node> }
-  claim @nodes.any(node => node.id == final_id), "has no final tile"
-  claim every at in 0..@nodes.size { is_well_wired(@nodes, at) }, "has a box that's wired wrongly"
+  claim @nodes.any(node => node.id == final_id)
+  claim every at in 0..@nodes.size { is_well_wired(@nodes, at) }
+  claim every later in 0..@nodes.size {
+    every earlier in 0..later { comes_first(@nodes, earlier, later) }
+  }
 
-pub Graph is Json
+// A graph as it's saved. One that's written by hand may list its nodes in any order.
+pub data Listing is Json { nodes: List<Node> }
+
+pub Graph is StandIn {
+  fn stand_in(self) -> Listing { Listing { nodes: copy @nodes } }
+
+  fn from_stand_in(take listing: Listing) -> Graph? {
+    Graph.of(listing.nodes) catch _ { return none }
+  }
+}
+
+// This is what "first" means: the fewest steps from the start, and then the lowest id.
+pub spec fn comes_first(nodes: [Node], a: Size, b: Size) -> Bool {
+  steps_to(nodes, a) < steps_to(nodes, b)
+    or (steps_to(nodes, a) == steps_to(nodes, b) and nodes[a].id <= nodes[b].id)
+}
+
+// The longest run of wires that leads to the node at `at`.
+pub spec fn steps_to(nodes: [Node], at: Size) -> Int {
+  decreases at
+
+  first = if source(nodes, at, 0) is some(from) { steps_to(nodes, from) + 1 } else { 0 }
+  second = if source(nodes, at, 1) is some(from) { steps_to(nodes, from) + 1 } else { 0 }
+  third = if source(nodes, at, 2) is some(from) { steps_to(nodes, from) + 1 } else { 0 }
+  max(max(first, second), third)
+}
 
 pub fn position(nodes: [Node], id: Id) -> Size? { nodes.find_where(node => node.id == id) }
 
@@ -58,28 +86,55 @@ pub fn Graph.new() -> Graph { Graph { nodes: [Node { id: final_id, op: :output }
 // Nodes are ordered by how many steps they are from the start, and then by their ids. So the order
 // doesn't depend on how the graph was arrived at.
 pub fn Graph.of(take nodes: List<Node>) -> Graph {
+  claim if succeeds { is_permutation(result.nodes, old nodes) }
+
+  if nodes.size > most_nodes { fail Refusal.too_many_nodes }
   depths = depths_of(nodes)
   nodes.sort_by(node => (depths[node.id], node.id))
   if not nodes.any(node => node.id == final_id) { fail Refusal.no_such_node }
   if not nodes.size.all_below(at => is_well_wired(nodes, at)) { fail Refusal.wrong_medium }
+  prove every at in 0..nodes.size { steps_to(nodes, at) == depths[nodes[at].id] } by {
+    depths_count_steps(nodes, depths, at)
+  }
+
   Graph { nodes }
 }
 
-// The longest run of wires that leads to each id. In a loop, those never stop growing.
-fn depths_of(nodes: [Node]) -> List<Int> {
-  var depths = List.filled(most_nodes, 0)
-  for _ in 0..=nodes.size {
-    before = copy depths
-    for node in nodes {
-      for input in node.inputs {
-        depths[node.id] = max(depths[node.id], depths[input else continue] + 1)
-      }
-    }
+type Depths = [Size; most_nodes]
 
-    if depths == before { return depths }
+// The longest run of wires that leads to each id. In a loop, those never stop growing.
+fn depths_of(nodes: [Node]) -> Depths {
+  claim if succeeds {
+    every node in nodes { result[node.id] == depth_after(result, node) }
+  }
+
+  var depths: Depths = [0; most_nodes]
+  for _ in 0..=nodes.size {
+    for node in nodes { depths[node.id] = depth_after(depths, node) }
+    if nodes.all(node => depths[node.id] == depth_after(depths, node)) { return depths }
   }
 
   fail Refusal.makes_a_loop
+}
+
+// One more than the deepest of a node's inputs.
+fn depth_after(depths: Depths, node: Node) -> Int {
+  [first, second, third] = node.inputs
+  max(max(depth_by(depths, first), depth_by(depths, second)), depth_by(depths, third))
+}
+
+fn depth_by(depths: Depths, wire: Id?) -> Int { depths[wire else return 0] + 1 }
+
+proof fn depths_count_steps(nodes: [Node], depths: Depths, at: Size) {
+  require every other in 0..nodes.size { is_well_wired(nodes, other) }
+  require every node in nodes { depths[node.id] == depth_after(depths, node) }
+  require at < nodes.size
+  claim steps_to(nodes, at) == depths[nodes[at].id]
+  decreases at
+
+  if source(nodes, at, 0) is some(from) { depths_count_steps(nodes, depths, from) }
+  if source(nodes, at, 1) is some(from) { depths_count_steps(nodes, depths, from) }
+  if source(nodes, at, 2) is some(from) { depths_count_steps(nodes, depths, from) }
 }
 
 pub fn Graph.get(self, id: Id) -> Node? { @nodes.first_where(node => node.id == id) }

@@ -1,3 +1,4 @@
+import random
 import ./edits { Edit, built_by }
 
 test "a recipe reads back, alone or from a tile" (
@@ -13,9 +14,11 @@ test "a recipe reads back, alone or from a tile" (
 const noise = `{"id":1,"op":{"kind":"noise","rows":2}}`
 const final_tile = `{"id":0,"op":{"kind":"output"},"inputs":[1,null,null]}`
 
-fn is_readable(nodes: [Str]) -> Bool {
-  from_file(`{"name":"","seed":1,"graph":{"nodes":[` + nodes.join(",") + "]}}") is not none
+fn read_nodes(nodes: Str) -> Recipe? {
+  from_file(`{"name":"","seed":1,"graph":{"nodes":[` + nodes + "]}}")
 }
+
+fn is_readable(nodes: [Str]) -> Bool { read_nodes(nodes.join(",")) is not none }
 
 test "a recipe that breaks a rule isn't read" {
   expect is_readable([noise, final_tile])
@@ -30,6 +33,28 @@ test "a recipe that breaks a rule isn't read" {
     final_tile,
     `{"id":2,"op":{"kind":"blur"},"inputs":[0,null,null]}`,
   ])
+}
+
+test "a recipe is the same whatever order its boxes are listed in" (changes: List<Edit>, seed: u8) {
+  graph = built_by(changes)
+  var nodes = graph.nodes.map(node => json.encode(node)), rng = random.new(seed)
+  rng.shuffle(edit nodes)
+  expect read_nodes(nodes.join(","))?.graph == graph
+}
+
+test "a recipe with a loop, or with far too many boxes, is refused at once" {
+  blur = `{"id":1,"op":{"kind":"blur"},"inputs":[2,null,null]}`
+  heal = `{"id":2,"op":{"kind":"heal"},"inputs":[1,null,null]}`
+  expect not is_readable([blur, heal, final_tile])
+  expect read_nodes("{blur},{heal},".repeat(20_000) + final_tile) is none
+}
+
+test "a recipe that the first version saved is read, and is written back as it was" {
+  saved = `{"name":"New texture","seed":1,"graph":{"nodes":[{"id":0,"op":{"kind":"output"},`
+    + `"inputs":[null,null,null],"medium":"gray","variation":0,"x":736,"y":0},{"id":1,"op":`
+    + `{"kind":"noise","columns":4,"rows":4,"layers":4,"roughness":50,"style":"clouds"},`
+    + `"inputs":[null,null,null],"medium":"gray","variation":0,"x":0,"y":0}]}}`
+  expect from_file(saved)?.to_json() == saved
 }
 
 test "a file is named after its recipe" {
