@@ -1,7 +1,7 @@
 // Works out which nodes are guaranteed to repeat cleanly, and who's to blame where one isn't. Nodes
 // are known here by their positions in the graph, so the first of several is the lowest.
-import ../texture/kind { SocketIndex, handling }
-import ./graph { Graph, source }
+import ../texture/kind { SocketIndex, handling, most_sockets }
+import ./graph { Graph, comes_first, position, source, wires_are_sound }
 import ./node { Id, Node }
 
 // A seam starts along a tile's edges, where it can still be healed. A warp or a blur then drags it
@@ -12,12 +12,28 @@ pub fn Verdict.culprit(self) -> Size? { earlier(@at_edge, @inside) }
 
 // For each node that isn't guaranteed to repeat, the first node that's responsible.
 pub fn culprits(graph: Graph) -> Map<Id, Node> {
+  claim are_the_culprits(graph.nodes, result)
+
+  verdicts = judge(graph.nodes)
   var found = Map<Id, Node>()
-  for at, verdict in judge(graph.nodes) {
-    if verdict.culprit() is some(origin) { found[graph.nodes[at].id] = graph.nodes[origin] }
+  for at, verdict in verdicts {
+    invariant every done in 0..at {
+      is_first_responsible(graph.nodes, done, found.get(graph.nodes[done].id))
+    }
+
+    invariant every later in at..graph.nodes.size { not found.has(graph.nodes[later].id) }
+
+    if to_blame(graph, at, verdict) is some(named) { found[graph.nodes[at].id] = named }
   }
 
   found
+}
+
+fn to_blame(graph: Graph, at: Size, verdict: Verdict) -> Node? {
+  proved require is_right(graph.nodes, at, verdict)
+  claim is_first_responsible(graph.nodes, at, result)
+
+  graph.nodes[try verdict.culprit()]
 }
 
 pub fn judge(nodes: [Node]) -> List<Verdict> {
@@ -62,6 +78,24 @@ fn merged(a: Verdict, b: Verdict) -> Verdict {
 fn earlier(a: Size?, b: Size?) -> Size? { min(a else return b, b else return a) }
 
 // The rest of this file says what a verdict means, by following one node's seam along the wires.
+
+spec fn are_the_culprits(nodes: [Node], found: Map<Id, Node>) -> Bool {
+  every at, node in nodes { is_first_responsible(nodes, at, found.get(node.id)) }
+}
+
+// The named node's seam reaches the node at `at`, and it comes first of all those whose seams do.
+// If none is named, there are none.
+spec fn is_first_responsible(nodes: [Node], at: Size, named: Node?) -> Bool {
+  culprit = named else return every origin in 0..nodes.size { not reaches(nodes, origin, at) }
+  first = position(nodes, culprit.id) else return false
+  culprit == nodes[first] and reaches(nodes, first, at) and every origin in 0..nodes.size {
+    if reaches(nodes, origin, at) { comes_first(nodes, first, origin) }
+  }
+}
+
+spec fn reaches(nodes: [Node], origin: Size, at: Size) -> Bool {
+  is_at_edge(nodes, origin, at) or is_inside(nodes, origin, at)
+}
 
 // Whether a seam that's made by `origin` lies along the edges of the tile of the node at `at`.
 spec fn is_at_edge(nodes: [Node], origin: Size, at: Size) -> Bool {
@@ -108,4 +142,37 @@ spec fn are_right(nodes: [Node], verdicts: [Verdict]) -> Bool {
 pub proof fn blames_no_innocent(nodes: [Node], origin: Size, at: Size) {
   require is_at_edge(nodes, origin, at) or is_inside(nodes, origin, at)
   claim origin <= at < nodes.size and nodes[origin].op.seams() is not none
+}
+
+// A node that leaves a seam is never called clean, and the node that's named has something to mend.
+pub proof fn flaws_are_blamed(graph: Graph, found: Map<Id, Node>, at: Size) {
+  require are_the_culprits(graph.nodes, found) and at < graph.nodes.size
+  claim graph.nodes[at].op.seams() is none or found.has(graph.nodes[at].id)
+  claim if found.get(graph.nodes[at].id) is some(named) { named.op.seams() is not none }
+
+  named = found.get(graph.nodes[at].id) else return
+  origin = position(graph.nodes, named.id) else return
+  blames_no_innocent(graph.nodes, origin, at)
+}
+
+// Once a tile has lost its guarantee, only Heal edges wins that back.
+pub proof fn only_healing_stops_a_seam(
+  graph: Graph,
+  found: Map<Id, Node>,
+  at: Size,
+  socket: SocketIndex,
+  giver: Id,
+) {
+  require are_the_culprits(graph.nodes, found) and at < graph.nodes.size
+  require graph.nodes[at].inputs[socket] == giver and found.has(giver)
+  claim found.has(graph.nodes[at].id) or graph.nodes[at].op is :heal(_)
+
+  nodes = graph.nodes
+  wires_are_sound(graph, at, socket, giver)
+  from = source(nodes, at, socket) else return
+  prove is_first_responsible(nodes, from, found.get(giver))
+  named = found.get(giver) else return
+  origin = position(nodes, named.id) else return
+  prove reaches(nodes, origin, from)
+  prove reaches(nodes, origin, at) or nodes[at].op is :heal(_)
 }

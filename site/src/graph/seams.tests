@@ -30,6 +30,13 @@ test "of two branches, the one whose seam starts nearer the beginning is named" 
   expect [noise, tilted, blend].map(id => blamed(graph, id)) == [none, tilted, stripes]
 }
 
+test "of two nodes that are as near the beginning, the lower number is named, at either socket" {
+  var graph = Graph()
+  (stripes, gradient) = (put(edit graph, uneven_stripes), put(edit graph, Op(:gradient)))
+  finish(edit graph, put(edit graph, Op(:blend), each([stripes, gradient], [gradient, stripes])))
+  expect blamed(graph, final_id) == stripes
+}
+
 test "a seam that isn't wired to the final tile doesn't count against it" {
   var graph = Graph()
   _ = put(edit graph, uneven_stripes)
