@@ -22,6 +22,8 @@ const squares: List<(Int, Int)> =
   List.filled_by(25, i => (i % 5 - 2, i / 5 - 2)).sorted_by(((x, y)) => x * x + y * y)
 
 pub fn Cells.level(self, seed: Seed, point: Point) -> Level {
+  claim never panics
+
   @level_at(seed, locate(point.x, @columns), locate(point.y, @rows))
 }
 

@@ -9,7 +9,7 @@ import ./light
 import ./noise
 import ./op { Op }
 import ./plane { Plane, Side, planes_repeat }
-import ./space { Point, are_near_twins }
+import ./space { Point, are_near_twins, is_near }
 import ./stripes
 import ./tile { Medium, Tile }
 import ./transform
@@ -28,6 +28,10 @@ pub data Sources {
 }
 
 pub fn draw(op: Op, medium: Medium, seed: Seed, side: Side, inputs: Inputs) -> Tile {
+  claim never panics
+  claim terminates
+  claim result.red.side == side
+
   Tile(medium, channel => {
     sources = sources_for(op, channel, inputs)
     Plane.shaded(side, point => shade(op, seed, sources, point))
@@ -59,6 +63,9 @@ fn plane_or(tile: Tile?, channel: Channel, level: Level) -> Frozen<Plane> {
 
 // The level of a box's endless picture, at any point.
 pub fn shade(op: Op, seed: Seed, sources: Sources, point: Point) -> Level {
+  proved require is_near(point)
+  claim never panics
+
   first = sources.first.value
   second = sources.second.value
   third = sources.third.value
@@ -88,9 +95,7 @@ pub fn shade(op: Op, seed: Seed, sources: Sources, point: Point) -> Level {
 // its endless picture is the same in every tile.
 pub proof fn repeats_unless_it_has_seams(op: Op, seed: Seed, sources: Sources, a: Point, b: Point) {
   require op.seams() is none and are_near_twins(a, b)
-  claim if shade(op, seed, sources, a) returns here {
-    if shade(op, seed, sources, b) returns there { here == there }
-  }
+  claim shade(op, seed, sources, a) == shade(op, seed, sources, b)
 
   planes_repeat(sources.first.value, a, b)
   planes_repeat(sources.second.value, a, b)

@@ -2,7 +2,7 @@
 import json { Json }
 import ./fixed { Degrees, Level, Percent, from_percent, half, one, saturate, times }
 import ./plane { Plane, planes_repeat }
-import ./space { Point, are_near_twins, length, turn }
+import ./space { Point, are_near_twins, is_near, length, turn }
 
 // `shadow` darkens the hollows, whichever way they face.
 pub data Light is Json { angle: Degrees = 235, depth: Percent = 35, shadow: Percent = 20 }
@@ -11,16 +11,21 @@ pub data Light is Json { angle: Degrees = 235, depth: Percent = 35, shadow: Perc
 const reach = one / 512
 
 pub fn Light.level(self, surface: Plane, height: Plane, point: Point) -> Level {
+  proved require is_near(point)
+  claim never panics
+
   across = rise(height, point, reach, 0)
   down = rise(height, point, 0, reach)
   @apply(surface.at(point), height.at(point), across, down)
 }
 
-fn rise(height: Plane, point: Point, x: Level, y: Level) -> Int {
+type Rise = Int where -one <= it <= one
+
+fn rise(height: Plane, point: Point, x: Level, y: Level) -> Rise {
   height.smooth_at(point.moved(x, y)) - height.smooth_at(point.moved(-x, -y))
 }
 
-fn Light.apply(self, surface: Level, height: Level, across: Int, down: Int) -> Level {
+fn Light.apply(self, surface: Level, height: Level, across: Rise, down: Rise) -> Level {
   (toward, sideways) = turn(across * @depth / 4, down * @depth / 4, 360 - @angle)
 
   // This is 0 for flat ground, and positive for ground that falls away toward the light.

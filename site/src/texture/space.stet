@@ -51,7 +51,8 @@ pub fn locate(coordinate: Int, cells: Divisions) -> Spot {
 pub fn Spot.neighbor(self, step: Int, cells: Divisions) -> Int { (@cell + step).floor_mod(cells) }
 
 // Turns an offset clockwise, as it's seen on the screen.
-pub fn turn(x: Int, y: Int, angle: Degrees) -> (Int, Int) {
+pub fn turn(x: Coordinate, y: Coordinate, angle: Degrees) -> (Int, Int) {
+  claim result.0.abs() <= x.abs() + y.abs() and result.1.abs() <= x.abs() + y.abs()
   claim if angle == 0 or angle == 360 { result == (x, y) }
   claim if angle == 90 { result == (-y, x) }
   claim if angle == 180 { result == (-x, -y) }
@@ -62,7 +63,13 @@ pub fn turn(x: Int, y: Int, angle: Degrees) -> (Int, Int) {
 }
 
 // This is the only use of floats in a texture. Their square root is exact in every browser.
-pub fn length(x: Int, y: Int) -> Int { F64(x * x + y * y).sqrt().to_int_clamped(0, 1 << 32) }
+pub fn length(x: Coordinate, y: Coordinate) -> Coordinate {
+  claim never panics
+  claim result >= 0
+  claim if y == one { result > 0 }
+
+  F64(x * x + y * y).sqrt().to_int_clamped(0, 1 << 30)
+}
 
 expect turn(5, 2, 90) == (-2, 5)
 expect length(-3000, 4000) == 5000

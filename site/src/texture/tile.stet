@@ -9,7 +9,12 @@ pub table Medium | noun: Str {
 }
 
 // What a box puts out. Its planes are shared, so a copy costs nothing.
-pub data Tile { red: Frozen<Plane>, green: Frozen<Plane>, blue: Frozen<Plane> }
+pub type Tile {
+  pub readonly red: Frozen<Plane>,
+  pub readonly green: Frozen<Plane>,
+  pub readonly blue: Frozen<Plane>,
+}
+  claim @green.side == @red.side and @blue.side == @red.side
 
 // A gray tile has one plane, which stands for all three channels.
 pub fn Tile.new(medium: Medium, plane: fn(Channel) -> Plane) -> Tile {
@@ -28,6 +33,8 @@ pub fn Tile.plane(self, channel: Channel) -> Frozen<Plane> {
 
 // Four bytes for each pixel, as a canvas takes them.
 pub fn Tile.rgba(self) -> List<u8> {
+  claim never panics
+
   side = @red.side
   var bytes = List.filled(4 * side * side, u8(255))
   for row in 0..side {

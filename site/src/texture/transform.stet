@@ -1,7 +1,7 @@
 import json { Json }
 import ./fixed { Degrees, Level, Percent, from_percent, one }
 import ./plane { Plane, planes_repeat }
-import ./space { Coordinate, Point, Seams, are_near_twins, are_twins, seams_unless, turn }
+import ./space { Coordinate, Point, Seams, are_near_twins, are_twins, is_near, seams_unless, turn }
 
 // How many tenths of the picture fit along a side.
 pub type Tenths = Int where 1 <= it <= 80
@@ -15,6 +15,9 @@ pub data Transform is Json {
 }
 
 pub fn Transform.level(self, source: Plane, point: Point) -> Level {
+  proved require is_near(point)
+  claim never panics
+
   source.smooth_at(@origin(point))
 }
 

@@ -1,7 +1,7 @@
 import json { Json }
 import ./fixed { Degrees, Level, Percent, half, one }
 import ./plane { Plane, planes_repeat }
-import ./space { Point, are_near_twins, turn }
+import ./space { Point, are_near_twins, is_near, turn }
 
 // A push is along one line. A swirl also pushes sideways, by another part of the same mask.
 pub type Style = push | swirl
@@ -9,6 +9,9 @@ pub type Style = push | swirl
 pub data Warp is Json { amount: Percent = 25, angle: Degrees = 0, style: Style = :swirl }
 
 pub fn Warp.level(self, source: Plane, guide: Plane, point: Point) -> Level {
+  proved require is_near(point)
+  claim never panics
+
   source.smooth_at(@origin(point, guide.at(point), guide.smooth_at(elsewhere(point))))
 }
 
