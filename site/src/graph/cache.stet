@@ -12,7 +12,7 @@ import ./node { Id, Node, RecipeSeed, Wires }
 data Step { op: Op, medium: Medium, seed: Seed, side: Side, wires: Wires }
 
 type Entry { step: Step, inputs: Inputs, tile: Tile }
-  claim identical(@tile, draw(@step.op, @step.medium, @step.seed, @step.side, @inputs))
+  claim identical(some(@tile), tile_for(@step, @inputs))
 
 pub type Cache { entries: Map<Id, Entry> }
   claim are_linked(@entries)
@@ -23,7 +23,7 @@ pub fn Cache.tile(self, id: Id) -> Tile? { tile_in(@entries, id) }
 
 // Brings the cache up to date with a graph, and returns the nodes that had to be drawn.
 pub fn Cache.update(edit self, graph: Graph, seed: RecipeSeed, side: Side) -> Set<Id> {
-  claim holds(@entries, graph.nodes, seed, side)
+  claim @holds_just(graph.nodes, seed, side)
 
   // A node is only drawn if it's new, it was changed, or a node that feeds it was drawn.
   claim every node in graph.nodes {
@@ -32,11 +32,20 @@ pub fn Cache.update(edit self, graph: Graph, seed: RecipeSeed, side: Side) -> Se
     }
   }
 
+  // The result tells the truth. Nothing else is drawn, and every other node keeps its tile.
+  claim draw.draw.calls.size == result.size
+  claim every id in result { @entries.has(id) }
+  claim every node in graph.nodes {
+    result.has(node.id) or @tile(node.id) == (old self).tile(node.id)
+  }
+
   var entries = Map<Id, Entry>(), drawn = Set<Id>()
   for at, node in graph.nodes {
     invariant are_linked(entries) and holds(entries, graph.nodes[..at], seed, side)
     invariant every later in at..graph.nodes.size { not entries.has(graph.nodes[later].id) }
+    invariant every id, _ in entries { graph.nodes.any(other => other.id == id) }
     invariant every id in drawn { entries.has(id) }
+    invariant draw.draw.calls.size == drawn.size
     invariant every id, entry in entries {
       if drawn.has(id) {
         has_cause(@entries, drawn, id, entry.step)
@@ -104,6 +113,18 @@ spec fn holds(entries: Map<Id, Entry>, nodes: [Node], seed: RecipeSeed, side: Si
   }
 }
 
+pub spec fn Cache.holds_just(self, nodes: [Node], seed: RecipeSeed, side: Side) -> Bool {
+  holds(@entries, nodes, seed, side)
+    and every id, _ in @entries { nodes.any(node => node.id == id) }
+}
+
+// Whether a node was last drawn with the settings, medium, seed, size and wires that it has now.
+pub spec fn Cache.knows(self, node: Node, seed: RecipeSeed, side: Side) -> Bool {
+  step = @entries.get(node.id)?.step else return false
+  (step.op, step.medium, step.wires) == (node.op, node.gives(), node.inputs)
+    and (step.seed, step.side) == (node.seed(seed), side)
+}
+
 spec fn has_cause(before: Map<Id, Entry>, drawn: Set<Id>, id: Id, step: Step) -> Bool {
   not (before.get(id) is some(kept) and kept.step == step)
     or (step.wires[0] is some(first) and drawn.has(first))
@@ -111,27 +132,61 @@ spec fn has_cause(before: Map<Id, Entry>, drawn: Set<Id>, id: Id, step: Step) ->
     or (step.wires[2] is some(third) and drawn.has(third))
 }
 
-// The same graph and seed give the same pixels, whatever each cache was used for before.
-pub proof fn history_never_shows(
-  a: Cache,
-  b: Cache,
+// The tile of the node at `at`, drawn with no cache at all.
+pub spec fn fresh_tile(nodes: [Node], at: Size?, seed: RecipeSeed, side: Side) -> Tile? {
+  decreases if at is some(here) { here + 1 } else { 0 }
+
+  place = try at
+  node = try nodes.get(place)
+  inputs = Inputs {
+    first: fresh_tile(nodes, source(nodes, place, 0), seed, side),
+    second: fresh_tile(nodes, source(nodes, place, 1), seed, side),
+    third: fresh_tile(nodes, source(nodes, place, 2), seed, side),
+  }
+
+  tile_for(step_of(node, seed, side), inputs)
+}
+
+// To a proof, this is none if drawing runs out of memory.
+fn tile_for(step: Step, inputs: Inputs) -> Tile? {
+  draw(step.op, step.medium, step.seed, step.side, inputs)
+}
+
+// The same graph and seed give the same pixels, whatever the cache was used for before, and whether
+// it was updated with all of the graph or with a part.
+pub proof fn tiles_are_fresh(
+  cache: Cache,
+  part: [Node],
   graph: Graph,
   seed: RecipeSeed,
   side: Side,
   at: Size,
 ) {
-  require holds(a.entries, graph.nodes, seed, side) and holds(b.entries, graph.nodes, seed, side)
-  require at < graph.nodes.size
-  claim a.tile(graph.nodes[at].id) == b.tile(graph.nodes[at].id)
+  require cache.holds_just(part, seed, side) and every node in part { graph.nodes.has(node) }
+  require at < graph.nodes.size and cache.tile(graph.nodes[at].id) is not none
+  claim cache.tile(graph.nodes[at].id) == fresh_tile(graph.nodes, at, seed, side)
   decreases at
 
-  wires = graph.nodes[at].inputs
+  node = graph.nodes[at]
+  prove every other in 0..graph.nodes.size { other == at or graph.nodes[other].id != node.id } by {
+    ids_are_unique(graph, at)
+    ids_are_unique(graph, other)
+  }
+
+  prove cache.entries.get(node.id)?.step == step_of(node, seed, side)
   prove every socket in 0..most_sockets {
-    tile_in(a.entries, wires[socket]) == tile_in(b.entries, wires[socket])
+    tile_in(cache.entries, node.inputs[socket])
+      == fresh_tile(graph.nodes, source(graph.nodes, at, socket), seed, side)
   } by {
-    if wires[socket] is some(id) { wires_are_sound(graph, at, socket, id) }
+    if node.inputs[socket] is some(id) { wires_are_sound(graph, at, socket, id) }
     if source(graph.nodes, at, socket) is some(from) {
-      history_never_shows(a, b, graph, seed, side, from)
+      tiles_are_fresh(cache, part, graph, seed, side, from)
     }
   }
+
+  entry = cache.entries.get(node.id) else return
+  prove entry.inputs.first == fresh_tile(graph.nodes, source(graph.nodes, at, 0), seed, side)
+  prove entry.inputs.second == fresh_tile(graph.nodes, source(graph.nodes, at, 1), seed, side)
+  prove entry.inputs.third == fresh_tile(graph.nodes, source(graph.nodes, at, 2), seed, side)
+  prove fresh_tile(graph.nodes, at, seed, side) == tile_for(entry.step, entry.inputs)
 }

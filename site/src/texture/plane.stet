@@ -28,6 +28,9 @@ pub fn Plane.shaded(side: Side, shade: fn(Point) -> Level) -> Plane {
 
 pub fn Plane.pixel(self, column: Int, row: Int) -> Level { @levels[row * @side + column] }
 
+// A pixel, counting along each row in turn.
+pub spec fn Plane.nth(self, at: Int) -> Level { @levels[at] }
+
 // Changes each row and stands it up as a column. Doing so twice changes the rows and then the
 // columns, and leaves the plane the right way round.
 pub fn Plane.rows_to_columns(self, change: fn([Level]) -> List<Level>) -> Plane {

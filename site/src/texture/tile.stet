@@ -34,11 +34,20 @@ pub fn Tile.plane(self, channel: Channel) -> Frozen<Plane> {
 // Four bytes for each pixel, as a canvas takes them.
 pub fn Tile.rgba(self) -> List<u8> {
   claim never panics
+  claim @is_shown_by(result)
 
   side = @red.side
   var bytes = List.filled(4 * side * side, u8(255))
   for row in 0..side {
+    invariant bytes.size == 4 * side * side
+    invariant every at in 0..side * side { bytes[4 * at + 3] == 255 }
+    invariant every at in 0..row * side { @has_color(bytes, at) }
+
     for column in 0..side {
+      invariant bytes.size == 4 * side * side
+      invariant every done in 0..side * side { bytes[4 * done + 3] == 255 }
+      invariant every done in 0..row * side + column { @has_color(bytes, done) }
+
       at = 4 * (row * side + column)
       bytes[at] = to_byte(@red.value.pixel(column, row))
       bytes[at + 1] = to_byte(@green.value.pixel(column, row))
@@ -47,6 +56,18 @@ pub fn Tile.rgba(self) -> List<u8> {
   }
 
   bytes
+}
+
+pub spec fn Tile.is_shown_by(self, rgba: [u8]) -> Bool {
+  pixels = @red.side * @red.side
+  rgba.size == 4 * pixels
+    and every at in 0..pixels { @has_color(rgba, at) and rgba[4 * at + 3] == 255 }
+}
+
+spec fn Tile.has_color(self, rgba: [u8], at: Int) -> Bool {
+  rgba[4 * at] == to_byte(@red.value.nth(at))
+    and rgba[4 * at + 1] == to_byte(@green.value.nth(at))
+    and rgba[4 * at + 2] == to_byte(@blue.value.nth(at))
 }
 
 test "a tile's bytes are red, green, blue and alpha, and a gray one's are all alike" {
