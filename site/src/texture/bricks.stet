@@ -1,6 +1,6 @@
 import json { Json }
 import ./fixed { Level, Percent, Seed, ease, from_percent, one, peak, ramp, scatter }
-import ./space { Count, Point, Seams, Spot, are_twins, locate, seams_unless }
+import ./space { Count, Point, Seams, Spot, are_twins, locate, seams_unless, spots_repeat }
 
 pub type Style = height | patches
 
@@ -38,6 +38,12 @@ pub fn Bricks.mended(self) -> Bricks { Bricks { ..self, rows: @rows.round_up(2) 
 pub proof fn repeats(bricks: Bricks, seed: Seed, a: Point, b: Point) {
   require bricks.seams() is none and are_twins(a, b)
   claim bricks.level(seed, a) == bricks.level(seed, b)
+
+  // Twins are at the same spot of the same brick, whether or not their row is shifted.
+  shift = from_percent(bricks.stagger) / bricks.columns
+  spots_repeat(a.x + shift, b.x + shift, bricks.columns)
+  spots_repeat(a.x, b.x, bricks.columns)
+  spots_repeat(a.y, b.y, bricks.rows)
 
   // A whole tile down is a whole number of pairs of rows down.
   if bricks.rows % 2 == 0 {

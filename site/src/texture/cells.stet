@@ -2,7 +2,7 @@
 // point belongs to the site that's nearest.
 import json { Json }
 import ./fixed { Level, Percent, Seed, half, one, saturate, scatter }
-import ./space { Count, Point, Spot, are_twins, length, locate }
+import ./space { Count, Point, Spot, are_one_place, are_twins, length, locate }
 
 pub type Style = borders | distance | patches
 
@@ -51,6 +51,9 @@ fn Cells.level_at(self, seed: Seed, across: Spot, down: Spot) -> Level {
 }
 
 fn Cells.site(self, seed: Seed, across: Spot, down: Spot, step_x: Int, step_y: Int) -> Site {
+  proved require -2 <= step_x <= 2 and -2 <= step_y <= 2
+  claim never panics
+
   (column, row) = (across.neighbor(step_x, @columns), down.neighbor(step_y, @rows))
   Site {
     column,
@@ -72,4 +75,25 @@ fn gap(spot: Spot, step: Int) -> Int {
 pub proof fn repeats(cells: Cells, seed: Seed, a: Point, b: Point) {
   require are_twins(a, b)
   claim cells.level(seed, a) == cells.level(seed, b)
+}
+
+// Both sides of a line of the grid agree on where each site is and which it is, even at the tile's
+// edges.
+pub proof fn sites_agree(
+  cells: Cells,
+  seed: Seed,
+  a: Spot,
+  b: Spot,
+  other: Spot,
+  step: Int,
+  aside: Int,
+) {
+  require a != b and -1 <= step <= 2 and -2 <= aside <= 2
+  claim if are_one_place(a, b, cells.columns) {
+    cells.site(seed, a, other, step, aside) == cells.site(seed, b, other, step - 1, aside)
+  }
+
+  claim if are_one_place(a, b, cells.rows) {
+    cells.site(seed, other, a, aside, step) == cells.site(seed, other, b, aside, step - 1)
+  }
 }

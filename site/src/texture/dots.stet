@@ -36,3 +36,9 @@ pub proof fn repeats(dots: Dots, a: Point, b: Point) {
   require are_twins(a, b)
   claim dots.level(a) == dots.level(b)
 }
+
+// Each edge is a mirror, so the pixels on its two sides are the same.
+pub proof fn edges_meet(dots: Dots, x: Level, y: Level) {
+  claim dots.level(Point { x: -x, y }) == dots.level(Point { x, y })
+  claim dots.level(Point { x, y: -y }) == dots.level(Point { x, y })
+}

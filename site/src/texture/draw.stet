@@ -91,8 +91,9 @@ pub fn shade(op: Op, seed: Seed, sources: Sources, point: Point) -> Level {
   }
 }
 
-// This is what the page's guarantee means. If a box's inputs repeat and its settings leave no seam,
-// its endless picture is the same in every tile.
+// If a box's settings leave no seam, its endless picture is the same in every tile. That's only
+// half of the guarantee, since it's true of any box that wraps its coordinates. The other half is
+// that nothing jumps where they wrap, and each box has its own proof or test of that.
 pub proof fn repeats_unless_it_has_seams(op: Op, seed: Seed, sources: Sources, a: Point, b: Point) {
   require op.seams() is none and are_near_twins(a, b)
   claim shade(op, seed, sources, a) == shade(op, seed, sources, b)

@@ -24,6 +24,7 @@ pub fn times(a: Level, b: Level) -> Level { a * b / one }
 
 pub fn mix(from: Level, to: Level, amount: Level) -> Level {
   claim min(from, to) <= result <= max(from, to)
+  claim (result - from).abs() <= amount
   claim if amount == 0 { result == from }
   claim if amount == one { result == to }
 

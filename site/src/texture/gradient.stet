@@ -23,6 +23,13 @@ pub proof fn repeats(gradient: Gradient, a: Point, b: Point) {
   claim gradient.level(a) == gradient.level(b)
 }
 
+// Each edge is a mirror, so the pixels on its two sides are the same.
+pub proof fn edges_meet(gradient: Gradient, x: Level, y: Level) {
+  require gradient.seams() is none
+  claim gradient.level(Point { x: -x, y }) == gradient.level(Point { x, y })
+  claim gradient.level(Point { x, y: -y }) == gradient.level(Point { x, y })
+}
+
 expect Gradient {}.level(Point { x: 100, y: 900 }) == 100
 expect Gradient { direction: :down, is_mirrored: true }.level(Point { x: 1, y: one - 50 }) == 100
 expect Gradient { direction: :down }.seams() == some(:top_and_bottom)

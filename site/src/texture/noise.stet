@@ -1,7 +1,7 @@
 // Perlin's noise, in layers that each have twice as many cells as the one before.
 import json { Json }
 import ./fixed { Level, Percent, Seed, ease, half, one, saturate, scatter }
-import ./space { Count, Divisions, Point, Spot, are_twins, locate }
+import ./space { Count, Divisions, Point, Spot, are_one_place, are_twins, locate }
 
 pub type Layers = Int where 1 <= it <= 6
 pub type Style = clouds | billows | ridges
@@ -45,7 +45,12 @@ fn Style.shape(self, swing: Int) -> Level {
 
 // One layer, which swings smoothly to either side of zero.
 fn swing_at(seed: Int, x: Int, y: Int, columns: Divisions, rows: Divisions) -> Int {
-  (left, top) = (locate(x, columns), locate(y, rows))
+  swing_in_cell(seed, locate(x, columns), locate(y, rows), columns, rows)
+}
+
+fn swing_in_cell(seed: Int, left: Spot, top: Spot, columns: Divisions, rows: Divisions) -> Int {
+  claim never panics
+
   (right, bottom) = (left.neighbor(1, columns), top.neighbor(1, rows))
   upper = between(
     slope(scatter(seed, left.cell, top.cell), left.part, top.part),
@@ -70,4 +75,18 @@ fn between(from: Int, to: Int, spot: Spot) -> Int { from + (to - from) * ease(sp
 pub proof fn repeats(noise: Noise, seed: Seed, a: Point, b: Point) {
   require are_twins(a, b)
   claim noise.level(seed, a) == noise.level(seed, b)
+}
+
+// A layer doesn't jump from one cell to the next, either across or down, even at the tile's edges.
+pub proof fn cells_meet(
+  seed: Int,
+  a: Spot,
+  b: Spot,
+  cells: Divisions,
+  other: Spot,
+  others: Divisions,
+) {
+  require are_one_place(a, b, cells)
+  claim swing_in_cell(seed, a, other, cells, others) == swing_in_cell(seed, b, other, cells, others)
+  claim swing_in_cell(seed, other, a, others, cells) == swing_in_cell(seed, other, b, others, cells)
 }

@@ -1,5 +1,5 @@
 import ./fixed { Level, half, mix, one }
-import ./space { Point, are_twins, locate }
+import ./space { Point, Spot, are_one_place, are_twins, locate }
 
 // The number of pixels along a side.
 pub type Side = Int where 1 <= it <= 4096
@@ -50,8 +50,13 @@ pub fn Plane.at(self, point: Point) -> Level {
 
 // The level at a point, mixed from the four nearest pixels.
 pub fn Plane.smooth_at(self, point: Point) -> Level {
-  across = locate(point.x - half / @side, @side)
-  down = locate(point.y - half / @side, @side)
+  @mixed_at(locate(point.x - half / @side, @side), locate(point.y - half / @side, @side))
+}
+
+fn Plane.mixed_at(self, across: Spot, down: Spot) -> Level {
+  proved require across.cell < @side and down.cell < @side
+  claim never panics
+
   (right, below) = (across.neighbor(1, @side), down.neighbor(1, @side))
   top = mix(@pixel(across.cell, down.cell), @pixel(right, down.cell), across.part)
   bottom = mix(@pixel(across.cell, below), @pixel(right, below), across.part)
@@ -62,4 +67,11 @@ pub proof fn planes_repeat(plane: Plane, a: Point, b: Point) {
   require are_twins(a, b)
   claim plane.at(a) == plane.at(b)
   claim plane.smooth_at(a) == plane.smooth_at(b)
+}
+
+// A smooth reading doesn't jump from one pixel to the next, even at the tile's edges.
+pub proof fn pixels_meet(plane: Plane, a: Spot, b: Spot, other: Spot) {
+  require are_one_place(a, b, plane.side) and other.cell < plane.side
+  claim plane.mixed_at(a, other) == plane.mixed_at(b, other)
+  claim plane.mixed_at(other, a) == plane.mixed_at(other, b)
 }

@@ -11,13 +11,13 @@ pub type Divisions = Int where 1 <= it <= 1 << 16
 pub type Count = Int where 1 <= it <= 128
 
 // Which cell of its tile a coordinate is in, and how far into that cell it is.
-pub data Spot { cell: Int, part: Level }
+pub data Spot { cell: Size, part: Level }
 
 // The edges at which a tile fails to meet its neighbors.
 pub type Seams = left_and_right | top_and_bottom | all_four
 
-// Whether two points are at the same place in their tiles. A picture repeats cleanly if it's always
-// the same at two such points, since copies of its tile then make up the endless picture exactly.
+// Whether two points are at the same place in their tiles. If a picture is always the same at two
+// such points, copies of its tile make up the endless picture exactly.
 pub spec fn are_twins(a: Point, b: Point) -> Bool {
   (a.x - b.x) % one == 0 and (a.y - b.y) % one == 0
 }
@@ -43,12 +43,29 @@ pub table seams_unless(fits_across: Bool, fits_down: Bool) -> Seams? {
 pub fn locate(coordinate: Int, cells: Divisions) -> Spot {
   claim 0 <= result.cell < cells
 
+  // The cells run on evenly from one tile into the next.
+  claim result.cell * one + result.part == (coordinate * cells).floor_mod(cells * one)
+  claim result.part < one
+
   scaled = coordinate.floor_mod(one) * cells
   Spot { cell: scaled / one, part: scaled % one }
 }
 
+pub proof fn spots_repeat(a: Int, b: Int, cells: Divisions) {
+  require (a - b) % one == 0
+  claim locate(a, cells) == locate(b, cells)
+}
+
 // The cell that's `step` cells on, where the first one comes again after the last.
 pub fn Spot.neighbor(self, step: Int, cells: Divisions) -> Int { (@cell + step).floor_mod(cells) }
+
+// Whether two spots are one place. A cell's far side is the next one's near side, and at a tile's
+// edge the last cell's far side is the first one's near side. A picture that isn't the same from
+// both sides has a seam there, though it may well be the same in every tile.
+pub spec fn are_one_place(a: Spot, b: Spot, cells: Divisions) -> Bool {
+  next = if a.cell == cells - 1 { 0 } else { a.cell + 1 }
+  a.cell < cells and (a == b or (a.part == one and b.cell == next and b.part == 0))
+}
 
 // Turns an offset clockwise, as it's seen on the screen.
 pub fn turn(x: Coordinate, y: Coordinate, angle: Degrees) -> (Int, Int) {
