@@ -7,6 +7,12 @@ test "noise has no jump anywhere along a row, even where it meets the next tile"
   expect (levels.size - 1).all_below(i => (levels[i + 1] - levels[i]).abs() < one / 25)
 }
 
+test "noise has no jump anywhere down a column either" {
+  noise = Noise { rows: each(1, 3, 4), style: each(Style.all) }
+  levels = List.filled_by(1025, i => noise.level(1, Point { x: 5000, y: i * one / 1024 }))
+  expect (levels.size - 1).all_below(i => (levels[i + 1] - levels[i]).abs() < one / 25)
+}
+
 test "noise has lights and darks, and another seed moves them" {
   levels = along_a_row(Noise {}, 1)
   expect levels.any(level => level < one * 2 / 5) and levels.any(level => level > one * 3 / 5)
