@@ -1,0 +1,125 @@
+// Draws graphs at random, and measures the pixels of each tile that's called guaranteed.
+import random
+import ../texture/blend { Blend }
+import ../texture/bricks { Bricks }
+import ../texture/cells { Cells }
+import ../texture/dots { Dots }
+import ../texture/fixed { one }
+import ../texture/gradient { Gradient }
+import ../texture/kind { Kind }
+import ../texture/light { Light }
+import ../texture/noise { Noise }
+import ../texture/op { Op }
+import ../texture/plane { Plane }
+import ../texture/stripes { Stripes }
+import ../texture/tone { Bands, Levels, Threshold }
+import ../texture/transform { Transform }
+import ../texture/warp { Warp }
+import ../texture/weave { Weave }
+import ./cache { Cache }
+import ./edits { put }
+import ./graph { Graph }
+import ./node { RecipeSeed, final_id }
+import ./seams { culprits }
+
+const side = 96
+
+// These settings are broad and soft, so that only a seam can make a hard line.
+const patterns: List<Op> = [
+  :noise(Noise { columns: 2, rows: 3, layers: 2 }),
+  :cells(Cells { columns: 3, rows: 2, style: :distance }),
+  :stripes(Stripes { tenths_across: 10, tenths_down: -10 }),
+  :stripes(Stripes { tenths_across: 15, tenths_down: 4 }),
+  :bricks(Bricks { columns: 1, rows: 2, gap: 0, bevel: 100 }),
+  :weave(Weave { threads: 2, gap: 0 }),
+  :dots(Dots { count: 1, size: 100, softness: 100, is_staggered: true }),
+  :gradient(Gradient {}),
+  :gradient(Gradient { direction: :down }),
+  :gradient(Gradient { is_mirrored: true }),
+]
+
+const filters: List<Op> = [
+  Op(:heal),
+  Op(:heal),
+  Op(:heal),
+  Op(:blur),
+  Op(:colorize),
+  :grayscale,
+  :warp(Warp { amount: 20, angle: 30 }),
+  :transform(Transform { angle: 90, shift_across: 30, shift_down: 20 }),
+  :transform(Transform { angle: 30 }),
+  :transform(Transform { tenths_down: 5 }),
+  :threshold(Threshold { softness: 100 }),
+  :levels(Levels { black: 5, white: 95, is_inverted: true }),
+  :bands(Bands { count: 1 }),
+  :blend(Blend { mode: :multiply, amount: 80 }),
+  :light(Light { depth: 1 }),
+]
+
+expect Kind.all.all(kind => kind == :output or (patterns + filters).any(op => op.kind() == kind))
+
+// Three patterns and a color picture, and then three rounds of filters that are wired to anything
+// from before.
+fn random_graph(seed: RecipeSeed) -> Graph {
+  var rng = random.new(seed), graph = Graph()
+  for _ in 0..3 { _ = put(edit graph, patterns[rng.below(patterns.size)]) }
+  _ = put(edit graph, Op(:colorize), [1])
+  for _ in 0..3 {
+    givers = graph.nodes.map(node => node.id).filter(id => id != final_id)
+    for _ in 0..3 {
+      op = filters[rng.below(filters.size)]
+      inputs = op.kind().sockets().map(_ => givers[rng.below(givers.size)])
+
+      // A wire of the wrong medium leaves its socket empty.
+      _ = put(edit graph, op, inputs) catch :wrong_medium { continue }
+    }
+  }
+
+  graph
+}
+
+// Counts the rows in which two neighbors differ far more than the pixels round about do. The last
+// pixel's neighbor is the first.
+fn rows_with_a_cliff(plane: Plane) -> Int {
+  List.filled_by(side, row => row).count(row => {
+    steps =
+      List.filled_by(side, i => (plane.pixel(i, row) - plane.pixel((i + 1) % side, row)).abs())
+    side.any_below(i => {
+      [-3, -2, 2, 3].all(apart => steps[i] > 4 * steps[(i + apart).floor_mod(side)] + one / 8)
+    })
+  })
+}
+
+// This looks all over the tile, since a warp may have moved a seam off the edge.
+fn shows_a_seam(plane: Plane) -> Bool {
+  max(rows_with_a_cliff(plane), rows_with_a_cliff(plane.rows_to_columns(row => row))) > side / 8
+}
+
+data Finding { node: Text, is_guaranteed: Bool, shows_a_seam: Bool }
+
+fn findings(seed: RecipeSeed) -> List<Finding> {
+  graph = random_graph(seed)
+  blamed = culprits(graph)
+  var cache = Cache()
+  _ = cache.update(graph, seed, side)
+  graph.nodes.map(node => {
+    tile = cache.tile(node.id) else panic("every node has a tile")
+    Finding {
+      node: node.name(),
+      is_guaranteed: not blamed.has(node.id),
+      shows_a_seam: shows_a_seam(tile.green.value),
+    }
+  })
+}
+
+test "no tile that's called guaranteed shows a seam" (seed: RecipeSeed) {
+  set_time_limit(120s)
+  expect findings(seed).filter(it => it.is_guaranteed and it.shows_a_seam) == []
+}
+
+test "many of those tiles are guaranteed, and a seam is found in most of the others" {
+  all = List.filled_by(10, seed => seed).flat_map(seed => findings(seed))
+  others = all.filter(it => not it.is_guaranteed)
+  expect all.size / 8 < others.size < all.size / 2
+  expect others.count(it => it.shows_a_seam) > others.size / 2
+}
