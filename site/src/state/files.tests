@@ -1,5 +1,6 @@
-import test_tabs { css, wait }
+import test_tabs { BrowserTab, becomes_true, css, wait }
 import ../examples { examples }
+import ../png_reader { Decoded, decode }
 import ../steps { enter, open_example, open_page, thumbnail }
 
 with test_tabs
@@ -87,4 +88,25 @@ test "a saved tile's pixels follow the seed, and are the same each time" {
 
   pixels = tab.downloads().map(file => concat([file.body.cut_bytes("IDAT").1 else []]))
   expect pixels[0] != pixels[1] and pixels[0] == pixels[2]
+}
+
+fn save_and_decode(tab: BrowserTab, side: Side) -> Decoded {
+  earlier = tab.downloads().size
+  tab.click("Save")
+  tab.type("Size", "{side} × {side} pixels")
+  tab.click("Save PNG")
+  expect becomes_true(10s, () => tab.count(css("dialog")) == 0)
+  decode(tab.downloads()[earlier].body)
+}
+
+// The page draws as Wasm, and this test as native code, so those have to agree too.
+test "each example's PNG decodes to the pixels of its final tile" {
+  set_time_limit(120s)
+  tab = open_page()
+  for example in examples {
+    tab.click("Examples")
+    tab.click(example.name)
+    drawn = painter.paint_once(example.graph.nodes, example.seed, 256)
+    expect save_and_decode(tab, 256) == Decoded { side: 256, rgba: drawn.rgba }
+  }
 }
