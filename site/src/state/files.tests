@@ -1,4 +1,5 @@
 import test_tabs { BrowserTab, becomes_true, css, wait }
+import ../every_kind { every_kind }
 import ../examples { examples }
 import ../png_reader { Decoded, decode }
 import ../steps { enter, open_example, open_page, thumbnail }
@@ -108,5 +109,23 @@ test "each example's PNG decodes to the pixels of its final tile" {
     tab.click(example.name)
     drawn = painter.paint_once(example.graph.nodes, example.seed, 256)
     expect save_and_decode(tab, 256) == Decoded { side: 256, rgba: drawn.rgba }
+  }
+}
+
+fn open_recipe(opened: Recipe) -> BrowserTab {
+  tab = open_page()
+  tab.add_file("recipe.json", "application/json", opened.to_json())
+  tab.drop_files(css("#board"), ["recipe.json"])
+  wait(1s)
+  tab
+}
+
+test "every kind of box is saved right at each size that's offered" {
+  set_time_limit(300s)
+  saved = every_kind()
+  tab = open_recipe(saved)
+  for side in [256, 512, 1024, 2048] {
+    drawn = painter.paint_once(saved.graph.nodes, saved.seed, side)
+    expect save_and_decode(tab, side) == Decoded { side, rgba: drawn.rgba }
   }
 }
