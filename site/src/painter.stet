@@ -3,6 +3,7 @@
 import ./graph/cache { Cache, fresh_tile, tiles_are_fresh }
 import ./graph/graph { Graph, position }
 import ./graph/node { Id, Node, RecipeSeed, final_id }
+import ./graph/one_off
 import ./texture/draw
 import ./texture/kind { most_sockets }
 import ./texture/plane { Side }
@@ -76,8 +77,8 @@ export fn paint_final(
 export fn paint_once(nodes: List<Node>, seed: RecipeSeed, side: Side) -> Picture {
   claim result.node == final_id and is_true_picture(result, nodes, seed, side)
 
-  var painter = new_painter()
-  paint_final(edit painter, nodes, seed, side)
+  tile = one_off.final_tile(nodes, seed, side) else panic("the nodes came from a graph")
+  Picture { node: final_id, side, rgba: tile.rgba() }
 }
 
 fn needed(nodes: [Node]) -> List<Node> {

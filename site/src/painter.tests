@@ -8,6 +8,7 @@ test "leaving out the nodes that aren't needed doesn't change the final tile" (
   nodes = built_by(changes).nodes
   var whole = new_painter(), part = new_painter()
   expect repaint(edit whole, nodes, 5, 4).has(paint_final(edit part, nodes, 5, 4))
+  expect paint_once(nodes, 5, 4) == paint_final(edit part, nodes, 5, 4)
 }
 
 test "the longest chain of boxes is drawn, and an edit partway along redraws just the rest" {

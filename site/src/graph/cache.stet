@@ -144,6 +144,10 @@ pub spec fn fresh_tile(nodes: [Node], at: Size?, seed: RecipeSeed, side: Side) -
     third: fresh_tile(nodes, source(nodes, place, 2), seed, side),
   }
 
+  tile_of(node, seed, side, inputs)
+}
+
+pub fn tile_of(node: Node, seed: RecipeSeed, side: Side, inputs: Inputs) -> Tile? {
   tile_for(step_of(node, seed, side), inputs)
 }
 

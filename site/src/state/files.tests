@@ -1,8 +1,11 @@
 import test_tabs { BrowserTab, becomes_true, css, wait }
 import ../every_kind { every_kind }
 import ../examples { examples }
+import ../graph/graph { Graph }
+import ../graph/node { Node, final_id, most_nodes }
 import ../png_reader { Decoded, decode }
 import ../steps { enter, open_example, open_page, thumbnail }
+import ../texture/op { Op }
 
 with test_tabs
 
@@ -128,4 +131,22 @@ test "every kind of box is saved right at each size that's offered" {
     drawn = painter.paint_once(saved.graph.nodes, saved.seed, side)
     expect save_and_decode(tab, side) == Decoded { side, rgba: drawn.rgba }
   }
+}
+
+// If every tile were kept, these would take 5 GB, which is more than Wasm has.
+test "the largest graph is saved in color at the largest size" {
+  set_time_limit(400s)
+  var chain = List.filled_by(most_nodes, id => {
+    Node {
+      id,
+      op: Op(:blend),
+      inputs: [(id - 1).floor_mod(most_nodes), none, none],
+      medium: :color,
+    }
+  })
+
+  chain[final_id].op = :output
+  chain[1] = Node { id: 1, op: Op(:colorize) }
+  tab = open_recipe(Recipe { name: "Long", seed: 1, graph: Graph.of(chain) })
+  expect save_and_decode(tab, 2048).side == 2048
 }
