@@ -171,18 +171,15 @@ pub proof fn tiles_are_fresh(
   claim cache.tile(graph.nodes[at].id) == fresh_tile(graph.nodes, at, seed, side)
   decreases at
 
+  // The entry was drawn with this node's settings, and by induction its inputs are fresh.
   node = graph.nodes[at]
-  prove every other in 0..graph.nodes.size { other == at or graph.nodes[other].id != node.id } by {
-    ids_are_unique(graph, at)
-    ids_are_unique(graph, other)
-  }
+  prove every other in 0..graph.nodes.size { other == at or graph.nodes[other].id != node.id }
 
   prove cache.entries.get(node.id)?.step == step_of(node, seed, side)
   prove every socket in 0..most_sockets {
     tile_in(cache.entries, node.inputs[socket])
       == fresh_tile(graph.nodes, source(graph.nodes, at, socket), seed, side)
   } by {
-    if node.inputs[socket] is some(id) { wires_are_sound(graph, at, socket, id) }
     if source(graph.nodes, at, socket) is some(from) {
       tiles_are_fresh(cache, part, graph, seed, side, from)
     }

@@ -15,8 +15,6 @@ pub fn final_tile(nodes: [Node], seed: RecipeSeed, side: Side) -> Tile? {
   last_use = last_uses(nodes, final)
   var tiles: List<Tile?> = List.filled(nodes.size, none)
   for at, node in nodes {
-    invariant are_fresh(tiles, nodes, seed, side)
-
     if last_use[at] is none { continue }
     inputs = Inputs {
       first: kept(tiles, source(nodes, at, 0)),

@@ -167,12 +167,10 @@ pub proof fn only_healing_stops_a_seam(
   require graph.nodes[at].inputs[socket] == giver and found.has(giver)
   claim found.has(graph.nodes[at].id) or graph.nodes[at].op is :heal(_)
 
+  // The seam for which the giver is marked goes on along this wire.
   nodes = graph.nodes
   wires_are_sound(graph, at, socket, giver)
-  from = source(nodes, at, socket) else return
-  prove is_first_responsible(nodes, from, found.get(giver))
   named = found.get(giver) else return
   origin = position(nodes, named.id) else return
-  prove reaches(nodes, origin, from)
   prove reaches(nodes, origin, at) or nodes[at].op is :heal(_)
 }

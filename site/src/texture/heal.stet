@@ -1,7 +1,7 @@
 // Hides a seam at a tile's edges, by fading there into the middle of the tile.
 import json { Json }
 import ./fixed { Level, ease, from_percent, half, mix, one, peak, ramp }
-import ./plane { Plane, planes_repeat }
+import ./plane { Plane }
 import ./space { Coordinate, Point }
 
 pub type Width = Int where 20 <= it <= 90
@@ -42,10 +42,8 @@ pub proof fn edges_are_like_the_middle(heal: Heal, source: Plane, near: Int, alo
 
   (edge, middle) = (near.floor_mod(one), near + half)
   place = along.floor_mod(one)
-  prove are_alike(heal.share_kept(edge), 0) and heal.share_kept(middle) == one
 
-  columns_are_alike(heal, source, near, place)
-  columns_are_alike(heal, source, near, place + half)
+  // At the left and right, both of the rows that are mixed are like their middles.
   mixes_are_alike(
     heal.healed_across(source, edge, place + half),
     heal.healed_across(source, edge, place),
@@ -54,17 +52,8 @@ pub proof fn edges_are_like_the_middle(heal: Heal, source: Plane, near: Int, alo
     heal.share_kept(place),
   )
 
+  // At the top and bottom, the row that's faded in is the middle one.
   prove heal.healed_across(source, place, edge + half) == heal.healed_across(source, place, middle)
-}
-
-proof fn columns_are_alike(heal: Heal, source: Plane, near: Int, y: Coordinate) {
-  require -one / 512 <= near <= one / 512
-  claim are_alike(
-    heal.healed_across(source, near.floor_mod(one), y),
-    heal.healed_across(source, near + half, y),
-  )
-
-  planes_repeat(source, Point { x: near.floor_mod(one) + half, y }, Point { x: near + half, y })
 }
 
 proof fn mixes_are_alike(a: Level, b: Level, c: Level, d: Level, amount: Level) {

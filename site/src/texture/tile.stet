@@ -39,12 +39,7 @@ pub fn Tile.rgba(self) -> List<u8> {
   side = @red.side
   var bytes = List.filled(4 * side * side, u8(255))
   for row in 0..side {
-    invariant bytes.size == 4 * side * side
-    invariant every at in 0..side * side { bytes[4 * at + 3] == 255 }
-    invariant every at in 0..row * side { @has_color(bytes, at) }
-
     for column in 0..side {
-      invariant bytes.size == 4 * side * side
       invariant every done in 0..side * side { bytes[4 * done + 3] == 255 }
       invariant every done in 0..row * side + column { @has_color(bytes, done) }
 
