@@ -40,6 +40,9 @@ export fn repaint(
     }
   }
 
+  // No node is forgotten, or it would count as new the next time.
+  claim every node in nodes { painter.cache.knows(node, seed, side) }
+
   drawn = painter.update(nodes, seed, side).keys()
   var pictures = List<Picture>()
   for at, node in drawn {
@@ -66,6 +69,7 @@ export fn paint_final(
   // It only draws by updating the cache that it was given, so it too spares what hasn't changed.
   claim never uses draw.draw except [Painter.update]
   claim before Painter.update(updated, _, _, _) { identical(updated.cache, old painter.cache) }
+  claim painter.cache.tile(final_id) is not none
 
   part = needed(nodes)
   _ = painter.update(part, seed, side)
