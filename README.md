@@ -26,48 +26,76 @@ It's written in Stet, whose pages are experimental. It has only been tried in Ch
 
 ## The rules
 
-A proof here says nothing about a call that panics. That any settings can be drawn without a panic
-is only tested.
+The proofs stop at the functions that the page calls: `culprits`, and `repaint`, `paint_final` and
+`paint_once` in `painter.stet`. That the page passes them the current recipe and shows their answers
+is only tested, as are its gestures and undo. A proof says nothing about a call that panics or runs
+out of memory, except where the last rule here says so.
 
-**The same graph and seed always give the same pixels** (`graph/cache.stet`).
-- Proved: at a given size, each box's tile is the same whatever edits came before.
-- Tested: it equals a tile that's drawn with no cache, the examples' pixels don't change, and a
-  recipe reads back from its file.
+**The same graph and seed always give the same pixels** (`painter.stet` and `graph/cache.stet`).
+- Proved: each picture for a thumbnail, the preview or a save has the bytes that its box gets when
+  the graph is drawn at that size with no cache, whatever edits came before. A box that gets no new
+  picture has the tile that it had.
+- Tested: each box is handed the right settings and seed, the pixels of the examples and of a recipe
+  with every kind of box don't change, and a recipe reads back from its file.
+- Tested: a saved PNG decodes to exactly the final tile's pixels, for each example and at each size.
+  The page draws those as Wasm and the test as native code, so the two agree.
 - Neither: that other browsers agree. They should, since drawing uses only whole numbers and a
   square root.
 
-**An edit recomputes only the boxes downstream of it** (`graph/cache.stet`). Those glow for a
-moment, and the corner of the board counts them.
+**An edit recomputes only the boxes downstream of it** (the same files). Those glow for a moment,
+and the corner of the board counts them.
 - Proved: a box is redrawn only if it's new, if its own settings, seed, medium or wires have
-  changed, or if a box that feeds it was redrawn.
-- Tested: moving a box redraws nothing, and a new seed redraws only what depends on chance.
+  changed, or if a box that feeds it was redrawn. So moving a box is no cause. There's one drawing
+  for each new thumbnail, and no more.
+- The larger preview has a cache of its own, to which a box is new until it feeds the final tile. A
+  save draws afresh.
+- Tested: a new seed redraws only what depends on chance.
 
-**When a tile loses its guarantee, the page names the first box responsible** (`graph/seams.stet`
-and `texture/draw.stet`). Each box describes an endless picture, and its tile is one square of that.
-It repeats cleanly if every other square is the same.
-- Proved: if a box's settings are said to leave no seam and its inputs repeat, its picture is the
-  same in every square, for a thousand tiles each way.
-- Proved: the box that's blamed has settings that leave a seam, that seam reaches the tile along the
-  wires, and no earlier box's does. If none is blamed, no seam reaches it.
-- Proved: a mended box's own settings leave no seam.
-- Those proofs take as given a table of which boxes pass a seam on, move it or hide it. Tested: that
-  table, that *Heal edges* hides a seam, that a blur treats the edges like anywhere else, that noise
-  and cell borders don't jump at an edge, and that the examples' verdicts match their pixels.
+**When a tile loses its guarantee, the page names the first box responsible** (`graph/seams.stet`).
+- Proved: the box that's named has settings that leave a seam, and that seam reaches the tile along
+  the wires. Of all such boxes it has the fewest steps from the start, and then the lowest number,
+  however the recipe listed them. If none is named, no seam reaches the tile.
+- Proved: a box whose settings leave a seam is never called clean, and only *Heal edges* wins the
+  guarantee back. A mended box's own settings leave no seam.
+- Those proofs take two things as given: which settings leave a seam, and which boxes pass one on,
+  move it or hide it. The next rule checks those.
+
+**A tile that's called guaranteed has no seam** (`texture/`). Each box describes an endless picture,
+and its tile is one square of that. It repeats cleanly if every other square is the same, and
+nothing jumps where the squares meet.
+- Proved: if a box's settings are said to leave no seam, its picture is the same in every square,
+  for a thousand tiles each way. That settles Stripes and Weave, which know nothing of the edges. It
+  says little of a box that wraps its coordinates, so those have the proofs below.
+- Proved: in a layer of Noise, each cell meets the next, and the last meets the first. So do the
+  pixels that Warp, Transform and Light read between. Both sides of an edge agree on where the sites
+  of Cells are. Dots and a mirrored Gradient are mirrors at their edges.
+- Proved: each pass of a Blur gives what blurring an endless row of copies would. The strip along a
+  healed edge is the strip along the tile's middle, to within one shade in 256.
+- How a box puts those parts together is only tested, on generated settings (`texture/edges.tests`).
+  No pattern jumps at an edge, once its own hard lines are softened. Moving a box's inputs just
+  moves its picture, but for *Heal edges*. Cells finds the sites that trying them all does.
+- Whole graphs are only tested (`graph/guarantee.tests`). In random graphs of soft patterns, no
+  guaranteed tile has a hard line anywhere, and most of the others do. The examples' verdicts match
+  their pixels too.
 
 **Sockets tell gray from color, and wires never loop** (`graph/graph.stet`).
-- Checked on every edit, and on every recipe that's read. It's proved that no graph gets round that
-  check, and that a refused edit changes nothing.
+- Checked at run time, on every edit and on every recipe that's read. It's proved that no graph gets
+  round that check, and that a refused edit changes nothing.
 - Tested: that good wires are accepted, and go where they were meant to.
 
-All that the page draws, its gestures, undo and saving are only tested. That a saved PNG decodes to
-the pixels of its thumbnail was checked by hand.
+**Any recipe can be drawn** (`texture/draw.stet`).
+- Proved: drawing a box ends and never panics, for any settings, seed and inputs, at any size up to
+  4096, if there's the memory for it.
+- Tested: that a box's inputs are at hand when it's drawn, that every kind of box is saved at each
+  size, and that a chain of 200 color boxes is saved at 2048 without running out of memory.
 
 ## What the brief left open
 
 - The *first* box is the one with the fewest steps from the start of the graph, and then the one
-  with the lowest number.
+  with the lowest number. A box's steps are those of the longest run of wires that leads to it.
 - The guarantee is cautious. It follows the wires and doesn't look at pixels, so a seam counts even
   if a blend lets none of it through.
+- A pattern's own hard line, such as the joint between two bricks, isn't a seam even along an edge.
 - *Heal edges* restores the guarantee, unless a blur, warp, transform or light has already moved the
   seam off the edge.
 - Blur, Warp, Transform, Heal edges, Blend and the final tile work on either gray or color, and
@@ -76,7 +104,8 @@ the pixels of its thumbnail was checked by hand.
   is how the Cobblestones example gives each stone both a shape and a color.
 - Thumbnails are drawn at 256 pixels, and the preview at 512 once the edits pause. A larger tile has
   finer grain. Cobblestones, the heaviest example, took 0.15 s to redraw in full and 10 s to save at
-  2048. At that size each color box takes 25 MB, so a huge graph may need a smaller one.
+  2048. At that size a color box takes 25 MB until the last box that reads it is drawn. A graph
+  with 100 of those side by side needs 2.5 GB, and was saved once by hand.
 - A recipe has at most 200 boxes. One that's written by hand may list them in any order.
 - Tabs share one recipe, and a change in one clears the others' undo history.
 
@@ -85,7 +114,7 @@ the pixels of its thumbnail was checked by hand.
 In `site/src`, `texture/` draws one box, and `graph/` has the wiring, the verdicts and the cache.
 Neither has vars or views. `painter.stet` runs them as Wasm in workers. `state/` has the page's
 vars, and `views/` shows them. `saved/` records the recipe's format, so that a change can't strand
-people's files.
+people's files. A recipe is read through `Graph.of`, so a change to that needs `stet accept` too.
 
 The page uses Stet's look, icons, panes, gestures, undo, menus, dialogs, toasts, tooltips, shortcuts
 and the file button of uploads. These parts were left:
@@ -93,4 +122,5 @@ and the file button of uploads. These parts were left:
 - The drop zone and the queue of uploads. Nothing is sent, and the whole page takes a dropped file.
 - widgets/tabs, since the preview and the settings have to be seen together.
 
-This copy of Stet has no PNG library, so `png.stet` writes the little that's needed.
+This copy of Stet has no PNG library, so `png.stet` writes the little that's needed. The tests read
+its files with `png_reader.tests` and `inflate.tests`.
