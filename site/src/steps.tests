@@ -1,5 +1,6 @@
 // Steps and questions that the page tests share.
 import test_tabs { BrowserTab, TestColor, css, open_blank_tab, wait }
+import ./graph/recipe { Recipe }
 
 pub fn open_page() -> BrowserTab {
   tab = open_blank_tab()
@@ -13,6 +14,14 @@ pub fn open_example(name: Str) -> BrowserTab {
   tab = open_page()
   tab.click("Examples")
   tab.click(name)
+  wait(1s)
+  tab
+}
+
+pub fn open_recipe(opened: Recipe) -> BrowserTab {
+  tab = open_page()
+  tab.add_file("recipe.json", "application/json", opened.to_json())
+  tab.drop_files(css("#board"), ["recipe.json"])
   wait(1s)
   tab
 }

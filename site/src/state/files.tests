@@ -4,7 +4,7 @@ import ../examples { examples }
 import ../graph/graph { Graph }
 import ../graph/node { Node, final_id, most_nodes }
 import ../png_reader { Decoded, decode }
-import ../steps { enter, open_example, open_page, thumbnail }
+import ../steps { enter, open_example, open_page, open_recipe, thumbnail }
 import ../texture/op { Op }
 
 with test_tabs
@@ -113,14 +113,6 @@ test "each example's PNG decodes to the pixels of its final tile" {
     drawn = painter.paint_once(example.graph.nodes, example.seed, 256)
     expect save_and_decode(tab, 256) == Decoded { side: 256, rgba: drawn.rgba }
   }
-}
-
-fn open_recipe(opened: Recipe) -> BrowserTab {
-  tab = open_page()
-  tab.add_file("recipe.json", "application/json", opened.to_json())
-  tab.drop_files(css("#board"), ["recipe.json"])
-  wait(1s)
-  tab
 }
 
 test "every kind of box is saved right at each size that's offered" {

@@ -1,5 +1,10 @@
 import test_tabs { BrowserTab, css, wait }
-import ../steps { drag, enter, open_example, select, thumbnail }
+import ../graph/edits { finish, put }
+import ../graph/graph { Graph }
+import ../graph/recipe { Recipe }
+import ../steps { drag, enter, open_example, open_recipe, select, thumbnail }
+import ../texture/bricks { Bricks }
+import ../texture/op { Op }
 
 with test_tabs
 
@@ -38,4 +43,32 @@ test "after edits that come faster than the workers, every picture shows the las
     previewed = tab.color_at(css(".grid canvas"), 50.0, 50.0)
     expect previewed == thumbnail(tab, 0) and (previewed.r, previewed.b) == (0, 255)
   }
+}
+
+// Opens a pattern that's wired straight to the final tile, and shows its settings.
+fn open_pattern(op: Op) -> BrowserTab {
+  var graph = Graph()
+  finish(edit graph, put(edit graph, op))
+  tab = open_recipe(Recipe { name: "Pattern", seed: 1, graph })
+  select(tab, 1)
+  tab
+}
+
+// The red of a pixel in the first of the preview's four tiles, counting along each row in turn.
+fn previewed_red(tab: BrowserTab, pixel: Int) -> Int {
+  grid = css(".grid canvas")
+  scale = tab.bounding_box(grid).width / F64(2 * sharp_side)
+  (column, row) = (F64(pixel % sharp_side), F64(pixel / sharp_side))
+  tab.color_at(grid, (column + 0.5) * scale, (row + 0.5) * scale).r
+}
+
+test "the preview shows an edit that's too fine for the thumbnails" {
+  tab = open_pattern(:bricks(Bricks { columns: 32, rows: 32, gap: 14, bevel: 0 }))
+
+  // A brick is 16 pixels square, and its joint grows from one pixel to three.
+  beside_joint = 8 * sharp_side + 2
+  expect previewed_red(tab, beside_joint) == 255
+  enter(tab, "Gap, exactly", "34")
+  expect work_done(tab) == "Redrew 1 of 2 boxes"
+  expect previewed_red(tab, beside_joint) == 0
 }
