@@ -57,3 +57,9 @@ pub fn drag(tab: BrowserTab, from: Str, to: Str, x: F64 = 12.0, y: F64 = 12.0) {
   tab.pointer_up()
   wait(1s)
 }
+
+pub fn saved_recipe(tab: BrowserTab) -> Recipe {
+  tab.click("Save")
+  tab.click("Recipe only")
+  recipe.from_file(tab.downloads().last()?.body else []) else panic("a recipe should be saved")
+}

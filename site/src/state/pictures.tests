@@ -2,9 +2,11 @@ import test_tabs { BrowserTab, css, wait }
 import ../graph/edits { finish, put }
 import ../graph/graph { Graph }
 import ../graph/recipe { Recipe }
-import ../steps { drag, enter, open_example, open_recipe, select, thumbnail }
+import ../steps { drag, enter, open_example, open_recipe, saved_recipe, select, thumbnail }
 import ../texture/bricks { Bricks }
+import ../texture/dots { Dots }
 import ../texture/op { Op }
+import ../texture/weave { Weave }
 
 with test_tabs
 
@@ -54,11 +56,11 @@ fn open_pattern(op: Op) -> BrowserTab {
   tab
 }
 
-// The red of a pixel in the first of the preview's four tiles, counting along each row in turn.
+// The red of a pixel in the last of the preview's four tiles, counting along each row in turn.
 fn previewed_red(tab: BrowserTab, pixel: Int) -> Int {
   grid = css(".grid canvas")
   scale = tab.bounding_box(grid).width / F64(2 * sharp_side)
-  (column, row) = (F64(pixel % sharp_side), F64(pixel / sharp_side))
+  (column, row) = (F64(sharp_side + pixel % sharp_side), F64(sharp_side + pixel / sharp_side))
   tab.color_at(grid, (column + 0.5) * scale, (row + 0.5) * scale).r
 }
 
@@ -71,4 +73,36 @@ test "the preview shows an edit that's too fine for the thumbnails" {
   enter(tab, "Gap, exactly", "34")
   expect work_done(tab) == "Redrew 1 of 2 boxes"
   expect previewed_red(tab, beside_joint) == 0
+}
+
+fn fresh_reds(tab: BrowserTab) -> List<u8> {
+  saved = saved_recipe(tab)
+  rgba = painter.paint_once(saved.graph.nodes, saved.seed, sharp_side).rgba
+  List.filled_by(rgba.size / 4, pixel => rgba[4 * pixel])
+}
+
+// Fine patterns with hard lines change at one size and not at another.
+test "as a setting is raised by small steps, the preview is always what a save would give" {
+  set_time_limit(240s)
+  (op, setting) = each(
+    (Op.bricks(Bricks { columns: 32, rows: 32, bevel: 0 }), "Gap"),
+    (Op.dots(Dots { count: 32, shape: :square, softness: 0 }), "Size"),
+    (Op.weave(Weave { threads: 32, style: :direction }), "Gap"),
+  )
+  tab = open_pattern(op)
+  var before = fresh_reds(tab), changes = 0
+  for amount in 0..60 by 10 {
+    enter(tab, "{setting}, exactly", "{amount}")
+    after = fresh_reds(tab)
+    for pixel, red in after {
+      if red == before[pixel] { continue }
+      expect previewed_red(tab, pixel) == red
+      changes += 1
+      break
+    }
+
+    before = after
+  }
+
+  expect changes >= 4
 }
