@@ -55,15 +55,18 @@ task keep_drafts {
 // When the edits pause, a second worker draws the final tile larger, without holding up the drafts.
 task keep_sharp {
   var helper = await worker.keep(() => painter.new_painter()) else return
+  await until @final_stamp is not none
   loop {
-    await until @sharpened != @final_stamp
-    wanted = @final_stamp
+    (recipe, wanted) = (@drafted, @final_stamp)
     await sleep(250ms)
-    if wanted != @final_stamp { continue }
-    (nodes, seed) = (@drafted.graph.nodes, @drafted.seed)
+    if recipe != @drafted { continue }
+    (nodes, seed) = (recipe.graph.nodes, recipe.seed)
     picture = await helper.run((edit it) => painter.paint_final(edit it, nodes, seed, sharp_side))
     @sharp = shown(picture)
     @sharpened = wanted
+
+    // An edit that's too fine to change the draft may still show at this size.
+    await until @drafted != recipe or @final_stamp != wanted
   }
 }
 
