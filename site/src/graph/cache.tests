@@ -1,7 +1,7 @@
 import ../texture/noise { Noise }
 import ./edits { Edit, attempt, finish, put }
 import ./graph { Refusal }
-import ./node { final_id }
+import ./node { Inlet, final_id }
 
 // Noise 1 and Stripes 2 go into Warp 3 and on to the final tile. Blur 4 hangs off the stripes.
 fn branching() -> Graph {
@@ -31,6 +31,18 @@ test "an edit redraws what's downstream of it, and moving a node redraws nothing
 
 test "a new seed redraws only what depends on chance" {
   expect redrawn_by(_ => {}, seed: 2) == [1, 3, final_id]
+}
+
+test "a wire that turns other nodes to color doesn't redraw those that are upstream or beside it" {
+  var graph = Graph(), cache = Cache()
+  blur = put(edit graph, Op(:blur))
+  _ = put(edit graph, Op(:heal), [blur])
+  blend = put(edit graph, Op(:blend), [blur])
+  colorize = put(edit graph, Op(:colorize))
+  _ = cache.update(graph, 1, 8)
+  graph.connect(colorize, Inlet { node: blend, socket: 1 })
+  expect graph.get(blur)?.gives() == some(:color)
+  expect cache.update(graph, 1, 8).keys() == [blend]
 }
 
 // Draws a node with no cache at all.
