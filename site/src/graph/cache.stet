@@ -118,10 +118,11 @@ pub spec fn Cache.holds_just(self, nodes: [Node], seed: RecipeSeed, side: Side) 
     and every id, _ in @entries { nodes.any(node => node.id == id) }
 }
 
-// Whether a node was last drawn with the settings, medium, seed, size and wires that it has now.
+// Whether a node was last drawn with the settings, seed, size and wires that it has now. Its medium
+// is left out, since an edit to another node may have changed that.
 pub spec fn Cache.knows(self, node: Node, seed: RecipeSeed, side: Side) -> Bool {
   step = @entries.get(node.id)?.step else return false
-  (step.op, step.medium, step.wires) == (node.op, node.gives(), node.inputs)
+  (step.op, step.wires) == (node.op, node.inputs)
     and (step.seed, step.side) == (node.seed(seed), side)
 }
 

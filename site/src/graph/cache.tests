@@ -1,5 +1,5 @@
 import ../texture/noise { Noise }
-import ./edits { Edit, attempt, finish, put }
+import ./edits { Edit, attempt, feeds, finish, pick, put }
 import ./graph { Refusal }
 import ./node { Inlet, final_id }
 
@@ -43,6 +43,27 @@ test "a wire that turns other nodes to color doesn't redraw those that are upstr
   graph.connect(colorize, Inlet { node: blend, socket: 1 })
   expect graph.get(blur)?.gives() == some(:color)
   expect cache.update(graph, 1, 8).keys() == [blend]
+}
+
+// The claims excuse any node that has changed, so this sees that an edit changes only its own.
+test "no edit redraws a node that isn't new or downstream of it" (changes: List<Edit>) {
+  // These two are tied to neither medium, which generated nodes seldom are.
+  var graph = Graph(), cache = Cache()
+  _ = put(edit graph, Op(:blend), [put(edit graph, Op(:blur))])
+  _ = cache.update(graph, 1, 2)
+  for change in changes {
+    before = copy graph
+    edited = match change {
+      :add(_, _, _) => final_id
+      :connect(_, to, _) | :disconnect(to, _) => pick(graph, to).id
+      :remove(which) | :mend(which) | :move(which) => pick(graph, which).id
+    }
+
+    attempt(edit graph, change)
+    for id in cache.update(graph, 1, 2) {
+      expect before.get(id) is none or feeds(before, edited, id)
+    }
+  }
 }
 
 // Draws a node with no cache at all.
