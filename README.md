@@ -37,6 +37,8 @@ out of memory, except where the last rule here says so.
   picture has the tile that it had.
 - Tested: each box is handed the right settings and seed, the pixels of the examples and of a recipe
   with every kind of box don't change, and a recipe reads back from its file.
+- Tested: the preview follows edits that are too fine to show in a thumbnail, and a color box whose
+  inputs are all gray loses nothing by being drawn in gray.
 - Tested: a saved PNG decodes to exactly the final tile's pixels, for each example and at each size.
   The page draws those as Wasm and the test as native code, so the two agree.
 - Neither: that other browsers agree. They should, since drawing uses only whole numbers and a
@@ -44,12 +46,13 @@ out of memory, except where the last rule here says so.
 
 **An edit recomputes only the boxes downstream of it** (the same files). Those glow for a moment,
 and the corner of the board counts them.
-- Proved: a box is redrawn only if it's new, if its own settings, seed, medium or wires have
-  changed, or if a box that feeds it was redrawn. So moving a box is no cause. There's one drawing
-  for each new thumbnail, and no more.
+- Proved: a box is redrawn only if it's new, if its own settings, seed or wires have changed, or if
+  a box that feeds it was redrawn. So being moved is no cause, and nor is turning from gray to color
+  to suit another box's wire. There's one drawing for each new thumbnail, and no more.
 - The larger preview has a cache of its own, to which a box is new until it feeds the final tile. A
   save draws afresh.
-- Tested: a new seed redraws only what depends on chance.
+- Tested: an edit gives no such cause to a box that isn't downstream, and a new seed redraws only
+  what depends on chance.
 
 **When a tile loses its guarantee, the page names the first box responsible** (`graph/seams.stet`).
 - Proved: the box that's named has settings that leave a seam, and that seam reaches the tile along

@@ -1,15 +1,16 @@
 // Keeps every node's tile, so that an edit only redraws what's downstream of it.
-import ../texture/draw { Inputs, draw }
+import ../texture/draw { Inputs, draw, medium_needed }
 import ../texture/fixed { Seed }
 import ../texture/kind { most_sockets }
 import ../texture/op { Op }
 import ../texture/plane { Side }
-import ../texture/tile { Medium, Tile }
+import ../texture/tile { Tile }
 import ./graph { Graph, ids_are_unique, source, wires_are_sound }
 import ./node { Id, Node, RecipeSeed, Wires }
 
-// All that matters to a node's pixels. Where it sits on the board isn't part of that.
-data Step { op: Op, medium: Medium, seed: Seed, side: Side, wires: Wires }
+// All that matters to a node's pixels. Where it sits on the board isn't part of that, and nor is
+// its medium, which an edit to another node may change.
+data Step { op: Op, seed: Seed, side: Side, wires: Wires }
 
 type Entry { step: Step, inputs: Inputs, tile: Tile }
   claim identical(some(@tile), tile_for(@step, @inputs))
@@ -71,7 +72,7 @@ pub fn Cache.update(edit self, graph: Graph, seed: RecipeSeed, side: Side) -> Se
     if @entries.get(node.id) is some(kept) and kept.step == step and kept.inputs == inputs {
       entries[node.id] = kept
     } else {
-      tile = draw(step.op, step.medium, step.seed, side, inputs)
+      tile = draw(step.op, medium_needed(step.op, inputs), step.seed, side, inputs)
       entries[node.id] = Entry { step, inputs, tile }
       drawn.add(node.id)
     }
@@ -82,7 +83,7 @@ pub fn Cache.update(edit self, graph: Graph, seed: RecipeSeed, side: Side) -> Se
 }
 
 fn step_of(node: Node, seed: RecipeSeed, side: Side) -> Step {
-  Step { op: node.op, medium: node.gives(), seed: node.seed(seed), side, wires: node.inputs }
+  Step { op: node.op, seed: node.seed(seed), side, wires: node.inputs }
 }
 
 fn gather(entries: Map<Id, Entry>, wires: Wires) -> Inputs {
@@ -118,8 +119,7 @@ pub spec fn Cache.holds_just(self, nodes: [Node], seed: RecipeSeed, side: Side) 
     and every id, _ in @entries { nodes.any(node => node.id == id) }
 }
 
-// Whether a node was last drawn with the settings, seed, size and wires that it has now. Its medium
-// is left out, since an edit to another node may have changed that.
+// Whether a node was last drawn with the settings, seed, size and wires that it has now.
 pub spec fn Cache.knows(self, node: Node, seed: RecipeSeed, side: Side) -> Bool {
   step = @entries.get(node.id)?.step else return false
   (step.op, step.wires) == (node.op, node.inputs)
@@ -154,7 +154,7 @@ pub fn tile_of(node: Node, seed: RecipeSeed, side: Side, inputs: Inputs) -> Tile
 
 // To a proof, this is none if drawing runs out of memory.
 fn tile_for(step: Step, inputs: Inputs) -> Tile? {
-  draw(step.op, step.medium, step.seed, step.side, inputs)
+  draw(step.op, medium_needed(step.op, inputs), step.seed, step.side, inputs)
 }
 
 // The same graph and seed give the same pixels, whatever the cache was used for before, and whether

@@ -38,6 +38,16 @@ pub fn draw(op: Op, medium: Medium, seed: Seed, side: Side, inputs: Inputs) -> T
   })
 }
 
+// A box that works on either medium treats each channel alike, so gray inputs give a gray tile.
+pub fn medium_needed(op: Op, inputs: Inputs) -> Medium {
+  has_color = is_colored(inputs.first) or is_colored(inputs.second) or is_colored(inputs.third)
+  op.kind().gives else if has_color { :color } else { :gray }
+}
+
+fn is_colored(input: Tile?) -> Bool {
+  input is some(tile) and (tile.green != tile.red or tile.blue != tile.red)
+}
+
 // An empty socket reads as mid gray, except for a blend's mask, which lets everything through.
 fn sources_for(op: Op, channel: Channel, inputs: Inputs) -> Sources {
   var sources = Sources {

@@ -1,6 +1,7 @@
 import ./blend { Blend }
 import ./colorize { Colorize, Stop }
 import ./fixed { scatter }
+import ./kind { Kind }
 
 fn painted(color: Int) -> Tile {
   stops: List<Stop> = [Stop { at: 0, color }, Stop { at: 100, color }]
@@ -21,6 +22,14 @@ test "grayscale counts green most and blue least" {
 test "a blend with no mask blends everywhere, one channel at a time" {
   inputs = Inputs { first: painted(0xc80000), second: painted(0x0000c8) }
   expect draw(:blend(Blend { amount: 25 }), :color, 0, 1, inputs).rgba() == [150, 0, 50, 255]
+}
+
+test "a box that may give color is only drawn in gray when that gives the same tile" {
+  tile = painted(each(0xc04040, 0x40c040, 0x4040c0, 0x404040))
+  inputs = each(Inputs { first: tile }, Inputs { second: tile }, Inputs { third: tile })
+  for op in Kind.all.filter(kind => kind.gives != some(:gray)).map(kind => Op(kind)) {
+    expect draw(op, medium_needed(op, inputs), 0, 1, inputs) == draw(op, :color, 0, 1, inputs)
+  }
 }
 
 fn speckles(seed: Seed) -> Tile {
