@@ -20,3 +20,9 @@ test "part of a stripe leaves a seam, which the nearest whole number mends" {
   uneven = Stripes { tenths_across: 47, tenths_down: -23 }
   expect uneven.mended() == Stripes { tenths_across: 50, tenths_down: -20 }
 }
+
+test "less than half a stripe is mended to one stripe, and not to none" {
+  expect Stripes { tenths_across: 4 }.mended() == Stripes { tenths_across: 10 }
+  expect Stripes { tenths_across: 1, tenths_down: -5 }.mended()
+    == Stripes { tenths_across: 0, tenths_down: -10 }
+}
