@@ -115,6 +115,7 @@ pub fn Op.seams(self) -> Seams? {
 // The nearest settings that leave no seam.
 pub fn Op.mended(self) -> Op {
   claim result.seams() is none and result.kind() == @kind()
+  claim keeps_the_look(self, result)
 
   match self {
     :stripes(it) => :stripes(it.mended())
@@ -123,5 +124,26 @@ pub fn Op.mended(self) -> Op {
     :gradient(it) => :gradient(it.mended())
     :transform(it) => :transform(it.mended())
     else => self
+  }
+}
+
+// Only the settings that can leave a seam have moved, none has gone far, and there's still a
+// pattern. Stripes are the only kind whose counts can be zero.
+spec fn keeps_the_look(before: Op, after: Op) -> Bool {
+  match (before, after) {
+    (:stripes(a), :stripes(b)) => b.profile == a.profile
+      and (b.tenths_across - a.tenths_across).abs() < 10
+      and (b.tenths_down - a.tenths_down).abs() < 10
+      and ((b.tenths_across, b.tenths_down) != (0, 0) or b == a)
+    (:bricks(a), :bricks(b)) => b == Bricks { ..a, rows: b.rows } and (b.rows - a.rows).abs() <= 1
+    (:weave(a), :weave(b)) =>
+      b == Weave { ..a, threads: b.threads } and (b.threads - a.threads).abs() < a.pattern.period
+    (:gradient(a), :gradient(b)) => b.direction == a.direction
+    (:transform(a), :transform(b)) => (b.shift_across, b.shift_down)
+        == (a.shift_across, a.shift_down)
+      and (b.tenths_across - a.tenths_across).abs() < 10
+      and (b.tenths_down - a.tenths_down).abs() < 10
+      and (b.angle - a.angle).abs() <= 45
+    else => after == before
   }
 }
