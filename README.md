@@ -59,7 +59,8 @@ and the corner of the board counts them.
   the wires. Of all such boxes it has the fewest steps from the start, and then the lowest number,
   however the recipe listed them. If none is named, no seam reaches the tile.
 - Proved: a box whose settings leave a seam is never called clean, and only *Heal edges* wins the
-  guarantee back. A mended box's own settings leave no seam.
+  guarantee back. A mended box's own settings leave no seam. Mending moves a count by less than one
+  repeat and an angle by at most 45°, never removes the last stripe, and leaves the rest alone.
 - Those proofs take two things as given: which settings leave a seam, and which boxes pass one on,
   move it or hide it. The next rule checks those.
 

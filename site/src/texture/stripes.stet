@@ -28,11 +28,18 @@ pub fn Stripes.seams(self) -> Seams? {
 }
 
 pub fn Stripes.mended(self) -> Stripes {
-  Stripes {
-    ..self,
-    tenths_across: (@tenths_across + 5).round_down(10),
-    tenths_down: (@tenths_down + 5).round_down(10),
+  var across = (@tenths_across + 5).round_down(10), down = (@tenths_down + 5).round_down(10)
+
+  // If both counts would round to nothing, the larger becomes one stripe.
+  if across == 0 and down == 0 {
+    if @tenths_across.abs() >= @tenths_down.abs() {
+      across = 10 * @tenths_across.clamp(-1, 1)
+    } else {
+      down = 10 * @tenths_down.clamp(-1, 1)
+    }
   }
+
+  Stripes { ..self, tenths_across: across, tenths_down: down }
 }
 
 pub proof fn repeats(stripes: Stripes, a: Point, b: Point) {
