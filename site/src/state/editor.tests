@@ -1,3 +1,4 @@
+import random
 import test_tabs { BrowserTab, css, open_blank_tab, wait }
 import ../steps { enter, open_example, open_page, saved_recipe }
 
@@ -48,6 +49,42 @@ test "one's own work can be had back after an example is opened in another tab" 
   tab.click("Examples")
   tab.click("Cobblestones, seed 31, 11 boxes")
   expect saved_recipe(tab) == work
+}
+
+// No example has a seed this high, so such a seed marks one's own work.
+const own_seed = 100
+
+test "whatever is done in two tabs, all the work that was opened over is on offer, and only once" {
+  set_time_limit(240s)
+  var rng = random.new(each(1, 2)), replaced = Set<Text>()
+  tabs = [open_example("New texture"), open_page()]
+  for step in 0..30 {
+    tab = tabs[rng.below(2)]
+    seed = tab.value("Seed").to_int() else panic("the seed is a number")
+    choice = rng.below(7)
+    if choice <= 1 and seed >= own_seed { replaced.add("New texture, seed {seed}, 2 boxes") }
+    match choice {
+      0 => {
+        tab.click("Examples")
+        tab.click("New texture")
+      }
+      1 => {
+        file = Recipe { ..blank, seed: own_seed + step }
+        tab.add_file("{step}.json", "application/json", file.to_json())
+        tab.drop_files(css("#board"), ["{step}.json"])
+      }
+      2 => tab.reload()
+      3 | 4 => if tab.is_enabled("Undo") { tab.click("Undo") }
+      else => enter(tab, "Seed", "{own_seed + step}")
+    }
+
+    wait(1s)
+  }
+
+  expect replaced.size >= 3
+  for tab in tabs {
+    expect earlier_textures(tab).sorted() == replaced.keys().sorted()
+  }
 }
 
 test "the page works when its storage is damaged or full" {
