@@ -13,7 +13,7 @@ It's written in Stet, whose pages are experimental. It has only been tried in Ch
 
 ## Using it
 
-- Start from one of the **Examples**, or from *New texture* at the end of that menu.
+- Start from one of the **Examples**, or from *New texture* in that menu.
 - **Add boxes** from the row above the board, with a right click, or by dropping a new wire on the
   board. Click a box to change its settings.
 - **Drag between sockets** to wire them, or choose a box's inputs in its settings. Round sockets
@@ -22,6 +22,7 @@ It's written in Stet, whose pages are experimental. It has only been tried in Ch
   changes that box to nearby settings that repeat. To keep its settings, put *Heal edges* after it.
 - **Save** writes a PNG of up to 2048 pixels a side with the recipe inside it, or the recipe alone.
   Open either one, or drop it on the page, to go on editing. The browser also keeps your work.
+- If you open something over a texture of your own, yours is kept at the end of the Examples menu.
 - Press `?` for the keys.
 
 ## The rules

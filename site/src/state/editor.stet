@@ -8,6 +8,7 @@ import ../graph/node { Id, Inlet, Node, RecipeSeed, final_id, largest_seed }
 import ../graph/recipe { Recipe }
 import ../graph/seams
 import ../words
+import ./earlier
 
 live kept = storage.slot("recipe", examples[0], on.outside_change: follow_other_tab())
 
@@ -21,13 +22,18 @@ var tuning: Id? = none
 pub live selected = @recipe.graph.get(try @selected_id)
 pub live culprits = seams.culprits(@recipe.graph)
 pub live has_final_tile = @recipe.graph.get(final_id)?.inputs[0] is not none
-pub live is_own_work = not examples.has(@recipe) and @recipe != blank
+live is_own_work = not examples.has(@recipe) and @recipe != blank
 pub live can_undo = @history.can_undo()
 pub live can_redo = @history.can_redo()
 
 pub fn select(id: Id?) { @selected_id = id }
 
 pub fn open(other: Recipe) {
+  if @is_own_work and other != @recipe {
+    earlier.keep(@recipe)
+    toasts.show("The texture that you had is kept under Examples. Undo also brings it back.")
+  }
+
   commit(other)
   select(none)
 }

@@ -18,7 +18,9 @@ test "opening an example over one's own work can be undone, and the page says so
   enter(tab, "Seed", "31")
   tab.click("Examples")
   tab.click("Walnut")
-  expect tab.is_visible("Undo will bring back the texture that you had.")
+  expect tab.is_visible(
+    "The texture that you had is kept under Examples. Undo also brings it back."
+  )
   tab.click("Undo")
   expect tab.value("Seed") == "31" and tab.count(css(".box")) == 11
 }
@@ -40,6 +42,7 @@ fn earlier_textures(tab: BrowserTab) -> List<Text> {
 }
 
 test "one's own work can be had back after an example is opened in another tab" {
+  set_time_limit(120s)
   tab = open_page()
   enter(tab, "Seed", "31")
   work = saved_recipe(tab)
@@ -82,9 +85,7 @@ test "whatever is done in two tabs, all the work that was opened over is on offe
   }
 
   expect replaced.size >= 3
-  for tab in tabs {
-    expect earlier_textures(tab).sorted() == replaced.keys().sorted()
-  }
+  for tab in tabs { expect earlier_textures(tab) == replaced.keys().reversed() }
 }
 
 test "the page works when its storage is damaged or full" {

@@ -43,10 +43,6 @@ pub action open_file(file: File) {
 }
 
 pub fn open(other: Recipe) {
-  if editor.is_own_work and other != editor.recipe {
-    toasts.show("Undo will bring back the texture that you had.")
-  }
-
   editor.open(other)
   camera.fit()
 }

@@ -34,6 +34,9 @@ h1 :global(svg) { color: var(--color-wire) }
   background: var(--secondary);
 }
 
+.earlier { margin-top: 4px; border-top: 1px solid var(--border) }
+.earlier p { margin: 8px 8px 4px; font-size: 13px }
+
 /* On a phone, the title shares the first row with Open and Save. */
 @media (max-width: 760px) {
   header { justify-content: space-between; gap: 6px; padding-inline: 10px }

@@ -3,6 +3,7 @@ import uploads
 import widgets/menus
 import ../examples { blank, examples }
 import ../state/commands
+import ../state/earlier
 import ../state/editor
 import ../state/files
 import ./icon_button { IconButton }
@@ -61,7 +62,19 @@ view Examples() {
       <span class="swatch"><Icon name={icons.plus}/></span>
       {blank.name}
     </menus.MenuItem>
+    if not earlier.newest_first.is_empty() { <EarlierTextures/> }
   </menus.Menu>
+}
+
+view EarlierTextures() {
+  <div class="earlier" role="group" aria-label="Your earlier textures">
+    <p class="muted" aria-hidden="true">"Your earlier textures"</p>
+    for index, work in earlier.newest_first key index {
+      <menus.MenuItem on.click={files.open(work)}>
+        "{work.name}, seed {work.seed}, {work.graph.nodes.size.with_noun("box", "boxes")}"
+      </menus.MenuItem>
+    }
+  </div>
 }
 
 view Seed() {
