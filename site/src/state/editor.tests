@@ -96,3 +96,12 @@ test "the page works when its storage is damaged or full" {
   tab.click("Add Dots")
   expect tab.count(css(".box")) == 12
 }
+
+// A test can't kill the browser, so this looks in the one area that outlasts a crash.
+test "each change is kept where a crash can't take it" {
+  tab = open_example("New texture")
+  for control in ["Add Dots", "Undo", "Redo"] {
+    tab.click(control)
+    expect tab.stored(:unsent, "recipe") == saved_recipe(tab).to_json()
+  }
+}
