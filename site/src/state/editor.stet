@@ -10,9 +10,13 @@ import ../graph/seams
 import ../words
 import ./earlier
 
-live kept = storage.slot("recipe", examples[0], on.outside_change: follow_other_tab())
+// Only the :unsent area outlasts a crash. Older versions of the page kept the recipe in :local.
+live kept =
+  storage.slot("recipe", examples[0], area: :unsent, on.outside_change: follow_other_tab())
 
-pub var recipe = @kept.value
+live kept_by_old_page = storage.slot("recipe", examples[0])
+
+pub var recipe = @kept.found else @kept_by_old_page.value
 var history = undo.History<Recipe>.new()
 var selected_id: Id? = none
 

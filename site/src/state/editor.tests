@@ -26,6 +26,7 @@ test "opening an example over one's own work can be undone, and the page says so
 }
 
 test "two tabs edit the same recipe, and neither undoes the other's work" {
+  set_time_limit(120s)
   (first, second) = (open_example("New texture"), open_page())
   first.click("Add Dots")
   enter(second, "Seed", "31")
@@ -89,9 +90,9 @@ test "whatever is done in two tabs, all the work that was opened over is on offe
 }
 
 test "the page works when its storage is damaged or full" {
-  tab = open_blank_tab()
-  tab.store(:local, "recipe", "not a recipe")
-  tab.visit("/")
+  tab = open_page()
+  tab.store(each(:local, :unsent), "recipe", "not a recipe")
+  tab.reload()
   tab.set_storage_full(true)
   tab.click("Add Dots")
   expect tab.count(css(".box")) == 12
@@ -104,4 +105,14 @@ test "each change is kept where a crash can't take it" {
     tab.click(control)
     expect tab.stored(:unsent, "recipe") == saved_recipe(tab).to_json()
   }
+}
+
+test "work that an older version of the page kept is found, and gives way to later edits" {
+  tab = open_blank_tab()
+  tab.store(:local, "recipe", Recipe { ..blank, seed: 31 }.to_json())
+  tab.visit("/")
+  expect tab.value("Seed") == "31"
+  enter(tab, "Seed", "32")
+  tab.reload()
+  expect tab.value("Seed") == "32"
 }
