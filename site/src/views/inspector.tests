@@ -1,4 +1,4 @@
-import test_tabs { TestColor, css, wait }
+import test_tabs { BrowserTab, TestColor, css, open_blank_tab, wait }
 import ../steps { enter, guaranteed, open_example, open_page, select, thumbnail, verdict }
 import ../texture/kind { Kind }
 
@@ -36,6 +36,23 @@ test "a number that's left half typed goes to its own box, and not to the next o
   select(tab, 8)
   expect tab.value("Columns") == "12"
   select(tab, 2)
+  expect tab.value("Columns") == "9"
+}
+
+fn half_typed_on_a_tablet() -> BrowserTab {
+  tab = open_blank_tab()
+  tab.add_touch_screen()
+  tab.resize(1180, 740)
+  tab.visit("/")
+  tab.tap(css("#box-2 header"))
+  tab.type("Columns, exactly", "9")
+  tab
+}
+
+test "a number that's left half typed is kept when another box is tapped" {
+  tab = half_typed_on_a_tablet()
+  tab.tap(css("#box-8 header"))
+  tab.tap(css("#box-2 header"))
   expect tab.value("Columns") == "9"
 }
 
