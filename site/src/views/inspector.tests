@@ -39,6 +39,8 @@ test "a number that's left half typed goes to its own box, and not to the next o
   expect tab.value("Columns") == "9"
 }
 
+type Departure = tap_a_box | drag_a_box | tap_the_board | add_a_box | turn_the_tablet
+
 fn half_typed_on_a_tablet() -> BrowserTab {
   tab = open_blank_tab()
   tab.add_touch_screen()
@@ -49,9 +51,25 @@ fn half_typed_on_a_tablet() -> BrowserTab {
   tab
 }
 
-test "a number that's left half typed is kept when another box is tapped" {
+test "a number that's left half typed is kept, whatever takes its field away" {
+  set_time_limit(240s)
   tab = half_typed_on_a_tablet()
-  tab.tap(css("#box-8 header"))
+  match each(Departure.all) {
+    :tap_a_box => tab.tap(css("#box-8 header"))
+    :drag_a_box => {
+      tab.finger_down(css("#box-8"), 40.0, 10.0)
+      tab.finger_move(css("#box-8"), 40.0, 50.0)
+      tab.finger_up()
+    }
+    :tap_the_board => {
+      tab.finger_down(css("#board"), 400.0, 8.0)
+      tab.finger_up()
+    }
+    :add_a_box => tab.tap("Add Dots")
+    :turn_the_tablet => tab.resize(740, 1180)
+  }
+
+  wait(1s)
   tab.tap(css("#box-2 header"))
   expect tab.value("Columns") == "9"
 }
