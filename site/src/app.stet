@@ -4,6 +4,7 @@ import widgets/toasts
 import widgets/tooltips
 import ./state/commands
 import ./state/files
+import ./state/typing
 import ./views/board { Board }
 import ./views/help_dialog { HelpDialog }
 import ./views/inspector { Inspector }
@@ -18,12 +19,19 @@ const layout = [
   Pane { label: "Preview and settings", size: 360, least: 280 },
 ]
 
-var is_narrow = false
+const narrow = "(max-width: 760px)"
+
+var is_narrow = Window.matches_media(narrow)
 
 task follow_window {
   loop {
-    @is_narrow = Window.matches_media("(max-width: 760px)")
     await Window.wait_for(["resize"])
+    if Window.matches_media(narrow) == @is_narrow { continue }
+
+    // The panes are about to be made afresh, with all of their fields.
+    typing.finish()
+    await next_draw()
+    @is_narrow = Window.matches_media(narrow)
   }
 }
 

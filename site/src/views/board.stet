@@ -9,6 +9,7 @@ import ../state/camera
 import ../state/dragging { Grip }
 import ../state/editor
 import ../state/pictures
+import ../state/typing
 import ./icon_button { IconButton }
 import ./node_box { NodeBox }
 import ./palette { AddMenu, Palette }
@@ -22,6 +23,7 @@ var pressed: Grip? = none
 fn press(event: PointerEvent) {
   grip = @pressed.take()
   if event.button > 1 { return }
+  typing.finish()
   @pointers.press(event)
 
   // A second finger turns any drag into a pinch.
