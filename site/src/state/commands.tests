@@ -60,3 +60,16 @@ test "undo works while a slider has the focus" {
   tab.press("ctrl+z")
   expect tab.value("Count") == "20"
 }
+
+test "a box that's moved by the arrows stays in view" {
+  set_time_limit(120s)
+  tab = open_example("New texture")
+  board = tab.bounding_box(css("#board"))
+  select(tab, 1)
+  for key in ["left", "up", "right", "down"] {
+    for _ in 0..40 { tab.press(key) }
+    box = tab.bounding_box(css("#box-1"))
+    expect board.x <= box.x and box.x + box.width <= board.x + board.width
+    expect board.y <= box.y and box.y + box.height <= board.y + board.height
+  }
+}
