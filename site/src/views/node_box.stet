@@ -1,6 +1,6 @@
 // A box on the board, with its thumbnail and its sockets.
 import icons { Icon }
-import ../graph/node { Inlet, Node, final_id }
+import ../graph/node { Id, Inlet, Node, final_id }
 import ../layout
 import ../state/camera
 import ../state/dragging { Grip }
@@ -47,15 +47,20 @@ fn take_focus(node: Node) {
 
 fn hear(node: Node, event: KeyEvent) {
   match event.key {
-    "ArrowLeft" => editor.move_by(node.id, -arrow_step, 0)
-    "ArrowRight" => editor.move_by(node.id, arrow_step, 0)
-    "ArrowUp" => editor.move_by(node.id, 0, -arrow_step)
-    "ArrowDown" => editor.move_by(node.id, 0, arrow_step)
+    "ArrowLeft" => step(node.id, -arrow_step, 0)
+    "ArrowRight" => step(node.id, arrow_step, 0)
+    "ArrowUp" => step(node.id, 0, -arrow_step)
+    "ArrowDown" => step(node.id, 0, arrow_step)
     "Enter" => Window.focus("settings")
     else => return
   }
 
   event.prevent_default()
+}
+
+fn step(id: Id, x: Int, y: Int) {
+  editor.move_by(id, x, y)
+  if editor.recipe.graph.get(id) is some(moved) { camera.bring_into_view(moved) }
 }
 
 view SeamMark(node: Node) {
