@@ -17,6 +17,12 @@ test "a setting that spoils the repeat is named at once, and undoing it brings t
   expect verdict(tab) == guaranteed
 }
 
+test "the keyboard can find out where a box's seam comes from" {
+  tab = open_example("Dunes with a seam")
+  tab.focus(css("#box-3"))
+  expect tab.has_text(css("#settings"), "May have a seam from Stripes 1")
+}
+
 test "a number that's too large is brought within the limits, and words change nothing" {
   tab = open_page()
   select(tab, 2)
