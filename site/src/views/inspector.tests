@@ -17,10 +17,15 @@ test "a setting that spoils the repeat is named at once, and undoing it brings t
   expect verdict(tab) == guaranteed
 }
 
-test "the keyboard can find out where a box's seam comes from" {
+test "the keyboard can find out what each box's tooltip says" {
   tab = open_example("Dunes with a seam")
-  tab.focus(css("#box-3"))
-  expect tab.has_text(css("#settings"), "May have a seam from Stripes 1")
+  expect tab.count(css("#board [data-tip]")) == 6
+  for id in 0..6 {
+    tab.focus(css("#box-{id}"))
+    tip = tab.attribute(css("#box-{id} [data-tip]"), "data-tip") else panic("it has a tooltip")
+    expect tip == (if id == 2 { "Repeats cleanly" } else { "May have a seam from Stripes 1" })
+    expect tab.has_text(css("#settings"), tip)
+  }
 }
 
 test "a number that's too large is brought within the limits, and words change nothing" {
