@@ -33,6 +33,10 @@ pub table refusal(reason: Refusal) -> Str {
   :too_many_nodes => "There's no room for more boxes in this recipe."
 }
 
+pub fn verdict(culprit: Node?) -> Text {
+  if culprit is some(node) { "May have a seam from {node.name()}" } else { "Repeats cleanly" }
+}
+
 // Says what's wrong with a node's own settings, if anything is.
 pub fn flaw(node: Node) -> Text? {
   seams = try node.op.seams()

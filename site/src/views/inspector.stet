@@ -77,6 +77,7 @@ view Details(node: Node) {
       from={node.inputs[index]}
     />
   }
+  <p class="muted">"{words.verdict(editor.culprits.get(node.id))}."</p>
 }
 
 // Wires a socket without any dragging.

@@ -6,6 +6,7 @@ import ../state/camera
 import ../state/dragging { Grip }
 import ../state/editor
 import ../state/pictures
+import ../words
 import ./tiles { Tiles }
 
 const arrow_step = 24
@@ -64,16 +65,18 @@ fn step(id: Id, x: Int, y: Int) {
 }
 
 view SeamMark(node: Node) {
-  if editor.culprits.get(node.id) is some(culprit) {
-    label = "May have a seam from {culprit.name()}"
-    <span class="mark seamed" role="img" aria-label={label} data-tip={label}>
-      <Icon name={icons.triangle_alert}/>
-    </span>
-  } else {
-    <span class="mark" role="img" aria-label="Repeats cleanly" data-tip="Repeats cleanly">
-      <Icon name={icons.check}/>
-    </span>
-  }
+  culprit = editor.culprits.get(node.id)
+  label = words.verdict(culprit)
+
+  <span
+    class="mark"
+    class.seamed={culprit is not none}
+    role="img"
+    aria-label={label}
+    data-tip={label}
+  >
+    <Icon name={if culprit is none { icons.check } else { icons.triangle_alert }}/>
+  </span>
 }
 
 view Sockets(node: Node, on.grab: Grip) {
