@@ -30,6 +30,16 @@ test "a wire that's dropped on the board offers the boxes that would take it" {
   expect tab.texts(css("#box-6 .name")) == ["Transform 6"] and tab.value("Source") == "5"
 }
 
+test "a box that's picked for a wire is still added after Undo has taken the wire's source" {
+  tab = open_example("New texture")
+  tab.click("Add Dots")
+  drag(tab, "#outlet-2", "#board")
+  tab.press("ctrl+z")
+  tab.click(role(:menuitem, "Blur"))
+  expect not tab.is_visible("That wire would make a loop.")
+  expect tab.texts(css(".box .name")) == ["Final tile", "Noise 1", "Blur 2"]
+}
+
 test "a right click adds a box where the pointer is" {
   tab = open_example("Walnut")
   tab.point_at(css("#board"), 700.0, 120.0)

@@ -68,6 +68,16 @@ test "a save that's pressed twice makes one file, and one that's canceled makes 
   expect tab.downloads().size == 1 and tab.count(css("dialog")) == 0
 }
 
+test "a recipe that's dropped on the Save dialog is saved under its own name" {
+  tab = open_page()
+  tab.click("Save")
+  tab.add_file("walnut.json", "application/json", examples[1].to_json())
+  tab.drop_files(css("dialog"), ["walnut.json"])
+  wait(1s)
+  tab.click("Recipe only")
+  expect tab.downloads().map(file => file.name) == ["walnut.json"]
+}
+
 test "the Open button takes a recipe, and takes the same one again" {
   tab = open_page()
   tab.add_file("walnut.json", "application/json", examples[1].to_json())
