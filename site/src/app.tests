@@ -1,5 +1,8 @@
-import test_tabs { css, wait }
-import ./steps { open_example, open_page }
+import test_tabs { css, role, wait }
+import ./examples { blank, examples }
+import ./graph/node { Node }
+import ./steps { drag, open_example, open_page, saved_recipe }
+import ./texture/op
 
 with test_tabs
 
@@ -14,4 +17,24 @@ test "the page fits a phone, with the whole graph in view" {
 test "nothing panics when controls are used at random" {
   set_time_limit(180s)
   open_example("New texture").run_random_steps(80)
+}
+
+// Box 2 is a gray mask at first. In these it's missing, another gray mask and a color picture.
+test "a menu or a dialog acts on the recipe as it is now, whatever another tab has made of it" {
+  set_time_limit(240s)
+  var colored = blank
+  _ = colored.graph.add(Node { id: 0, op: op.Op(:colorize) })
+  other = each(blank, examples[1], colored)
+  tab = open_page()
+  tab.click("Save")
+  tab.store(:unsent, "recipe", other.to_json())
+  tab.click("Recipe only")
+  expect tab.downloads()[0].text() == other.to_json()
+
+  tab.store(:unsent, "recipe", examples[0].to_json())
+  drag(tab, "#outlet-2", "#board")
+  tab.store(:unsent, "recipe", other.to_json())
+  tab.click(role(:menuitem, "Blur"))
+  added = saved_recipe(tab).graph.get(other.graph.nodes.size)
+  expect added is some(blur) and blur.inputs[0] == other.graph.get(2)?.id
 }
