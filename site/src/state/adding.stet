@@ -7,28 +7,28 @@ import ../texture/op { Op }
 import ./camera
 import ./editor
 
-// A menu of boxes to add at a place. It opens on a right click, or where a wire from `giver` is
+// A menu of boxes to add at a place. It opens on a right click, or where a wire from a box is
 // dropped on nothing.
-pub data Offer { at: Place, anchor: Anchor, giver: Node? }
+pub data Offer { at: Place, anchor: Anchor, from: Id? }
 
 pub var offer: Offer? = none
 
+// Undo or another tab may change this box, or remove it, while the menu is open.
+live giver = editor.recipe.graph.get(try @offer?.from)
+
 pub fn make_offer(at: Place, from: Id? = none) {
-  giver = if from is some(id) { editor.recipe.graph.get(id) } else { none }
   (x, y) = camera.in_window(at)
-  @offer = Offer { at, anchor: :point(x, y), giver }
+  @offer = Offer { at, anchor: :point(x, y), from }
 }
 
 pub fn withdraw_offer() { @offer = none }
 
-pub fn Offer.suits(self, kind: Kind) -> Bool {
-  fresh(kind).fed_by(@giver else return true) is not none
-}
+pub fn is_on_offer(kind: Kind) -> Bool { fresh(kind).fed_by(@giver else return true) is not none }
 
 pub fn accept_offer(kind: Kind) {
   made = @offer else return
   var node = fresh(kind)
-  if made.giver is some(giver) { node = node.fed_by(giver) else return }
+  if @giver is some(giver) { node = node.fed_by(giver) else return }
   node.move_by(made.at.x, made.at.y - layout.outlet_top)
   add(node)
 }

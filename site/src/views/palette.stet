@@ -64,7 +64,7 @@ pub view AddMenu(offer: Offer) {
     popup_label="Add a box"
     on.close={adding.withdraw_offer()}
   >
-    for kind in Shelf.all.flat_map(kinds_on).filter(it => offer.suits(it)) {
+    for kind in Shelf.all.flat_map(kinds_on).filter(it => adding.is_on_offer(it)) {
       <menus.MenuItem on.click={adding.accept_offer(kind)}>
         <Icon name={icon_of(kind)}/>{kind.label}
       </menus.MenuItem>

@@ -14,6 +14,13 @@ var side: Side = 1024
 pub view SaveDialog(on.close) {
   var name = editor.recipe.name
 
+  // A dropped file or another tab may put another recipe in this one's place.
+  task follow_name {
+    restart on editor.recipe.name
+
+    @name = editor.recipe.name
+  }
+
   action save() {
     skip if running
 
