@@ -2,7 +2,7 @@ import test_tabs { css, role, wait }
 import ./examples { blank, examples }
 import ./graph/node { Node }
 import ./steps { drag, open_example, open_page, saved_recipe }
-import ./texture/op
+import ./texture/op { Op }
 
 with test_tabs
 
@@ -23,7 +23,7 @@ test "nothing panics when controls are used at random" {
 test "a menu or a dialog acts on the recipe as it is now, whatever another tab has made of it" {
   set_time_limit(240s)
   var colored = blank
-  _ = colored.graph.add(Node { id: 0, op: op.Op(:colorize) })
+  _ = colored.graph.add(Node { id: 0, op: Op(:colorize) })
   other = each(blank, examples[1], colored)
   tab = open_page()
   tab.click("Save")

@@ -65,17 +65,11 @@ fn step(id: Id, x: Int, y: Int) {
 }
 
 view SeamMark(node: Node) {
-  culprit = editor.culprits.get(node.id)
-  label = words.verdict(culprit)
+  is_seamed = editor.culprits.has(node.id)
+  label = words.verdict(editor.culprits.get(node.id))
 
-  <span
-    class="mark"
-    class.seamed={culprit is not none}
-    role="img"
-    aria-label={label}
-    data-tip={label}
-  >
-    <Icon name={if culprit is none { icons.check } else { icons.triangle_alert }}/>
+  <span class="mark" class.seamed={is_seamed} role="img" aria-label={label} data-tip={label}>
+    <Icon name={if is_seamed { icons.triangle_alert } else { icons.check }}/>
   </span>
 }
 
