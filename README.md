@@ -11,6 +11,23 @@ It's written in Stet, whose pages are experimental. It has only been tried in Ch
     stet prove          # proves the claims
     stet release        # writes the site to site/dist
 
+## Questions for the owner
+
+Settle the first before a release.
+
+1. **May a guaranteed tile have a hard line along its edge?** Today it may, if the line is the
+   picture's own. *Heal edges* copies the middle of a tile to its edges, so a Gradient, a hard
+   Threshold and *Heal edges* give a guaranteed tile that's white at its left edge and black at its
+   right. The alternative is to call a healed tile "healed", and never "guaranteed".
+2. **May a box be named though its tile has no seam?** Bricks with one row are, and so are odd rows
+   with a stagger of 100. Each such case could be let off, at the cost of a less simple rule.
+3. **Must the widest graphs save at 2048 on a small device?** 100 color boxes side by side took 85 s
+   and 3.5 GB, by hand. The page could offer such a graph only the smaller sizes.
+4. **Should earlier textures ever be removed?** All are kept, so the Examples menu grows until the
+   site's data is cleared. It could have a limit, or a button to remove one.
+5. **Should the page say when it can't read the recipe that the browser kept?** It opens without a
+   word on Cobblestones, or on what an older version kept. The browser keeps the unread text.
+
 ## Using it
 
 - Start from one of the **Examples**, or from *New texture* in that menu.
@@ -74,8 +91,8 @@ nothing jumps where the squares meet.
 - Proved: in a layer of Noise, each cell meets the next, and the last meets the first. So do the
   pixels that Warp, Transform and Light read between. Both sides of an edge agree on where the sites
   of Cells are. Dots and a mirrored Gradient are mirrors at their edges.
-- Proved: each pass of a Blur gives what blurring an endless row of copies would. The strip along a
-  healed edge is the strip along the tile's middle, to within one shade in 256.
+- Proved: each pass of a Blur gives what blurring an endless row of copies would. The outer pixels of a
+  healed thumbnail are those along its middle, to within one shade in 256.
 - How a box puts those parts together is only tested, on generated settings (`texture/edges.tests`).
   No pattern jumps at an edge, once its own hard lines are softened. Moving a box's inputs just
   moves its picture, but for *Heal edges*. Cells finds the sites that trying them all does.
@@ -94,6 +111,10 @@ nothing jumps where the squares meet.
 - Tested: that a box's inputs are at hand when it's drawn, that every kind of box is saved at each
   size, and that a chain of 200 color boxes is saved at 2048 without running out of memory.
 
+**The browser keeps your work** (`state/editor.stet` and `state/earlier.stet`).
+- Only tested: it outlasts a reload, and being opened over in any tab. That it outlasts a killed
+  browser was tried by hand.
+
 ## What the brief left open
 
 - The *first* box is the one with the fewest steps from the start of the graph, and then the one
@@ -109,9 +130,9 @@ nothing jumps where the squares meet.
   is how the Cobblestones example gives each stone both a shape and a color.
 - Thumbnails are drawn at 256 pixels, and the preview at 512 once the edits pause. A larger tile has
   finer grain. Cobblestones, the heaviest example, took 0.15 s to redraw in full and 10 s to save at
-  2048. At that size a color box takes 25 MB until the last box that reads it is drawn. A graph
-  with 100 of those side by side needs 2.5 GB, and was saved once by hand.
-- A recipe has at most 200 boxes. One that's written by hand may list them in any order.
+  2048. At that size a color box takes 25 MB until the last box that reads it is drawn.
+- A recipe has at most 200 boxes, and with that many, starting a wire took up to 2 s. One that's
+  written by hand may list them in any order.
 - Tabs share one recipe, and a change in one clears the others' undo history.
 
 ## The code
