@@ -78,6 +78,15 @@ pub fn Cache.update(edit self, graph: Graph, seed: RecipeSeed, side: Side) -> Se
     }
   }
 
+  // The loop found a cause for each entry that it drew, and a node's entry has that node's step.
+  prove every node in graph.nodes {
+    if drawn.has(node.id) {
+      has_cause(@entries, drawn, node.id, step_of(node, seed, side))
+    }
+  } by {
+    prove entries.get(node.id) is some(entry) and identical(entry.step, step_of(node, seed, side))
+  }
+
   @entries = entries
   drawn
 }
