@@ -27,8 +27,13 @@ pub fn open_recipe(opened: Recipe) -> BrowserTab {
 }
 
 pub const guaranteed = "Guaranteed to repeat cleanly."
+pub const healed = "Healed, but not guaranteed."
 
 pub fn verdict(tab: BrowserTab) -> Text { tab.texts(css(".verdict strong")).join(" ") }
+
+pub fn mark(tab: BrowserTab, id: Int) -> Text {
+  tab.attribute(css("#box-{id} .mark"), "aria-label") else panic("every box has a mark")
+}
 
 // The color in a box's thumbnail, at a fraction of the way across and down.
 pub fn thumbnail(tab: BrowserTab, id: Int, across: F64 = 0.3, down: F64 = 0.3) -> TestColor {
