@@ -14,6 +14,13 @@ pub fn Verdict.culprit(self) -> Size? { earlier(@at_edge, @inside) }
 pub fn culprits(graph: Graph) -> Map<Id, Node> {
   claim are_the_culprits(graph.nodes, result)
 
+  // Whatever the nodes in between do, none that leaves a seam goes into a guaranteed tile.
+  claim every at, node in graph.nodes {
+    result.has(node.id) or every origin, giver in graph.nodes {
+      if goes_into(graph.nodes, origin, at) { giver.op.seams() is none }
+    }
+  }
+
   verdicts = judge(graph.nodes)
   var found = Map<Id, Node>()
   for at, verdict in verdicts {
@@ -173,4 +180,14 @@ pub proof fn only_healing_stops_a_seam(
   named = found.get(giver) else return
   origin = position(nodes, named.id) else return
   prove reaches(nodes, origin, at) or nodes[at].op is :heal(_)
+}
+
+// Whether `origin` is the node at `at`, or feeds it by some run of wires.
+spec fn goes_into(nodes: [Node], origin: Size, at: Size) -> Bool {
+  decreases at
+
+  origin == at
+    or (source(nodes, at, 0) is some(first) and goes_into(nodes, origin, first))
+    or (source(nodes, at, 1) is some(second) and goes_into(nodes, origin, second))
+    or (source(nodes, at, 2) is some(third) and goes_into(nodes, origin, third))
 }
