@@ -19,10 +19,8 @@ import ../texture/weave { Weave }
 import ./cache { Cache }
 import ./edits { put }
 import ./graph { Graph }
-import ./node { RecipeSeed, final_id }
+import ./node { Id, RecipeSeed, final_id }
 import ./seams { culprits }
-
-const side = 96
 
 // These settings are broad and soft, so that only a seam can make a hard line.
 const patterns: List<Op> = [
@@ -81,6 +79,7 @@ fn random_graph(seed: RecipeSeed) -> Graph {
 // Counts the rows in which two neighbors differ far more than the pixels round about do. The last
 // pixel's neighbor is the first.
 fn rows_with_a_cliff(plane: Plane) -> Int {
+  side = plane.side
   List.filled_by(side, row => row).count(row => {
     steps =
       List.filled_by(side, i => (plane.pixel(i, row) - plane.pixel((i + 1) % side, row)).abs())
@@ -92,7 +91,24 @@ fn rows_with_a_cliff(plane: Plane) -> Int {
 
 // This looks all over the tile, since a warp may have moved a seam off the edge.
 fn shows_a_seam(plane: Plane) -> Bool {
-  max(rows_with_a_cliff(plane), rows_with_a_cliff(plane.rows_to_columns(row => row))) > side / 8
+  max(rows_with_a_cliff(plane), rows_with_a_cliff(plane.rows_to_columns(row => row)))
+    > plane.side / 8
+}
+
+// A steep slope can pass for a cliff. It flattens when it's drawn larger, and a seam doesn't.
+fn nodes_with_seams(graph: Graph, seed: RecipeSeed) -> List<Id> {
+  var suspects = graph.nodes.map(node => node.id)
+  for side in [96, 192] {
+    if suspects.is_empty() { break }
+    var cache = Cache()
+    _ = cache.update(graph, seed, side)
+    suspects.retain(id => {
+      tile = cache.tile(id) else panic("every node has a tile")
+      shows_a_seam(tile.green.value)
+    })
+  }
+
+  suspects
 }
 
 data Finding { node: Text, is_guaranteed: Bool, shows_a_seam: Bool }
@@ -100,14 +116,12 @@ data Finding { node: Text, is_guaranteed: Bool, shows_a_seam: Bool }
 fn findings(seed: RecipeSeed) -> List<Finding> {
   graph = random_graph(seed)
   blamed = culprits(graph)
-  var cache = Cache()
-  _ = cache.update(graph, seed, side)
+  with_seams = nodes_with_seams(graph, seed)
   graph.nodes.map(node => {
-    tile = cache.tile(node.id) else panic("every node has a tile")
     Finding {
       node: node.name(),
       is_guaranteed: not blamed.has(node.id),
-      shows_a_seam: shows_a_seam(tile.green.value),
+      shows_a_seam: with_seams.has(node.id),
     }
   })
 }
@@ -122,4 +136,9 @@ test "many of those tiles are guaranteed, and a seam is found in most of the oth
   others = all.filter(it => not it.is_guaranteed)
   expect all.size / 8 < others.size < all.size / 2
   expect others.count(it => it.shows_a_seam) > others.size / 2
+}
+
+// In this graph, Threshold 12 steepens bands that have been warped by themselves.
+test "a steep slope isn't taken for a seam" {
+  expect not nodes_with_seams(random_graph(993216), 993216).has(12)
 }
