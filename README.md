@@ -13,12 +13,6 @@ It's written in Stet, whose pages are experimental. It has only been tried in Ch
 
 ## Questions for the owner
 
-Settle the first before a release.
-
-1. **May a guaranteed tile have a hard line along its edge?** Today it may, if the line is the
-   picture's own. *Heal edges* copies the middle of a tile to its edges, so a Gradient, a hard
-   Threshold and *Heal edges* give a guaranteed tile that's white at its left edge and black at its
-   right. The alternative is to call a healed tile "healed", and never "guaranteed".
 2. **May a box be named though its tile has no seam?** Bricks with one row are, and so are odd rows
    with a stagger of 100. Each such case could be let off, at the cost of a less simple rule.
 3. **Must the widest graphs save at 2048 on a small device?** 100 color boxes side by side took 85 s
@@ -37,6 +31,7 @@ Settle the first before a release.
   carry gray masks, and diamonds carry color pictures.
 - If the tile may have a seam, the preview **names the box responsible** and says why. *Mend it*
   changes that box to nearby settings that repeat. To keep its settings, put *Heal edges* after it.
+  The tile is then called **healed**, and not guaranteed, so look along its edges.
 - **Save** writes a PNG of up to 2048 pixels a side with the recipe inside it, or the recipe alone.
   Open either one, or drop it on the page, to go on editing. The browser also keeps your work.
 - If you open something over a texture of your own, yours is kept at the end of the Examples menu.
@@ -44,7 +39,7 @@ Settle the first before a release.
 
 ## The rules
 
-The proofs stop at the functions that the page calls: `culprits`, and `repaint`, `paint_final` and
+The proofs stop at the functions that the page calls: `verdicts`, and `repaint`, `paint_final` and
 `paint_once` in `painter.stet`. That the page passes them the current recipe and shows their answers
 is only tested, as are its gestures and undo. A proof says nothing about a call that panics or runs
 out of memory, except where the last rule here says so.
@@ -73,12 +68,20 @@ and the corner of the board counts them.
   what depends on chance.
 
 **When a tile loses its guarantee, the page names the first box responsible** (`graph/seams.stet`).
-- Proved: the box that's named has settings that leave a seam, and that seam reaches the tile along
-  the wires. Of all such boxes it has the fewest steps from the start, and then the lowest number,
-  however the recipe listed them. If none is named, no seam reaches the tile.
-- Proved: a box whose settings leave a seam is never called clean, and only *Heal edges* wins the
-  guarantee back. A mended box's own settings leave no seam. Mending moves a count by less than one
-  repeat and an angle by at most 45°, never removes the last stripe, and leaves the rest alone.
+Each box has exactly one of three verdicts, and all that this table says is proved. The first box has
+the fewest steps from the start, and then the lowest number, however the recipe listed them.
+
+| Verdict | When | The box that's named |
+|-|-|-|
+| May have a seam | A seam reaches it along the wires | The first whose seam reaches it |
+| Healed | No seam reaches it, but a box that feeds it, by any run of wires, has settings that leave one | The first such box |
+| Guaranteed | Neither it nor any box that feeds it has such settings | None |
+
+- Proved: a box whose own settings leave a seam is never called healed or guaranteed, and only *Heal
+  edges* stops a seam. A mended box's own settings leave no seam. Mending moves a count by less than
+  one repeat and an angle by at most 45°, never removes the last stripe, and leaves the rest alone.
+- Tested: a healed tile has the same note in the preview and the Save dialog, has no *Mend it*, and
+  saves as usual. A healed box has a mark of its own, and its wires stay solid.
 - Those proofs take two things as given: which settings leave a seam, and which boxes pass one on,
   move it or hide it. The next rule checks those.
 
@@ -97,8 +100,8 @@ nothing jumps where the squares meet.
   No pattern jumps at an edge, once its own hard lines are softened. Moving a box's inputs just
   moves its picture, but for *Heal edges*. Cells finds the sites that trying them all does.
 - Whole graphs are only tested (`graph/guarantee.tests`). In random graphs of soft patterns, no
-  guaranteed tile has a hard line anywhere, and most of the others do. The examples' verdicts match
-  their pixels too.
+  guaranteed or healed tile has a hard line anywhere, and most of the others do. The examples'
+  verdicts match their pixels too.
 
 **Sockets tell gray from color, and wires never loop** (`graph/graph.stet`).
 - Checked at run time, on every edit and on every recipe that's read. It's proved that no graph gets
@@ -122,8 +125,9 @@ nothing jumps where the squares meet.
 - The guarantee is cautious. It follows the wires and doesn't look at pixels, so a seam counts even
   if a blend lets none of it through.
 - A pattern's own hard line, such as the joint between two bricks, isn't a seam even along an edge.
-- *Heal edges* restores the guarantee, unless a blur, warp, transform or light has already moved the
-  seam off the edge.
+- *Heal edges* hides a seam, unless a blur, warp, transform or light has already moved it off the
+  edge. It copies the middle of a tile to its edges, with any hard line that's there, so it never
+  restores the guarantee. On a guaranteed source it's still guaranteed.
 - Blur, Warp, Transform, Heal edges, Blend and the final tile work on either gray or color, and
   change to suit their wires. An empty socket reads as mid gray, but a blend's mask reads as white.
 - One seed drives every random box. Two boxes with the same *Variation* make the same choices, which

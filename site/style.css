@@ -10,6 +10,7 @@
   --gray-wire: #a9adb5;
   --color-wire: #f2b544;
   --seam: #ff6b6b;
+  --healed: #8fb8e8;
 }
 
 /* A row of settings has a name, a control and a number. */
@@ -24,6 +25,9 @@
 .control > span { color: var(--muted-foreground); font-weight: normal }
 .control input[type="range"] { width: 100%; min-width: 0 }
 .control input:not([type]) { width: 100%; min-height: 26px; padding: 0 6px; text-align: right }
+
+/* A healed tile is no cause for alarm, so its tone is cooler than the look's warning. */
+.alert.healed { background: color-mix(in srgb, var(--healed) 14%, transparent); color: var(--healed) }
 
 /* Notices appear over the board, and leave the settings clear. */
 .toasts { --toasts-inset: auto auto 3rem 1rem }

@@ -1,6 +1,6 @@
 import crc
 import ./graph/cache { Cache }
-import ./graph/seams { judge }
+import ./graph/seams { verdicts }
 import ./texture/plane { Plane }
 import ./texture/tile { Tile }
 
@@ -28,7 +28,8 @@ test "an example is guaranteed just when no seam can be measured in its pixels" 
   plane = final_tile(example).green.into_owned()
   has_seam = shows_upright_seam(plane) or shows_upright_seam(plane.rows_to_columns(row => row))
   expect has_seam == (example.name == "Dunes with a seam")
-  expect has_seam == (judge(example.graph.nodes).last()?.culprit() is not none)
+  verdict = verdicts(example.graph).get(final_id) else panic("every node has a verdict")
+  expect if has_seam { verdict is :seamed(_) } else { verdict == :guaranteed }
 }
 
 // If this fails, the recipes that people have saved no longer give the pixels that they did.

@@ -1,10 +1,12 @@
 // What the page says of a tile whose seam is hidden by Heal edges.
-import test_tabs { BrowserTab, css }
+import test_tabs { BrowserTab, css, wait }
 import ./graph/edits { finish, put }
 import ./graph/graph { Graph }
+import ./graph/node { Node }
 import ./graph/recipe { Recipe }
-import ./steps { guaranteed, healed, mark, open_recipe, select, verdict }
+import ./steps { enter, guaranteed, healed, mark, open_recipe, select, verdict }
 import ./texture/op { Op }
+import ./texture/stripes { Stripes }
 import ./texture/tone { Threshold }
 
 with test_tabs
@@ -15,7 +17,8 @@ fn open_chain(first: Op, rest: [Op]) -> BrowserTab {
   var last = put(edit graph, first)
   for op in rest { last = put(edit graph, op, [last]) }
   finish(edit graph, last)
-  open_recipe(Recipe { name: "Chain", seed: 1, graph })
+  nodes = List.filled_by(graph.nodes.size, at => Node { ..graph.nodes[at], x: 184 * at })
+  open_recipe(Recipe { name: "Chain", seed: 1, graph: Graph.of(nodes) })
 }
 
 // This tile is white at its left edge and black at its right.
@@ -37,4 +40,43 @@ test "a tile with a hard line down its edge is called healed, until its seam is 
   select(tab, 1)
   tab.click("Mirrored")
   expect verdict(tab) == guaranteed and [1, 2, 3, 0].all(id => mark(tab, id) == "Repeats cleanly")
+}
+
+test "the Save dialog gives the same note, and saves as usual" {
+  tab = open_hard_edge()
+  tab.click("Save")
+  expect tab.texts(css("dialog .alert")) == ["{healed} {advice}"]
+  tab.type("Size", "256 × 256 pixels")
+  tab.click("Save PNG")
+  wait(2s)
+  expect tab.downloads().map(file => file.name) == ["chain-256.png"]
+}
+
+test "a healed box has a mark of its own, and its wire stays solid" {
+  tab = open_hard_edge()
+  expect tab.count(css(".mark.healed")) == 2 and tab.count(css(".mark.seamed")) == 2
+  expect tab.count(css(".wire")) == 3 and tab.count(css(".wire.seamed")) == 2
+}
+
+test "a seam that shows is named ahead of an earlier one that's healed" {
+  var graph = Graph()
+  stripes = put(edit graph, :stripes(Stripes { tenths_across: 15 }))
+  gradient = put(edit graph, Op(:gradient))
+  base = put(edit graph, Op(:heal), [stripes])
+  finish(edit graph, put(edit graph, Op(:blend), [base, gradient]))
+  tab = open_recipe(Recipe { name: "Both", seed: 1, graph })
+  expect verdict(tab) == "Gradient 2 breaks the guarantee."
+  tab.click("Mend it")
+  expect verdict(tab) == healed and tab.has_text(css(".verdict p"), "a seam from Stripes 1.")
+}
+
+test "a slider doesn't move when it takes a tile from guaranteed to healed" {
+  tab = open_chain(Op(:stripes), [Op(:heal)])
+  tab.resize(each(1440, 390), 800)
+  wait(1s)
+  select(tab, 1)
+  before = tab.bounding_box(css("#settings"))
+  expect verdict(tab) == guaranteed
+  enter(tab, "Across, exactly", "1.5")
+  expect verdict(tab) == healed and tab.bounding_box(css("#settings")) == before
 }

@@ -1,6 +1,7 @@
 // The sentences in which the page explains itself.
 import ./graph/graph { Refusal }
 import ./graph/node { Node }
+import ./graph/seams { Verdict }
 import ./texture/kind { Kind }
 import ./texture/space { Seams }
 
@@ -33,8 +34,18 @@ pub table refusal(reason: Refusal) -> Str {
   :too_many_nodes => "There's no room for more boxes in this recipe."
 }
 
-pub fn verdict(culprit: Node?) -> Text {
-  if culprit is some(node) { "May have a seam from {node.name()}" } else { "Repeats cleanly" }
+pub fn verdict(found: Verdict) -> Text {
+  match found {
+    :guaranteed => "Repeats cleanly"
+    :healed(culprit) => "Healed seam from {culprit.name()}"
+    :seamed(culprit) => "May have a seam from {culprit.name()}"
+  }
+}
+
+pub const healed = "Healed, but not guaranteed."
+
+pub fn healed_advice(culprit: Node) -> Text {
+  "Heal edges hides a seam from {culprit.name()}. Look along the edges before you use it."
 }
 
 // Says what's wrong with a node's own settings, if anything is.

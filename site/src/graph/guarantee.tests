@@ -1,4 +1,4 @@
-// Draws graphs at random, and measures the pixels of each tile that's called guaranteed.
+// Draws graphs at random, and measures the pixels of each tile that's called guaranteed or healed.
 import random
 import ../texture/blend { Blend }
 import ../texture/bricks { Bricks }
@@ -20,7 +20,7 @@ import ./cache { Cache }
 import ./edits { put }
 import ./graph { Graph }
 import ./node { Id, RecipeSeed, final_id }
-import ./seams { culprits }
+import ./seams { verdicts }
 
 // These settings are broad and soft, so that only a seam can make a hard line.
 const patterns: List<Op> = [
@@ -111,29 +111,29 @@ fn nodes_with_seams(graph: Graph, seed: RecipeSeed) -> List<Id> {
   suspects
 }
 
-data Finding { node: Text, is_guaranteed: Bool, shows_a_seam: Bool }
+data Finding { node: Text, has_warning: Bool, shows_a_seam: Bool }
 
 fn findings(seed: RecipeSeed) -> List<Finding> {
   graph = random_graph(seed)
-  blamed = culprits(graph)
+  found = verdicts(graph)
   with_seams = nodes_with_seams(graph, seed)
   graph.nodes.map(node => {
     Finding {
       node: node.name(),
-      is_guaranteed: not blamed.has(node.id),
+      has_warning: found.get(node.id) is some(:seamed(_)),
       shows_a_seam: with_seams.has(node.id),
     }
   })
 }
 
-test "no tile that's called guaranteed shows a seam" (seed: RecipeSeed) {
+test "no tile that's called guaranteed or healed shows a seam" (seed: RecipeSeed) {
   set_time_limit(120s)
-  expect findings(seed).filter(it => it.is_guaranteed and it.shows_a_seam) == []
+  expect findings(seed).filter(it => it.shows_a_seam and not it.has_warning) == []
 }
 
-test "many of those tiles are guaranteed, and a seam is found in most of the others" {
+test "many of those tiles are guaranteed or healed, and a seam is found in most of the others" {
   all = List.filled_by(10, seed => seed).flat_map(seed => findings(seed))
-  others = all.filter(it => not it.is_guaranteed)
+  others = all.filter(it => it.has_warning)
   expect all.size / 8 < others.size < all.size / 2
   expect others.count(it => it.shows_a_seam) > others.size / 2
 }

@@ -4,100 +4,138 @@ import ../texture/kind { SocketIndex, handling, most_sockets }
 import ./graph { Graph, comes_first, position, source, wires_are_sound }
 import ./node { Id, Node }
 
+// What the page says of a node. Unless it's guaranteed, this has the first node responsible.
+pub type Verdict = guaranteed | healed(Node) | seamed(Node)
+
 // A seam starts along a tile's edges, where it can still be healed. A warp or a blur then drags it
-// into the picture, where it can't. This has the first node responsible for each sort.
-pub data Verdict { at_edge: Size? = none, inside: Size? = none }
+// into the picture, where it can't. This has the first node responsible for each sort, and the
+// first to have made a seam anywhere on the way here, even one that has since been hidden.
+data Origins { at_edge: Size? = none, inside: Size? = none, upstream: Size? = none }
 
-pub fn Verdict.culprit(self) -> Size? { earlier(@at_edge, @inside) }
+fn Origins.showing(self) -> Size? { earlier(@at_edge, @inside) }
 
-// For each node that isn't guaranteed to repeat, the first node that's responsible.
-pub fn culprits(graph: Graph) -> Map<Id, Node> {
-  claim are_the_culprits(graph.nodes, result)
+pub fn verdicts(graph: Graph) -> Map<Id, Verdict> {
+  claim are_the_verdicts(graph.nodes, result)
 
   // Whatever the nodes in between do, none that leaves a seam goes into a guaranteed tile.
   claim every at, node in graph.nodes {
-    result.has(node.id) or every origin, giver in graph.nodes {
+    result.get(node.id) != some(:guaranteed) or every origin, giver in graph.nodes {
       if goes_into(graph.nodes, origin, at) { giver.op.seams() is none }
     }
   }
 
-  verdicts = judge(graph.nodes)
-  var found = Map<Id, Node>()
-  for at, verdict in verdicts {
+  traced = trace_seams(graph.nodes)
+  var found = Map<Id, Verdict>()
+  for at, origins in traced {
     invariant every done in 0..at {
-      is_first_responsible(graph.nodes, done, found.get(graph.nodes[done].id))
+      found.get(graph.nodes[done].id) is some(verdict) and is_fair(graph.nodes, done, verdict)
     }
 
-    invariant every later in at..graph.nodes.size { not found.has(graph.nodes[later].id) }
-
-    if to_blame(graph, at, verdict) is some(named) { found[graph.nodes[at].id] = named }
+    found[graph.nodes[at].id] = judge(graph, at, origins)
   }
 
   found
 }
 
-fn to_blame(graph: Graph, at: Size, verdict: Verdict) -> Node? {
-  proved require is_right(graph.nodes, at, verdict)
-  claim is_first_responsible(graph.nodes, at, result)
+fn judge(graph: Graph, at: Size, origins: Origins) -> Verdict {
+  proved require is_right(graph.nodes, at, origins)
+  claim is_fair(graph.nodes, at, result)
 
-  graph.nodes[try verdict.culprit()]
+  if origins.showing() is some(first) { return :seamed(graph.nodes[first]) }
+  if origins.upstream is some(first) { :healed(graph.nodes[first]) } else { :guaranteed }
 }
 
-pub fn judge(nodes: [Node]) -> List<Verdict> {
+fn trace_seams(nodes: [Node]) -> List<Origins> {
   claim are_right(nodes, result) and result.size == nodes.size
 
-  var verdicts = List<Verdict>()
+  var traced = List<Origins>()
   for at in 0..nodes.size {
-    invariant are_right(nodes, verdicts) and verdicts.size == at
+    invariant are_right(nodes, traced) and traced.size == at
 
-    verdicts.push(next_verdict(nodes, verdicts))
+    traced.push(next_origins(nodes, traced))
   }
 
-  verdicts
+  traced
 }
 
-fn next_verdict(nodes: [Node], verdicts: [Verdict]) -> Verdict {
-  proved require are_right(nodes, verdicts) and verdicts.size < nodes.size
-  claim is_right(nodes, verdicts.size, result)
+fn next_origins(nodes: [Node], traced: [Origins]) -> Origins {
+  proved require are_right(nodes, traced) and traced.size < nodes.size
+  claim is_right(nodes, traced.size, result)
 
-  at = verdicts.size
+  at = traced.size
   arriving = merged(
-    merged(incoming(nodes, verdicts, 0), incoming(nodes, verdicts, 1)),
-    incoming(nodes, verdicts, 2),
+    merged(incoming(nodes, traced, 0), incoming(nodes, traced, 1)),
+    incoming(nodes, traced, 2),
   )
   passed_on = match handling(nodes[at].op.kind()) {
     :leaves_it => arriving
-    :moves_it_inside => Verdict { inside: arriving.culprit() }
-    :hides_it => Verdict { inside: arriving.inside }
+    :moves_it_inside => Origins { ..arriving, at_edge: none, inside: arriving.showing() }
+    :hides_it => Origins { ..arriving, at_edge: none }
   }
 
-  if nodes[at].op.seams() is none { passed_on } else { merged(passed_on, Verdict { at_edge: at }) }
+  if nodes[at].op.seams() is none { return passed_on }
+  merged(passed_on, Origins { at_edge: at, upstream: at })
 }
 
-fn incoming(nodes: [Node], verdicts: [Verdict], socket: SocketIndex) -> Verdict {
-  verdicts[source(nodes, verdicts.size, socket) else return Verdict {}]
+fn incoming(nodes: [Node], traced: [Origins], socket: SocketIndex) -> Origins {
+  traced[source(nodes, traced.size, socket) else return Origins {}]
 }
 
-fn merged(a: Verdict, b: Verdict) -> Verdict {
-  Verdict { at_edge: earlier(a.at_edge, b.at_edge), inside: earlier(a.inside, b.inside) }
+fn merged(a: Origins, b: Origins) -> Origins {
+  Origins {
+    at_edge: earlier(a.at_edge, b.at_edge),
+    inside: earlier(a.inside, b.inside),
+    upstream: earlier(a.upstream, b.upstream),
+  }
 }
 
 fn earlier(a: Size?, b: Size?) -> Size? { min(a else return b, b else return a) }
 
 // The rest of this file says what a verdict means, by following one node's seam along the wires.
 
-spec fn are_the_culprits(nodes: [Node], found: Map<Id, Node>) -> Bool {
-  every at, node in nodes { is_first_responsible(nodes, at, found.get(node.id)) }
+spec fn are_the_verdicts(nodes: [Node], found: Map<Id, Verdict>) -> Bool {
+  every at, node in nodes {
+    found.get(node.id) is some(verdict) and is_fair(nodes, at, verdict)
+  }
+}
+
+spec fn is_fair(nodes: [Node], at: Size, verdict: Verdict) -> Bool {
+  is_clear = every origin in 0..nodes.size { not reaches(nodes, origin, at) }
+  match verdict {
+    :guaranteed => is_clear and every origin in 0..nodes.size { not spoils(nodes, origin, at) }
+    :healed(named) => is_clear and is_first_to_spoil(nodes, at, named)
+    :seamed(named) => is_first_to_reach(nodes, at, named)
+  }
 }
 
 // The named node's seam reaches the node at `at`, and it comes first of all those whose seams do.
-// If none is named, there are none.
-spec fn is_first_responsible(nodes: [Node], at: Size, named: Node?) -> Bool {
-  culprit = named else return every origin in 0..nodes.size { not reaches(nodes, origin, at) }
-  first = position(nodes, culprit.id) else return false
-  culprit == nodes[first] and reaches(nodes, first, at) and every origin in 0..nodes.size {
+spec fn is_first_to_reach(nodes: [Node], at: Size, named: Node) -> Bool {
+  first = position(nodes, named.id) else return false
+  named == nodes[first] and reaches(nodes, first, at) and every origin in 0..nodes.size {
     if reaches(nodes, origin, at) { comes_first(nodes, first, origin) }
   }
+}
+
+spec fn is_first_to_spoil(nodes: [Node], at: Size, named: Node) -> Bool {
+  first = position(nodes, named.id) else return false
+  named == nodes[first] and spoils(nodes, first, at) and every origin in 0..nodes.size {
+    if spoils(nodes, origin, at) { comes_first(nodes, first, origin) }
+  }
+}
+
+// Whether `origin` costs the node at `at` its guarantee, as it does even if its seam is hidden.
+spec fn spoils(nodes: [Node], origin: Size, at: Size) -> Bool {
+  origin < nodes.size and nodes[origin].op.seams() is not none and goes_into(nodes, origin, at)
+}
+
+// Whether `origin` is the node at `at`, or feeds it by some run of wires.
+spec fn goes_into(nodes: [Node], origin: Size, at: Size) -> Bool {
+  decreases at
+
+  origin == at
+    or (source(nodes, at, 0) is some(first) and goes_into(nodes, origin, first))
+    or (source(nodes, at, 1) is some(second) and goes_into(nodes, origin, second))
+    or (source(nodes, at, 2) is some(third) and goes_into(nodes, origin, third))
 }
 
 spec fn reaches(nodes: [Node], origin: Size, at: Size) -> Bool {
@@ -131,18 +169,20 @@ spec fn is_inside(nodes: [Node], origin: Size, at: Size) -> Bool {
     or (source(nodes, at, 2) is some(third) and is_inside(nodes, origin, third))
 }
 
-// A verdict only names a node whose seam is really there, and it misses no earlier one.
-spec fn is_right(nodes: [Node], at: Size, verdict: Verdict) -> Bool {
-  (if verdict.at_edge is some(named) { is_at_edge(nodes, named, at) })
-    and (if verdict.inside is some(named) { is_inside(nodes, named, at) })
+// Only a node whose seam is really there is named, and no earlier one is missed.
+spec fn is_right(nodes: [Node], at: Size, origins: Origins) -> Bool {
+  (if origins.at_edge is some(named) { is_at_edge(nodes, named, at) })
+    and (if origins.inside is some(named) { is_inside(nodes, named, at) })
+    and (if origins.upstream is some(named) { spoils(nodes, named, at) })
     and every origin: Size {
-      (if is_at_edge(nodes, origin, at) { verdict.at_edge is some(named) and named <= origin })
-        and (if is_inside(nodes, origin, at) { verdict.inside is some(named) and named <= origin })
+      (if is_at_edge(nodes, origin, at) { origins.at_edge is some(named) and named <= origin })
+        and (if is_inside(nodes, origin, at) { origins.inside is some(named) and named <= origin })
+        and (if spoils(nodes, origin, at) { origins.upstream is some(named) and named <= origin })
     }
 }
 
-spec fn are_right(nodes: [Node], verdicts: [Verdict]) -> Bool {
-  every at in 0..verdicts.size { is_right(nodes, at, verdicts[at]) }
+spec fn are_right(nodes: [Node], traced: [Origins]) -> Bool {
+  every at in 0..traced.size { is_right(nodes, at, traced[at]) }
 }
 
 // Nobody is sent to mend a node that has nothing wrong with it, or one that comes later.
@@ -151,43 +191,35 @@ pub proof fn blames_no_innocent(nodes: [Node], origin: Size, at: Size) {
   claim origin <= at < nodes.size and nodes[origin].op.seams() is not none
 }
 
-// A node that leaves a seam is never called clean, and the node that's named has something to mend.
-pub proof fn flaws_are_blamed(graph: Graph, found: Map<Id, Node>, at: Size) {
-  require are_the_culprits(graph.nodes, found) and at < graph.nodes.size
-  claim graph.nodes[at].op.seams() is none or found.has(graph.nodes[at].id)
-  claim if found.get(graph.nodes[at].id) is some(named) { named.op.seams() is not none }
+// A node that leaves a seam is never called healed or guaranteed, and the node that's named has
+// something to mend.
+pub proof fn flaws_are_blamed(graph: Graph, found: Map<Id, Verdict>, at: Size) {
+  require are_the_verdicts(graph.nodes, found) and at < graph.nodes.size
+  claim graph.nodes[at].op.seams() is none or found.get(graph.nodes[at].id) is some(:seamed(_))
+  claim if found.get(graph.nodes[at].id) is some(:seamed(named)) { named.op.seams() is not none }
+  claim if found.get(graph.nodes[at].id) is some(:healed(named)) { named.op.seams() is not none }
 
-  named = found.get(graph.nodes[at].id) else return
+  some(:seamed(named)) = found.get(graph.nodes[at].id) else return
   origin = position(graph.nodes, named.id) else return
   blames_no_innocent(graph.nodes, origin, at)
 }
 
-// Once a tile has lost its guarantee, only Heal edges wins that back.
+// Once a tile may have a seam, so may all that it feeds, but for Heal edges.
 pub proof fn only_healing_stops_a_seam(
   graph: Graph,
-  found: Map<Id, Node>,
+  found: Map<Id, Verdict>,
   at: Size,
   socket: SocketIndex,
   giver: Id,
 ) {
-  require are_the_culprits(graph.nodes, found) and at < graph.nodes.size
-  require graph.nodes[at].inputs[socket] == giver and found.has(giver)
-  claim found.has(graph.nodes[at].id) or graph.nodes[at].op is :heal(_)
+  require are_the_verdicts(graph.nodes, found) and at < graph.nodes.size
+  require graph.nodes[at].inputs[socket] == giver and found.get(giver) is some(:seamed(_))
+  claim found.get(graph.nodes[at].id) is some(:seamed(_)) or graph.nodes[at].op is :heal(_)
 
   // The seam for which the giver is marked goes on along this wire.
   nodes = graph.nodes
   wires_are_sound(graph, at, socket, giver)
-  named = found.get(giver) else return
+  some(:seamed(named)) = found.get(giver) else return
   origin = position(nodes, named.id) else return
   prove reaches(nodes, origin, at) or nodes[at].op is :heal(_)
-}
-
-// Whether `origin` is the node at `at`, or feeds it by some run of wires.
-spec fn goes_into(nodes: [Node], origin: Size, at: Size) -> Bool {
-  decreases at
-
-  origin == at
-    or (source(nodes, at, 0) is some(first) and goes_into(nodes, origin, first))
-    or (source(nodes, at, 1) is some(second) and goes_into(nodes, origin, second))
-    or (source(nodes, at, 2) is some(third) and goes_into(nodes, origin, third))
 }

@@ -7,12 +7,22 @@ import ../texture/op { Op }
 import ../texture/stripes { Stripes }
 import ../texture/transform { Transform }
 import ./edits { Edit, built_by, feeds, finish, put }
-import ./node { final_id }
+import ./node { Inlet, final_id }
 
 const uneven_stripes = Op.stripes(Stripes { tenths_across: 45 })
 const tilt = Op.transform(Transform { angle: 30 })
 
-fn blamed(graph: Graph, id: Id) -> Id? { culprits(graph).get(id)?.id }
+fn verdict_on(graph: Graph, id: Id) -> Verdict {
+  verdicts(graph).get(id) else panic("every node has a verdict")
+}
+
+fn blamed(graph: Graph, id: Id) -> Id? {
+  if verdict_on(graph, id) is :seamed(culprit) { culprit.id } else { none }
+}
+
+fn healed_of(graph: Graph, id: Id) -> Id? {
+  if verdict_on(graph, id) is :healed(culprit) { culprit.id } else { none }
+}
 
 test "of two nodes in a row that leave seams, the first is named" {
   var graph = Graph()
@@ -55,7 +65,40 @@ test "healing hides a seam at the edge, but not one that a warp has moved" {
     == [none, stripes, spoiled_again]
 }
 
-test "whoever is named is upstream, and has only clean inputs" (changes: List<Edit>) {
+test "healing a guaranteed source leaves it guaranteed, whatever else is on the board" {
+  var graph = Graph()
+  noise = put(edit graph, Op(:noise))
+  finish(edit graph, put(edit graph, Op(:heal), [noise]))
+  _ = put(edit graph, Op(:gradient))
+  expect verdict_on(graph, final_id) == :guaranteed
+}
+
+test "of two healed seams, the one with fewer steps is named, though its number is higher" {
+  var graph = Graph()
+  noise = put(edit graph, Op(:noise))
+  tilted = put(edit graph, tilt, [noise])
+  (base, mask) = (put(edit graph, Op(:heal), [tilted]), put(edit graph, Op(:heal)))
+  blend = put(edit graph, Op(:blend), [base])
+  graph = Graph.of(graph.nodes + [Node { id: 7, op: Op(:gradient) }])
+  graph.connect(7, Inlet { node: mask, socket: 0 })
+  graph.connect(mask, Inlet { node: blend, socket: 2 })
+  finish(edit graph, blend)
+  expect healed_of(graph, final_id) == 7 and healed_of(graph, base) == tilted
+}
+
+test "a blur after the healing leaves a tile healed, and one before it leaves a seam" {
+  var graph = Graph()
+  gradient = put(edit graph, Op(:gradient))
+  healed = put(edit graph, Op(:heal), [gradient])
+  finish(edit graph, put(edit graph, Op(:blur), [healed]))
+  expect healed_of(graph, final_id) == gradient
+
+  blurred = put(edit graph, Op(:blur), [gradient])
+  finish(edit graph, put(edit graph, Op(:heal), [blurred]))
+  expect blamed(graph, final_id) == gradient
+}
+
+test "whoever is blamed for a seam is upstream, and no seam comes into it" (changes: List<Edit>) {
   graph = built_by(changes)
   for node in graph.nodes {
     culprit = graph.get(blamed(graph, node.id) else continue) else panic("it's in the graph")

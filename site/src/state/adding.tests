@@ -1,5 +1,5 @@
 import test_tabs { css, role, wait }
-import ../steps { drag, guaranteed, open_example, open_page, select, thumbnail, verdict }
+import ../steps { drag, guaranteed, healed, open_example, open_page, select, thumbnail, verdict }
 
 with test_tabs
 
@@ -16,7 +16,7 @@ test "a texture is built from nothing, spoiled by a gradient, and healed" {
   select(tab, 0)
   tab.type("Source", "Heal edges 3")
   wait(1s)
-  expect verdict(tab) == guaranteed
+  expect verdict(tab) == healed
   expect (thumbnail(tab, 0, across: 0.005).r - thumbnail(tab, 0, across: 0.995).r).abs() <= 4
 }
 

@@ -24,7 +24,7 @@ var selected_id: Id? = none
 var tuning: Id? = none
 
 pub live selected = @recipe.graph.get(try @selected_id)
-pub live culprits = seams.culprits(@recipe.graph)
+pub live verdicts = seams.verdicts(@recipe.graph)
 pub live has_final_tile = @recipe.graph.get(final_id)?.inputs[0] is not none
 live is_own_work = not examples.has(@recipe) and @recipe != blank
 pub live can_undo = @history.can_undo()

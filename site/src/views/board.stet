@@ -96,7 +96,7 @@ view Wires(nodes: [Node]) {
         from = nodes.first_where(other => input == other.id) else continue
         <path
           class="wire {from.gives().name}"
-          class.seamed={editor.culprits.has(from.id)}
+          class.seamed={editor.verdicts.get(from.id) is some(:seamed(_))}
           d={layout.wire_path(layout.outlet(from), layout.inlet(node, socket))}
         />
       }

@@ -77,7 +77,9 @@ view Details(node: Node) {
       from={node.inputs[index]}
     />
   }
-  <p class="muted">"{words.verdict(editor.culprits.get(node.id))}."</p>
+  if editor.verdicts.get(node.id) is some(verdict) {
+    <p class="muted">"{words.verdict(verdict)}."</p>
+  }
 }
 
 // Wires a socket without any dragging.

@@ -14,6 +14,7 @@
 header { display: flex; align-items: center; justify-content: space-between; padding: 0 7px 0 10px }
 .name { font-weight: 600; white-space: nowrap }
 .mark { display: flex; color: var(--success) }
+.mark.healed { color: var(--healed) }
 .mark.seamed { color: var(--seam) }
 
 .thumbnail { aspect-ratio: 1; overflow: hidden; border-radius: 0 0 9px 9px; background: var(--muted) }

@@ -1,6 +1,7 @@
 // A box on the board, with its thumbnail and its sockets.
 import icons { Icon }
 import ../graph/node { Id, Inlet, Node, final_id }
+import ../graph/seams { Verdict }
 import ../layout
 import ../state/camera
 import ../state/dragging { Grip }
@@ -31,7 +32,7 @@ pub view NodeBox(node: Node, on.grab: Grip) {
   >
     <header style.height="{layout.title_height}px">
       <span class="name">{node.name()}</span>
-      <SeamMark node={node}/>
+      if editor.verdicts.get(node.id) is some(verdict) { <SeamMark verdict={verdict}/> }
     </header>
     <div class="thumbnail">
       <Tiles picture={pictures.drafts.get(node.id)} label="What {node.name()} makes"/>
@@ -64,12 +65,22 @@ fn step(id: Id, x: Int, y: Int) {
   if editor.recipe.graph.get(id) is some(moved) { camera.bring_into_view(moved) }
 }
 
-view SeamMark(node: Node) {
-  is_seamed = editor.culprits.has(node.id)
-  label = words.verdict(editor.culprits.get(node.id))
+view SeamMark(verdict: Verdict) {
+  label = words.verdict(verdict)
 
-  <span class="mark" class.seamed={is_seamed} role="img" aria-label={label} data-tip={label}>
-    <Icon name={if is_seamed { icons.triangle_alert } else { icons.check }}/>
+  <span
+    class="mark"
+    class.healed={verdict is :healed(_)}
+    class.seamed={verdict is :seamed(_)}
+    role="img"
+    aria-label={label}
+    data-tip={label}
+  >
+    match verdict {
+      :guaranteed => <Icon name={icons.check}/>
+      :healed(_) => <Icon name={icons.bandage}/>
+      :seamed(_) => <Icon name={icons.triangle_alert}/>
+    }
   </span>
 }
 

@@ -39,8 +39,13 @@ pub view Preview() {
       if @shows_edges { <Edges repeats={@repeats}/> }
     </div>
     <div class="verdict" role="status">
-      if editor.culprits.get(final_id) is some(culprit) {
+      if editor.verdicts.get(final_id) is some(:seamed(culprit)) {
         <Blame culprit={culprit}/>
+      } else if editor.verdicts.get(final_id) is some(:healed(culprit)) {
+        <div class="alert healed">
+          <strong>{words.healed}</strong>
+          <p>{words.healed_advice(culprit)}</p>
+        </div>
       } else if editor.has_final_tile {
         <div class="alert success">
           <strong>"Guaranteed to repeat cleanly."</strong>

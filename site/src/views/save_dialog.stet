@@ -5,6 +5,7 @@ import ../state/editor
 import ../state/files
 import ../state/pictures
 import ../texture/plane { Side }
+import ../words
 import ./tiles { Tiles }
 
 const sides: [Side] = [256, 512, 1024, 2048]
@@ -52,8 +53,10 @@ pub view SaveDialog(on.close) {
           </select>
         </label>
       </div>
-      if editor.culprits.get(final_id) is some(culprit) {
+      if editor.verdicts.get(final_id) is some(:seamed(culprit)) {
         <p class="alert danger">"This tile may show a seam, because of {culprit.name()}."</p>
+      } else if editor.verdicts.get(final_id) is some(:healed(culprit)) {
+        <p class="alert healed">"{words.healed} {words.healed_advice(culprit)}"</p>
       } else if not editor.has_final_tile {
         <p class="alert warning">"Nothing is wired to the final tile, so it's plain gray."</p>
       }
