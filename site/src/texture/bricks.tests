@@ -1,4 +1,8 @@
+import ./plane { Plane }
+
 const wall = Bricks { columns: 2, rows: 4, gap: 10, bevel: 0 }
+
+fn tile_of(bricks: Bricks) -> Plane { Plane.shaded(64, point => bricks.level(1, point)) }
 
 // Reads along the middle of a row, at each quarter of the tile.
 fn course(bricks: Bricks, row: Int) -> List<Level> {
@@ -20,3 +24,9 @@ test "a brick that straddles the edge has the same shade on both sides" {
 
 expect Bricks { rows: 5 }.seams() == some(:top_and_bottom)
 expect Bricks { rows: 5, stagger: 0 }.seams() is none
+
+test "upright planks are guaranteed, and have the same pixels, at any stagger" {
+  planks = Bricks { columns: 5, rows: 1, stagger: each(0, 50, 100) }
+  expect tile_of(planks) == tile_of(Bricks { ..planks, stagger: 0 })
+  expect planks.seams() is none
+}

@@ -1,5 +1,5 @@
 import test_tabs { BrowserTab, TestColor, css, open_blank_tab, wait }
-import ../steps { enter, guaranteed, open_example, open_page, select, thumbnail, verdict }
+import ../steps { drag, enter, guaranteed, open_example, open_page, select, thumbnail, verdict }
 import ../texture/kind { Kind }
 
 with test_tabs
@@ -15,6 +15,22 @@ test "a setting that spoils the repeat is named at once, and undoing it brings t
   tab.click("Redo")
   tab.click("Mend this box")
   expect verdict(tab) == guaranteed
+}
+
+test "one row of Bricks isn't blamed, but three are, even at a full stagger" {
+  tab = open_example("New texture")
+  tab.click("Add Bricks")
+  drag(tab, "#outlet-2", "#box-0")
+  select(tab, 2)
+  enter(tab, "Columns, exactly", "5")
+  enter(tab, "Rows, exactly", "1")
+  for stagger in ["0", "50", "100"] {
+    enter(tab, "Stagger, exactly", stagger)
+    expect verdict(tab) == guaranteed
+  }
+
+  enter(tab, "Rows, exactly", "3")
+  expect verdict(tab) == "Bricks 2 breaks the guarantee."
 }
 
 test "the keyboard can find out what each box's tooltip says" {
