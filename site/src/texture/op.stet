@@ -116,6 +116,7 @@ pub fn Op.seams(self) -> Seams? {
 pub fn Op.mended(self) -> Op {
   claim result.seams() is none and result.kind() == @kind()
   claim keeps_the_look(self, result)
+  claim if @seams() is none { result == self }
 
   match self {
     :stripes(it) => :stripes(it.mended())
