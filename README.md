@@ -13,8 +13,6 @@ It's written in Stet, whose pages are experimental. It has only been tried in Ch
 
 ## Questions for the owner
 
-2. **May a box be named though its tile has no seam?** Bricks with one row are, and so are odd rows
-   with a stagger of 100. Each such case could be let off, at the cost of a less simple rule.
 3. **Must the widest graphs save at 2048 on a small device?** 100 color boxes side by side took 85 s
    and 3.5 GB, by hand. The page could offer such a graph only the smaller sizes.
 4. **Should earlier textures ever be removed?** All are kept, so the Examples menu grows until the
@@ -80,9 +78,13 @@ the fewest steps from the start, and then the lowest number, however the recipe 
 - Proved: a box whose own settings leave a seam is never called healed or guaranteed, and only *Heal
   edges* stops a seam. A mended box's own settings leave no seam. Mending moves a count by less than
   one repeat and an angle by at most 45°, never removes the last stripe, and leaves the rest alone.
+  It doesn't change settings that leave no seam.
 - Tested: a healed tile has the same note in the preview and the Save dialog, has no *Mend it*, and
   saves as usual. A healed box has a mark of its own, and its wires stay solid.
-- Those proofs take two things as given: which settings leave a seam, and which boxes pass one on,
+- Tested, for every count of rows and every stagger: one row of Bricks is guaranteed. An odd number
+  of rows from 3 up is named at any stagger above 0. Out of caution that includes 100, where the
+  joints line up again.
+- The proofs take two things as given: which settings leave a seam, and which boxes pass one on,
   move it or hide it. The next rule checks those.
 
 **A tile that's called guaranteed has no seam** (`texture/`). Each box describes an endless picture,

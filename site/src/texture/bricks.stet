@@ -15,7 +15,8 @@ pub data Bricks is Json {
 }
 
 pub fn Bricks.level(self, seed: Seed, point: Point) -> Level {
-  is_odd_row = (point.y * @rows).floor_mod(2 * one) >= one
+  // A single row has no other to be staggered against, so its joints run on from tile to tile.
+  is_odd_row = @rows > 1 and (point.y * @rows).floor_mod(2 * one) >= one
   shift = if is_odd_row { from_percent(@stagger) / @columns } else { 0 }
   @level_at(seed, locate(point.x + shift, @columns), locate(point.y, @rows))
 }
@@ -30,10 +31,15 @@ fn Bricks.level_at(self, seed: Seed, across: Spot, down: Spot) -> Level {
   }
 }
 
-// With an odd number of rows, two that aren't staggered meet at the edge.
-pub fn Bricks.seams(self) -> Seams? { seams_unless(true, @rows % 2 == 0 or @stagger == 0) }
+// With an odd number of rows from 3 up, two that aren't staggered meet at the edge. To be cautious,
+// that counts even when the stagger is a whole brick.
+pub fn Bricks.seams(self) -> Seams? {
+  seams_unless(true, @rows == 1 or @rows % 2 == 0 or @stagger == 0)
+}
 
-pub fn Bricks.mended(self) -> Bricks { Bricks { ..self, rows: @rows.round_up(2) } }
+pub fn Bricks.mended(self) -> Bricks {
+  if @seams() is none { self } else { Bricks { ..self, rows: @rows.round_up(2) } }
+}
 
 pub proof fn repeats(bricks: Bricks, seed: Seed, a: Point, b: Point) {
   require bricks.seams() is none and are_twins(a, b)
