@@ -193,15 +193,16 @@ pub proof fn blames_no_innocent(nodes: [Node], origin: Size, at: Size) {
 
 // A node that leaves a seam is never called healed or guaranteed, and the node that's named has
 // something to mend.
-pub proof fn flaws_are_blamed(graph: Graph, found: Map<Id, Verdict>, at: Size) {
-  require are_the_verdicts(graph.nodes, found) and at < graph.nodes.size
-  claim graph.nodes[at].op.seams() is none or found.get(graph.nodes[at].id) is some(:seamed(_))
-  claim if found.get(graph.nodes[at].id) is some(:seamed(named)) { named.op.seams() is not none }
-  claim if found.get(graph.nodes[at].id) is some(:healed(named)) { named.op.seams() is not none }
+pub proof fn flaws_are_blamed(nodes: [Node], at: Size, verdict: Verdict) {
+  require is_fair(nodes, at, verdict) and at < nodes.size
+  claim nodes[at].op.seams() is none or verdict is :seamed(_)
+  claim if verdict is :seamed(named) | :healed(named) { named.op.seams() is not none }
 
-  some(:seamed(named)) = found.get(graph.nodes[at].id) else return
-  origin = position(graph.nodes, named.id) else return
-  blames_no_innocent(graph.nodes, origin, at)
+  prove nodes[at].op.seams() is none or reaches(nodes, at, at)
+
+  :seamed(named) = verdict else return
+  origin = position(nodes, named.id) else return
+  blames_no_innocent(nodes, origin, at)
 }
 
 // Once a tile may have a seam, so may all that it feeds, but for Heal edges.
