@@ -13,10 +13,6 @@ It's written in Stet, whose pages are experimental. It has only been tried in Ch
 
 ## Questions for the owner
 
-3. **Must the widest graphs save at 2048 on a small device?** 100 color boxes side by side took 85 s
-   and 3.5 GB, by hand. The page could offer such a graph only the smaller sizes.
-4. **Should earlier textures ever be removed?** All are kept, so the Examples menu grows until the
-   site's data is cleared. It could have a limit, or a button to remove one.
 5. **Should the page say when it can't read the recipe that the browser kept?** It opens without a
    word on Cobblestones, or on what an older version kept. The browser keeps the unread text.
 
@@ -33,6 +29,7 @@ It's written in Stet, whose pages are experimental. It has only been tried in Ch
 - **Save** writes a PNG of up to 2048 pixels a side with the recipe inside it, or the recipe alone.
   Open either one, or drop it on the page, to go on editing. The browser also keeps your work.
 - If you open something over a texture of your own, yours is kept at the end of the Examples menu.
+  The bin beside it there removes it.
 - Press `?` for the keys.
 
 ## The rules
@@ -120,6 +117,12 @@ nothing jumps where the squares meet.
 - Only tested: it outlasts a reload, and being opened over in any tab. That it outlasts a killed
   browser was tried by hand.
 
+**An earlier texture goes only when you remove that very one** (`state/earlier.stet`). There's no
+limit on how many are kept.
+- The page first asks, naming the texture, and Cancel keeps it.
+- Mouse, touch or keys remove just that entry, even where another has the same label, in every tab
+  and for good. The open recipe and its undo history are untouched.
+
 ## What the brief left open
 
 - The *first* box is the one with the fewest steps from the start of the graph, and then the one
@@ -137,6 +140,8 @@ nothing jumps where the squares meet.
 - Thumbnails are drawn at 256 pixels, and the preview at 512 once the edits pause. A larger tile has
   finer grain. Cobblestones, the heaviest example, took 0.15 s to redraw in full and 10 s to save at
   2048. At that size a color box takes 25 MB until the last box that reads it is drawn.
+- Every graph can be saved at all four sizes, so a wide one may be too much for a small device. By
+  hand, 100 color boxes side by side took 85 s and 3.5 GB to save at 2048.
 - A recipe has at most 200 boxes, and with that many, starting a wire took up to 2 s. One that's
   written by hand may list them in any order.
 - Tabs share one recipe, and a change in one clears the others' undo history.
