@@ -29,7 +29,7 @@ It's written in Stet, whose pages are experimental. It has only been tried in Ch
 - **Save** writes a PNG of up to 2048 pixels a side with the recipe inside it, or the recipe alone.
   Open either one, or drop it on the page, to go on editing. The browser also keeps your work.
 - If you open something over a texture of your own, yours is kept at the end of the Examples menu.
-  The bin beside it there removes it.
+  The bin beside it there removes it, and so does the Delete key.
 - Press `?` for the keys.
 
 ## The rules
@@ -119,9 +119,11 @@ nothing jumps where the squares meet.
 
 **An earlier texture goes only when you remove that very one** (`state/earlier.stet`). There's no
 limit on how many are kept.
-- The page first asks, naming the texture, and Cancel keeps it.
-- Mouse, touch or keys remove just that entry, even where another has the same label, in every tab
-  and for good. The open recipe and its undo history are untouched.
+- Only tested: the page first asks, naming the texture, and Cancel keeps it.
+- Only tested: mouse, touch or keys remove just that entry, even where another has the same label, in
+  every tab and for good. The open recipe and its undo history are untouched.
+- The open recipe is still your work if you remove its entry. So opening something over it keeps it
+  again, as a new entry.
 
 ## What the brief left open
 

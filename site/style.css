@@ -29,5 +29,8 @@
 /* A healed tile is no cause for alarm, so its tone is cooler than the look's warning. */
 .alert.healed { background: color-mix(in srgb, var(--healed) 14%, transparent); color: var(--healed) }
 
+/* A question may quote a texture's name, which can be one long word. */
+dialog.confirm { overflow-wrap: anywhere }
+
 /* Notices appear over the board, and leave the settings clear. */
 .toasts { --toasts-inset: auto auto 3rem 1rem }

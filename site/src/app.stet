@@ -1,5 +1,6 @@
 import site
 import extra/panes { Pane, Panes }
+import widgets/dialog
 import widgets/toasts
 import widgets/tooltips
 import ./state/commands
@@ -54,6 +55,7 @@ view Page() {
       some(:help) => <HelpDialog on.close={commands.close_dialog()}/>
       none => {}
     }
+    <dialog.ConfirmDialog/>
     <toasts.ToastList/>
     <tooltips.Tooltips/>
   </div>

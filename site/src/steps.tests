@@ -68,3 +68,11 @@ pub fn saved_recipe(tab: BrowserTab) -> Recipe {
   tab.click("Recipe only")
   recipe.from_file(tab.downloads().last()?.body else []) else panic("a recipe should be saved")
 }
+
+// The textures of one's own that the page offers to open again.
+pub fn earlier_textures(tab: BrowserTab) -> List<Text> {
+  tab.click("Examples")
+  offered = tab.texts(css("[aria-label='Your earlier textures'] .entry"))
+  tab.press("escape")
+  offered
+}

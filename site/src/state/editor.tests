@@ -1,6 +1,6 @@
 import random
-import test_tabs { BrowserTab, css, open_blank_tab, wait }
-import ../steps { enter, open_example, open_page, saved_recipe }
+import test_tabs { css, open_blank_tab, wait }
+import ../steps { earlier_textures, enter, open_example, open_page, saved_recipe }
 
 with test_tabs
 
@@ -32,14 +32,6 @@ test "two tabs edit the same recipe, and neither undoes the other's work" {
   enter(second, "Seed", "31")
   expect first.value("Seed") == "31" and first.is_disabled("Undo")
   expect [first, second].all(tab => tab.count(css(".box")) == 3)
-}
-
-// The textures of one's own that the page offers to open again.
-fn earlier_textures(tab: BrowserTab) -> List<Text> {
-  tab.click("Examples")
-  offered = tab.texts(css("[aria-label='Your earlier textures'] [role=menuitem]"))
-  tab.press("escape")
-  offered
 }
 
 test "one's own work can be had back after an example is opened in another tab" {

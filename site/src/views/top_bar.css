@@ -36,6 +36,8 @@ h1 :global(svg) { color: var(--color-wire) }
 
 .earlier { margin-top: 4px; border-top: 1px solid var(--border) }
 .earlier p { margin: 8px 8px 4px; font-size: 13px }
+.entry { display: grid; grid-template-columns: minmax(0, 1fr) auto }
+.entry .label { max-width: 20rem; overflow-wrap: anywhere; white-space: normal }
 
 /* On a phone, the title shares the first row with Open and Save. */
 @media (max-width: 760px) {

@@ -69,12 +69,25 @@ view Examples() {
 view EarlierTextures() {
   <div class="earlier" role="group" aria-label="Your earlier textures">
     <p class="muted" aria-hidden="true">"Your earlier textures"</p>
-    for index, work in earlier.newest_first key index {
-      <menus.MenuItem on.click={files.open(work)}>
-        "{work.name}, seed {work.seed}, {work.graph.nodes.size.with_noun("box", "boxes")}"
-      </menus.MenuItem>
+    for entry in earlier.newest_first {
+      <div class="entry" role="presentation" on.keydown={hear(entry, event)}>
+        <menus.MenuItem on.click={files.open(entry.work)}>
+          <span class="label">{entry.label()}</span>
+        </menus.MenuItem>
+        <menus.MenuItem aria-label="Remove {entry.label()}" on.click={earlier.ask_to_remove(entry)}>
+          <Icon name={icons.trash_2}/>
+        </menus.MenuItem>
+      </div>
     }
   </div>
+}
+
+// Left to the page, these keys would delete the selected box from behind the menu.
+fn hear(entry: earlier.Entry, event: KeyEvent) {
+  if event.key != "Delete" and event.key != "Backspace" { return }
+  event.stop_propagation()
+  menus.close_menu()
+  earlier.ask_to_remove(entry)
 }
 
 view Seed() {
