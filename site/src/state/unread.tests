@@ -1,5 +1,6 @@
 import test_tabs { BrowserTab, css, wait }
-import ../steps { open_page }
+import ../examples { blank, examples }
+import ../steps { open_page, saved_recipe }
 
 with test_tabs
 
@@ -34,4 +35,65 @@ test "a kept recipe that can't be read is offered for download, even after an ed
   tab.reload()
   wait(1s)
   expect tab.count(css(".box")) == 12 and offered(tab) is none
+}
+
+type Kept = nothing | readable | damaged
+
+fn as_stored(kept: Kept, text: Str) -> Str? {
+  match kept {
+    :nothing => none
+    :readable => text
+    :damaged => text[..text.size / 2]
+  }
+}
+
+test "whatever is kept in either area, the newest is opened, or else offered as it is" {
+  set_time_limit(240s)
+  (kept, older) = (each(Kept.all), each(Kept.all))
+  (walnut, new_texture) = (examples[1].to_json(), blank.to_json())
+  (kept_text, older_text) = (as_stored(kept, walnut), as_stored(older, new_texture))
+  tab = open_with(kept_text, older: older_text)
+  opened = saved_recipe(tab)
+  expect opened == match (kept, older) {
+    (:readable, _) => examples[1]
+    (_, :readable) => blank
+    else => examples[0]
+  }
+
+  newest = if kept == :nothing { older_text } else { kept_text }
+  expect offered(tab) == (if newest == opened.to_json() { none } else { newest })
+}
+
+test "any text that isn't a recipe is offered exactly, whether it's there at first or comes later" {
+  set_time_limit(240s)
+  from_a_later_version = blank.to_json().replace("noise", "plaid")
+  tab = open_page()
+  for text in ["", "null", "\u{feff} chêne 🪵\r\n\t\n", from_a_later_version] {
+    // This is how another tab's work arrives, and so does what a crash had taken.
+    tab.store(:unsent, "recipe", text)
+    expect offered(tab) == text
+    tab.reload()
+    expect offered(tab) == text
+    tab.click("Dismiss")
+    wait(1s)
+    expect offered(tab) is none
+  }
+}
+
+test "the notice outlasts time, downloads, other notices and another tab's work" {
+  set_time_limit(120s)
+  tab = open_with("not a recipe")
+  expect offered(tab) == "not a recipe"
+  for _ in 0..4 {
+    tab.click("Try another seed")
+    tab.click("Examples")
+    tab.click("New texture")
+  }
+
+  tab.store(:unsent, "recipe", "nor is this")
+  tab.store(:unsent, "recipe", examples[1].to_json())
+  tab.press("escape")
+  tab.resize(390, 800)
+  wait(10m)
+  expect offered(tab) == "not a recipe"
 }
