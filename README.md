@@ -11,11 +11,6 @@ It's written in Stet, whose pages are experimental. It has only been tried in Ch
     stet prove          # proves the claims
     stet release        # writes the site to site/dist
 
-## Questions for the owner
-
-5. **Should the page say when it can't read the recipe that the browser kept?** It opens without a
-   word on Cobblestones, or on what an older version kept. The browser keeps the unread text.
-
 ## Using it
 
 - Start from one of the **Examples**, or from *New texture* in that menu.
@@ -113,9 +108,15 @@ nothing jumps where the squares meet.
 - Tested: that a box's inputs are at hand when it's drawn, that every kind of box is saved at each
   size, and that a chain of 200 color boxes is saved at 2048 without running out of memory.
 
-**The browser keeps your work** (`state/editor.stet` and `state/earlier.stet`).
+**The browser keeps your work** (`editor.stet`, `earlier.stet` and `unread.stet` in `state/`).
 - Only tested: it outlasts a reload, and being opened over in any tab. That it outlasts a killed
   browser was tried by hand.
+- Only tested: if the kept recipe can't be read, the page opens on what an older version kept, or
+  else on Cobblestones, and says so. The notice stays until it's dismissed, and its button downloads
+  the exact text as unread-recipe.txt, even after edits. An edit replaces the kept recipe, so the
+  next visit has no notice.
+- Only tested: the notice also comes if such a text arrives while the page is open. One that's
+  already showing keeps the text that it has.
 
 **An earlier texture goes only when you remove that very one** (`state/earlier.stet`). There's no
 limit on how many are kept.

@@ -9,6 +9,7 @@ import ../graph/recipe { Recipe }
 import ../graph/seams
 import ../words
 import ./earlier
+import ./unread
 
 // Only the :unsent area outlasts a crash. Older versions of the page kept the recipe in :local.
 live kept =
@@ -128,4 +129,23 @@ fn follow_other_tab() {
   @recipe = @kept.found else return
   @history.clear()
   settle()
+}
+
+// A slot doesn't give out a text that it can't read, or say when one comes. That may happen after
+// the page has opened, from another tab or as what a crash had taken.
+var text_found = kept_text()
+live other_tabs = storage.watch("recipe", on.outside_change: @text_found = kept_text())
+
+live is_unreadable =
+  @kept.is_unreadable or (@kept.found is none and @kept_by_old_page.is_unreadable)
+
+fn kept_text() -> Text? {
+  Storage.get(:unsent, "recipe") else Storage.get(:local, "recipe")
+}
+
+task report_unread_recipe {
+  run while @is_unreadable
+  restart on @text_found
+
+  if kept_text() is some(text) { unread.offer(text) }
 }

@@ -75,6 +75,8 @@ test "any text that isn't a recipe is offered exactly, whether it's there at fir
     tab.reload()
     expect offered(tab) == text
     tab.click("Dismiss")
+    tab.hide()
+    tab.show()
     wait(1s)
     expect offered(tab) is none
   }
@@ -96,4 +98,13 @@ test "the notice outlasts time, downloads, other notices and another tab's work"
   tab.resize(390, 800)
   wait(10m)
   expect offered(tab) == "not a recipe"
+}
+
+test "a dismissed notice doesn't come back with an edit, even one that there's no room to keep" {
+  tab = open_with("not a recipe")
+  tab.click("Dismiss")
+  tab.set_storage_full(true)
+  tab.click("Add Dots")
+  wait(1s)
+  expect offered(tab) is none
 }
