@@ -127,3 +127,24 @@ test "a texture that's still open when its entry goes is kept afresh if it's ope
   choose(tab, "Walnut")
   expect earlier_textures(tab) == [label(0)]
 }
+
+test "an earlier texture that can't be read keeps its place, to be downloaded or removed" {
+  set_time_limit(120s)
+  unread = "Unreadable texture, to download"
+  text = each("not a recipe", blank.to_json().replace("noise", "plaid"))
+  tab = open_page()
+  store_earlier(tab, numbered(3))
+  tab.store_file("earlier/{1.zero_pad(15)} test", text)
+  tab.reload()
+  expect earlier_textures(tab) == [label(2), unread, label(0)]
+
+  choose(tab, unread)
+  [file] = tab.downloads() else panic("one file should be saved")
+  expect file.name == "unread-recipe.txt" and file.text() == text
+
+  choose(tab, bin(1))
+  tab.click("Remove")
+  expect earlier_textures(tab) == [label(2), label(0)]
+  tab.reload()
+  expect earlier_textures(tab) == [label(2), label(0)]
+}
