@@ -123,6 +123,8 @@ limit on how many are kept.
 - Only tested: the page first asks, naming the texture, and Cancel keeps it.
 - Only tested: mouse, touch or keys remove just that entry, even where another has the same label, in
   every tab and for good. The open recipe and its undo history are untouched.
+- Only tested: one that can't be read keeps its place in the menu, where choosing it downloads its
+  text.
 - The open recipe is still your work if you remove its entry. So opening something over it keeps it
   again, as a new entry.
 

@@ -3,20 +3,24 @@
 import page
 import storage
 import widgets/dialog
+import widgets/toasts
 import ../graph/recipe { Recipe }
+import ./unread
 
 // Two entries may have the same label, and another tab may shift them, so each is known by its id.
-pub data Entry { key id: Text, work: Recipe }
+// Its work is none if that can't be read.
+pub data Entry { key id: Text, work: Recipe? }
 
 pub fn Entry.label(self) -> Text {
-  "{@work.name}, seed {@work.seed}, {@work.graph.nodes.size.with_noun("box", "boxes")}"
+  work = @work else return "Unreadable texture, to download"
+  "{work.name}, seed {work.seed}, {work.graph.nodes.size.with_noun("box", "boxes")}"
 }
 
 // An id begins with the time, so the ids sort by age.
 live kept = storage.records<Recipe>("earlier")
 
-pub live newest_first =
-  @kept.all.keys().sorted().reversed().filter_map(id => Entry { id, work: try @kept.all.get(id) })
+live ids = @kept.all.keys() + @kept.unreadable
+pub live newest_first = @ids.sorted().reversed().map(id => Entry { id, work: @kept.all.get(id) })
 
 pub fn keep(work: Recipe) {
   if @newest_first.any(entry => entry.work == work) { return }
@@ -33,4 +37,15 @@ pub action ask_to_remove(entry: Entry) {
     is_destructive: true,
   )
   if is_sure { @kept.remove(entry.id) }
+}
+
+pub action download_unread(entry: Entry) {
+  overlap if running
+
+  if await Storage.get_file("earlier/{entry.id}") is :found(file)
+      and await Files.read_bytes(file) is some(text) {
+    unread.download(text)
+  } else {
+    toasts.show("That couldn't be downloaded. Try reloading the page.", kind: :error)
+  }
 }

@@ -12,6 +12,10 @@ pub action offer(text: Text) {
     kind: :warning,
     duration: 0s,
   ) {
-    Files.download(Files.from_bytes("unread-recipe.txt", "text/plain", text))
+    download(text)
   }
+}
+
+pub fn download(text: [u8]) {
+  Files.download(Files.from_bytes("unread-recipe.txt", "text/plain", text))
 }

@@ -71,7 +71,7 @@ view EarlierTextures() {
     <p class="muted" aria-hidden="true">"Your earlier textures"</p>
     for entry in earlier.newest_first {
       <div class="entry" role="presentation" on.keydown={hear(entry, event)}>
-        <menus.MenuItem on.click={files.open(entry.work)}>
+        <menus.MenuItem on.click={choose(entry)}>
           <span class="label">{entry.label()}</span>
         </menus.MenuItem>
         <menus.MenuItem aria-label="Remove {entry.label()}" on.click={earlier.ask_to_remove(entry)}>
@@ -80,6 +80,10 @@ view EarlierTextures() {
       </div>
     }
   </div>
+}
+
+fn choose(entry: earlier.Entry) {
+  if entry.work is some(work) { files.open(work) } else { earlier.download_unread(entry) }
 }
 
 // Left to the page, these keys would delete the selected box from behind the menu.
