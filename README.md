@@ -32,7 +32,7 @@ It's written in Stet, whose pages are experimental. It has only been tried in Ch
 The proofs stop at the functions that the page calls: `verdicts`, and `repaint`, `paint_final` and
 `paint_once` in `painter.stet`. That the page passes them the current recipe and shows their answers
 is only tested, as are its gestures and undo. A proof says nothing about a call that panics or runs
-out of memory, except where the last rule here says so.
+out of memory, except where a rule here says so.
 
 **The same graph and seed always give the same pixels** (`painter.stet` and `graph/cache.stet`).
 - Proved: each picture for a thumbnail, the preview or a save has the bytes that its box gets when
@@ -58,8 +58,8 @@ and the corner of the board counts them.
   what depends on chance.
 
 **When a tile loses its guarantee, the page names the first box responsible** (`graph/seams.stet`).
-Each box has exactly one of three verdicts, and all that this table says is proved. The first box has
-the fewest steps from the start, and then the lowest number, however the recipe listed them.
+Each box has exactly one of three verdicts, and all that this table says is proved. The first box
+has the fewest steps from the start, and then the lowest number, however the recipe listed them.
 
 | Verdict | When | The box that's named |
 |-|-|-|
@@ -88,8 +88,8 @@ nothing jumps where the squares meet.
 - Proved: in a layer of Noise, each cell meets the next, and the last meets the first. So do the
   pixels that Warp, Transform and Light read between. Both sides of an edge agree on where the sites
   of Cells are. Dots and a mirrored Gradient are mirrors at their edges.
-- Proved: each pass of a Blur gives what blurring an endless row of copies would. The outer pixels of a
-  healed thumbnail are those along its middle, to within one shade in 256.
+- Proved: each pass of a Blur gives what blurring an endless row of copies would. The outer pixels of
+  the thumbnail of *Heal edges* are those along its middle, to within one shade in 256.
 - How a box puts those parts together is only tested, on generated settings (`texture/edges.tests`).
   No pattern jumps at an edge, once its own hard lines are softened. Moving a box's inputs just
   moves its picture, but for *Heal edges*. Cells finds the sites that trying them all does.
@@ -121,8 +121,8 @@ nothing jumps where the squares meet.
 **An earlier texture goes only when you remove that very one** (`state/earlier.stet`). There's no
 limit on how many are kept.
 - Only tested: the page first asks, naming the texture, and Cancel keeps it.
-- Only tested: mouse, touch or keys remove just that entry, even where another has the same label, in
-  every tab and for good. The open recipe and its undo history are untouched.
+- Only tested: mouse, touch or keys remove just that entry, even where another has the same label,
+  in every tab and for good. The open recipe and its undo history are untouched.
 - Only tested: one that can't be read keeps its place in the menu, where choosing it downloads its
   text.
 - The open recipe is still your work if you remove its entry. So opening something over it keeps it

@@ -185,10 +185,11 @@ spec fn are_right(nodes: [Node], traced: [Origins]) -> Bool {
   every at in 0..traced.size { is_right(nodes, at, traced[at]) }
 }
 
-// Nobody is sent to mend a node that has nothing wrong with it, or one that comes later.
+// Nobody is sent to mend a node that has nothing wrong with it, or one that isn't upstream.
 pub proof fn blames_no_innocent(nodes: [Node], origin: Size, at: Size) {
   require is_at_edge(nodes, origin, at) or is_inside(nodes, origin, at)
   claim origin <= at < nodes.size and nodes[origin].op.seams() is not none
+  claim goes_into(nodes, origin, at)
 }
 
 // A node that leaves a seam is never called healed or guaranteed, and the node that's named has
