@@ -97,6 +97,23 @@ nothing jumps where the squares meet.
   guaranteed or healed tile has a hard line anywhere, and most of the others do. The examples'
   verdicts match their pixels too.
 
+**A box goes into a chain and comes out again, and no wire is dropped.**
+- A box is inserted into one wire, or after a box, where it takes over all the outgoing wires. The
+  menu offers just the kinds that fit, with boxes on either side turning gray or color to suit.
+- Boxes move only if there's no room between the two ends. No new overlap appears, and wires that
+  ran left to right still do, as do both halves of such a wire.
+- Whatever fed a deleted box's first socket feeds every socket that the box fed. If nothing did, or
+  they can't all take it, they're all left empty. Nothing moves.
+- Inserting a box and then deleting it gives back the same wires and pixels.
+- Each insert, delete or switch is one step to undo.
+
+**A bypassed box is as good as deleted, until it's switched back on.**
+- Every other box has the pixels, verdict and named box that it would have with that box deleted.
+- Its own thumbnail and verdict are those of its first input. Without one it's mid gray and
+  guaranteed, and the sockets that it feeds read as empty.
+- Switching redraws only it and what's downstream. Its settings and other inputs redraw nothing.
+- Bypass is part of the recipe. One that bypasses a kind that can't be is refused as broken.
+
 **Sockets tell gray from color, and wires never loop** (`graph/graph.stet`).
 - Checked at run time, on every edit and on every recipe that's read. It's proved that no graph gets
   round that check, and that a refused edit changes nothing.
@@ -131,7 +148,8 @@ limit on how many are kept.
 ## What the brief left open
 
 - The *first* box is the one with the fewest steps from the start of the graph, and then the one
-  with the lowest number. A box's steps are those of the longest run of wires that leads to it.
+  with the lowest number. A box's steps are those of the longest run of wires that leads to it. A
+  bypassed box isn't a step, and no run goes through its other sockets.
 - The guarantee is cautious. It follows the wires and doesn't look at pixels, so a seam counts even
   if a blend lets none of it through.
 - A pattern's own hard line, such as the joint between two bricks, isn't a seam even along an edge.
@@ -140,6 +158,7 @@ limit on how many are kept.
   restores the guarantee. On a guaranteed source it's still guaranteed.
 - Blur, Warp, Transform, Heal edges, Blend and the final tile work on either gray or color, and
   change to suit their wires. An empty socket reads as mid gray, but a blend's mask reads as white.
+- A box that's added from the top row lands on no box and no wire.
 - One seed drives every random box. Two boxes with the same *Variation* make the same choices, which
   is how the Cobblestones example gives each stone both a shape and a color.
 - Thumbnails are drawn at 256 pixels, and the preview at 512 once the edits pause. A larger tile has
