@@ -1,6 +1,6 @@
 // The sentences in which the page explains itself.
 import ./graph/graph { Refusal }
-import ./graph/node { Node }
+import ./graph/node { Node, largest_seed }
 import ./graph/seams { Verdict }
 import ./texture/kind { Kind }
 import ./texture/space { Seams }
@@ -33,6 +33,8 @@ pub table refusal(reason: Refusal) -> Str {
   :no_such_node   => "That box isn't there any more."
   :too_many_nodes => "There's no room for more boxes in this recipe."
 }
+
+pub const seed_rule: Text = "A seed is a whole number from 0 to {largest_seed}."
 
 pub fn verdict(found: Verdict) -> Text {
   match found {

@@ -9,6 +9,7 @@ import ../graph/recipe { Recipe }
 import ../graph/seams
 import ../words
 import ./earlier
+import ./typing
 import ./unread
 
 // Only the :unsent area outlasts a crash. Older versions of the page kept the recipe in :local.
@@ -45,7 +46,11 @@ pub fn open(other: Recipe) {
 
 pub fn rename(name: Str) { commit(Recipe { ..@recipe, name }) }
 
-pub fn set_seed(seed: RecipeSeed) { commit(Recipe { ..@recipe, seed }) }
+fn set_seed(seed: RecipeSeed) { commit(Recipe { ..@recipe, seed }) }
+
+pub fn enter_seed(typed: Str) {
+  set_seed(typing.seed_in(typed) else return toasts.show(words.seed_rule, kind: :warning))
+}
 
 pub fn shuffle_seed() {
   set_seed((@recipe.seed + 1 + Random.below(largest_seed)) % (largest_seed + 1))

@@ -94,11 +94,12 @@ fn hear(entry: earlier.Entry, event: KeyEvent) {
   earlier.ask_to_remove(entry)
 }
 
+// A field for a number would only say "This isn't valid" of a mistake, so this one holds text.
 view Seed() {
   <div class="group">
     <label class="seed">
       "Seed"
-      <input inputmode="numeric" value={editor.recipe.seed} on.change={editor.set_seed(value)}/>
+      <input inputmode="numeric" value="{editor.recipe.seed}" on.change={editor.enter_seed(value)}/>
     </label>
     <IconButton label="Try another seed" icon={icons.dices} on.click={editor.shuffle_seed()}/>
   </div>
