@@ -78,33 +78,34 @@ fn random_graph(seed: RecipeSeed) -> Graph {
 
 // Counts the rows in which two neighbors differ far more than the pixels round about do. The last
 // pixel's neighbor is the first.
-fn rows_with_a_cliff(plane: Plane) -> Int {
+fn rows_with_a_cliff(plane: Plane, height: Int) -> Int {
   side = plane.side
   List.filled_by(side, row => row).count(row => {
     steps =
       List.filled_by(side, i => (plane.pixel(i, row) - plane.pixel((i + 1) % side, row)).abs())
     side.any_below(i => {
-      [-3, -2, 2, 3].all(apart => steps[i] > 4 * steps[(i + apart).floor_mod(side)] + one / 8)
+      [-3, -2, 2, 3].all(apart => steps[i] > 4 * steps[(i + apart).floor_mod(side)] + height)
     })
   })
 }
 
 // This looks all over the tile, since a warp may have moved a seam off the edge.
-fn shows_a_seam(plane: Plane) -> Bool {
-  max(rows_with_a_cliff(plane), rows_with_a_cliff(plane.rows_to_columns(row => row)))
-    > plane.side / 8
+fn shows_a_seam(plane: Plane, height: Int) -> Bool {
+  turned = plane.rows_to_columns(row => row)
+  max(rows_with_a_cliff(plane, height), rows_with_a_cliff(turned, height)) > plane.side / 8
 }
 
 // A steep slope can pass for a cliff. It flattens when it's drawn larger, and a seam doesn't.
+// But a seam's drop may then be shared between two pixels, so the second look asks for only half.
 fn nodes_with_seams(graph: Graph, seed: RecipeSeed) -> List<Id> {
   var suspects = graph.nodes.map(node => node.id)
-  for side in [96, 192] {
+  for (side, height) in [(96, one / 8), (192, one / 16)] {
     if suspects.is_empty() { break }
     var cache = Cache()
     _ = cache.update(graph, seed, side)
     suspects.retain(id => {
       tile = cache.tile(id) else panic("every node has a tile")
-      shows_a_seam(tile.green.value)
+      shows_a_seam(tile.green.value, height)
     })
   }
 
@@ -138,7 +139,14 @@ test "many of those tiles are guaranteed or healed, and a seam is found in most 
   expect others.count(it => it.shows_a_seam) > others.size / 2
 }
 
-// In this graph, Threshold 12 steepens bands that have been warped by themselves.
+// In the first graph, Threshold 12 steepens bands that have been warped by themselves. The last
+// three have a warning, but their largest step also halves each time that their size is doubled.
 test "a steep slope isn't taken for a seam" {
-  expect not nodes_with_seams(random_graph(993216), 993216).has(12)
+  (seed, id) = each((993216, 12), (719725, 12), (102, 8), (893, 12), (943, 12))
+  expect not nodes_with_seams(random_graph(seed), seed).has(id)
+}
+
+test "a faint seam is found, even where it falls between two pixels" {
+  (seed, id) = each((252, 12), (330, 9), (504, 13))
+  expect nodes_with_seams(random_graph(seed), seed).has(id)
 }
