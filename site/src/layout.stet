@@ -1,4 +1,5 @@
 // Where boxes, sockets and wires are on the board.
+import ./curve { Curve }
 import ./graph/node { Inlet, Node }
 
 pub const box_width = 128
@@ -28,11 +29,17 @@ pub fn inlet(node: Node, socket: Int) -> Place {
   Place { x: node.x, y: node.y + inlet_top(node, socket) }
 }
 
-// A wire leaves to the right and arrives from the left, even when it has to double back.
-pub fn wire_path(from: Place, to: Place) -> Text {
-  slack = max((to.x - from.x).abs() / 2, 36)
-  "M {from.x} {from.y} C {from.x + slack} {from.y} {to.x - slack} {to.y} {to.x} {to.y}"
+// Each wire's curve, with the socket at which it ends.
+pub fn wires(nodes: [Node]) -> List<(Inlet, Curve)> {
+  nodes.flat_map(node => {
+    node.inlets().filter_map(to => {
+      giver = try nodes.first_where(other => node.inputs[to.socket] == other.id)
+      (to, Curve(outlet(giver), inlet(node, to.socket)))
+    })
+  })
 }
+
+pub fn wire_path(from: Place, to: Place) -> Text { Curve(from, to).path() }
 
 // The smallest area that holds every box.
 pub fn bounds(nodes: [Node]) -> Area? {
@@ -62,13 +69,15 @@ pub fn inlet_for(node: Node, at: Place, willing: [Inlet]) -> Inlet? {
 fn distance(a: Place, b: Place) -> Int { max((a.x - b.x).abs(), (a.y - b.y).abs()) }
 
 // Moves a node to a nearby place where it covers no other, searching outward in square rings.
-pub fn moved_clear_of(others: [Node], node: Node) -> Node {
+pub fn moved_clear_of(others: [Node], node: Node, avoids_wires: Bool = false) -> Node {
+  avoided = if avoids_wires { wires(others) } else { [] }
   var ring = 0
   loop {
     for (x, y) in square_ring(ring) {
       var moved = node
       moved.move_by(x * clearance, y * clearance)
-      if not others.any(other => is_crowding(moved, other)) { return moved }
+      if others.any(other => is_crowding(moved, other)) { continue }
+      if not avoided.any(((_, curve)) => is_on_wire(moved, curve)) { return moved }
     }
 
     ring += 1
@@ -85,4 +94,14 @@ fn square_ring(radius: Int) -> List<(Int, Int)> {
 
 fn is_crowding(a: Node, b: Node) -> Bool {
   (a.x - b.x).abs() < box_width + clearance and (a.y - b.y).abs() < box_height + clearance
+}
+
+// A wire that only passes by a socket would look wired in too.
+fn is_on_wire(node: Node, curve: Curve) -> Bool {
+  curve.crosses(Area {
+    x: node.x - reach,
+    y: node.y - reach,
+    width: box_width + 2 * reach,
+    height: box_height + 2 * reach,
+  })
 }

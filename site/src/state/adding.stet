@@ -37,14 +37,14 @@ pub fn add_in_view(kind: Kind) {
   middle = camera.place_at(camera.frame.width / 2.0, camera.frame.height / 2.0)
   var node = fresh(kind)
   node.move_by(middle.x - layout.box_width / 2, middle.y - layout.box_height / 2)
-  add_nearby(node)
+  add(layout.moved_clear_of(editor.recipe.graph.nodes, node, avoids_wires: true))
 }
 
 pub fn duplicate_selected() {
-  if editor.selected is some(node) and node.id != final_id { add_nearby(node) }
+  if editor.selected is some(node) and node.id != final_id {
+    add(layout.moved_clear_of(editor.recipe.graph.nodes, node))
+  }
 }
-
-fn add_nearby(node: Node) { add(layout.moved_clear_of(editor.recipe.graph.nodes, node)) }
 
 fn add(node: Node) {
   id = editor.add(node) else return

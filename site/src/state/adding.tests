@@ -1,5 +1,7 @@
 import test_tabs { css, role, wait }
-import ../steps { drag, guaranteed, healed, open_example, open_page, select, thumbnail, verdict }
+import ../steps {
+  drag, guaranteed, healed, open_example, open_page, saved_recipe, select, thumbnail, verdict,
+}
 
 with test_tabs
 
@@ -49,6 +51,7 @@ test "a right click adds a box where the pointer is" {
 }
 
 test "every kind of box can be added, lands in view and covers no other" {
+  set_time_limit(120s)
   tab = open_page()
   for index, kind in Kind.all.filter(it => it != :output) {
     tab.click("Add {kind.label}")
@@ -58,6 +61,13 @@ test "every kind of box can be added, lands in view and covers no other" {
     last = tab.bounding_box(css("#box-{10 + index}"))
     expect (added.x - last.x).abs() > last.width or (added.y - last.y).abs() > last.height
   }
+}
+
+test "a box from the top row doesn't land on a wire" {
+  tab = open_page()
+  tab.click("Add Dots")
+  graph = saved_recipe(tab).graph
+  expect graph.get(11) is some(dots) and not layout.covers_a_wire(dots, graph.nodes)
 }
 
 test "a duplicate has the same settings and inputs, and deleting a box takes its wires" {

@@ -1,0 +1,50 @@
+import ./examples { examples }
+import ./texture/op { Op }
+
+// Places all along a wire, worked out from the path that the page draws.
+pub fn places_along(path: Str) -> List<Place> {
+  numbers = path.words().list().filter_map(word => word.to_float())
+  List.filled_by(201, step => {
+    t = F64(step) / 200.0
+    u = 1.0 - t
+    weights = [u * u * u, 3.0 * u * u * t, 3.0 * u * t * t, t * t * t]
+    var x = 0.0, y = 0.0
+    for at, weight in weights {
+      x += weight * numbers[2 * at]
+      y += weight * numbers[2 * at + 1]
+    }
+
+    Place { x: x.round().to_int() else panic("finite"), y: y.round().to_int() else panic("finite") }
+  })
+}
+
+pub fn covers_a_wire(node: Node, others: [Node]) -> Bool {
+  wires(others).any(((_, curve)) => {
+    places_along(curve.path()).any(at => {
+      0 <= at.x - node.x <= box_width and 0 <= at.y - node.y <= box_height
+    })
+  })
+}
+
+pub fn overlap(a: Node, b: Node) -> Bool {
+  (a.x - b.x).abs() < box_width and (a.y - b.y).abs() < box_height
+}
+
+test "a new box that's put anywhere in an example is moved off its boxes and wires" (x: u8, y: u8) {
+  for example in examples {
+    nodes = example.graph.nodes
+    wanted = Node { id: 99, op: Op(:dots), x: 4 * Int(x), y: 2 * Int(y) }
+    moved = moved_clear_of(nodes, wanted, avoids_wires: true)
+    expect not covers_a_wire(moved, nodes) and not nodes.any(node => overlap(node, moved))
+  }
+}
+
+test "a box may sit in the corner that a wire curves away from" {
+  nodes = [
+    Node { id: 1, op: Op(:noise) },
+    Node { id: 0, op: :output, inputs: [1, none, none], x: 1000, y: 1000 },
+  ]
+
+  wanted = Node { id: 2, op: Op(:dots), x: 800, y: 100 }
+  expect moved_clear_of(nodes, wanted, avoids_wires: true) == wanted
+}
