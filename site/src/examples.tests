@@ -4,7 +4,11 @@ import ./graph/seams { verdicts }
 import ./texture/plane { Plane }
 import ./texture/tile { Tile }
 
-fn final_tile(example: Recipe) -> Tile {
+pub fn named(name: Str) -> Recipe {
+  examples.first_where(example => example.name == name) else panic("there's no such example")
+}
+
+pub fn final_tile(example: Recipe) -> Tile {
   var cache = Cache()
   _ = cache.update(example.graph, example.seed, 96)
   cache.tile(final_id) else panic("every graph has a final tile")

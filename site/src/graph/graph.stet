@@ -159,24 +159,27 @@ pub fn Graph.replace(edit self, changed: Node) {
   self = Graph.of(@nodes.map(node => if node.id == changed.id { changed } else { node }))
 }
 
-// Removes a node and its wires.
+// Removes a node. Whatever fed its first socket takes its place, if that suits all that it fed.
 pub fn Graph.remove(edit self, id: Id) {
   claim if fails { identical(self, old self) }
 
-  var nodes = @nodes.filter(node => node.id != id)
-  for edit node in nodes {
-    for edit input in node.inputs {
-      if input == id { input = none }
-    }
+  (feeder, fed) = (@get(id)?.inputs[0], @inlets_fed_by(id))
+  var rest = Graph.of(@rewired(none, fed).filter(node => node.id != id))
+  if feeder is some(from) {
+    rest.connect_all(from, fed) catch :wrong_medium {}
   }
 
-  self = Graph.of(nodes)
+  self = rest
+}
+
+pub fn Graph.inlets_fed_by(self, id: Id) -> List<Inlet> {
+  @nodes.flat_map(node => node.inlets().filter(to => node.inputs[to.socket] == id))
 }
 
 pub fn Graph.disconnect(edit self, to: Inlet) {
   claim if fails { identical(self, old self) }
 
-  self = Graph.of(@rewired(none, to))
+  self = Graph.of(@rewired(none, [to]))
 }
 
 // Runs a wire to a socket, in place of any that's there. Nodes that can work on either medium
@@ -184,9 +187,16 @@ pub fn Graph.disconnect(edit self, to: Inlet) {
 pub fn Graph.connect(edit self, from: Id, to: Inlet) {
   claim if fails { identical(self, old self) }
 
+  @connect_all(from, [to])
+}
+
+// The wires go in together, since one of them alone may not suit.
+fn Graph.connect_all(edit self, from: Id, inlets: [Inlet]) {
+  claim if fails { identical(self, old self) }
+
   giver = @get(from) else fail Refusal.no_such_node
-  nodes = @rewired(from, to)
-  group = adapting_group(nodes, from, to)
+  nodes = @rewired(from, inlets)
+  group = adapting_group(nodes, from, inlets)
   self = Graph.of(converted(nodes, group, giver.gives())) catch :wrong_medium {
     Graph.of(converted(nodes, group, if giver.gives() == :gray { :color } else { :gray }))
   }
@@ -196,7 +206,7 @@ pub fn Graph.connect(edit self, from: Id, to: Inlet) {
 pub fn Graph.givers_for(self, to: Inlet) -> List<Node> {
   taker = @get(to.node) else return []
   wanted = taker.takes(to.socket) else return []
-  free = undecided(@rewired(none, to) catch _ { panic("the node was just found") })
+  free = undecided(@rewired(none, [to]) catch _ { panic("the node was just found") })
   takes_either = taker.adapts_at(to.socket) and free.has(taker.id)
   fed = @downstream_of(taker.id)
   @nodes.filter(node => {
@@ -215,9 +225,12 @@ fn Graph.downstream_of(self, id: Id) -> Set<Id> {
   ids
 }
 
-fn Graph.rewired(self, from: Id?, to: Inlet) -> List<Node> {
+fn Graph.rewired(self, from: Id?, inlets: [Inlet]) -> List<Node> {
   var nodes = copy @nodes
-  at = position(nodes, to.node) else fail Refusal.no_such_node
-  nodes[at].inputs[to.socket] = from
+  for to in inlets {
+    at = position(nodes, to.node) else fail Refusal.no_such_node
+    nodes[at].inputs[to.socket] = from
+  }
+
   nodes
 }

@@ -2,11 +2,11 @@
 import ../texture/tile { Medium }
 import ./node { Id, Inlet, Node }
 
-// The nodes that would have to change with the medium of a wire.
-pub fn adapting_group(nodes: [Node], from: Id, to: Inlet) -> Set<Id> {
+// The nodes that would have to change with the medium of some wires from one node.
+pub fn adapting_group(nodes: [Node], from: Id, inlets: [Inlet]) -> Set<Id> {
   ends = nodes.filter(node => {
     (node.id == from and node.works_on_either())
-      or (node.id == to.node and node.adapts_at(to.socket))
+      or inlets.any(to => node.id == to.node and node.adapts_at(to.socket))
   })
 
   with_partners(nodes, Set.of(ends.map(node => node.id)))

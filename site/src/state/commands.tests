@@ -1,5 +1,6 @@
 import test_tabs { css, role }
-import ../steps { open_example, pull, select }
+import ../graph/node { Node }
+import ../steps { guaranteed, open_example, pull, saved_recipe, select, verdict }
 
 with test_tabs
 
@@ -14,6 +15,24 @@ test "keys duplicate, move and delete a box, and undo that" {
   expect tab.count(css(".box")) == 6
   tab.press("ctrl+z")
   expect tab.count(css(".box")) == 7
+}
+
+test "deleting Old wall's Warp leaves a tile, moves nothing, and is one step to undo" {
+  set_time_limit(120s)
+  tab = open_example("Old wall")
+  before = saved_recipe(tab)
+  select(tab, 7)
+  tab.press("delete")
+  expect verdict(tab) == guaranteed
+  expect saved_recipe(tab).graph.nodes.all(node => {
+    before.graph.get(node.id)
+      == if node.id == 0 { Node { ..node, inputs: [7, none, none] } } else { node }
+  })
+
+  select(tab, 0)
+  expect tab.value("Source") == "6"
+  tab.click("Undo")
+  expect saved_recipe(tab) == before
 }
 
 test "Delete spares the final tile, and a box whose number is being typed" {

@@ -1,0 +1,96 @@
+// Putting a node into a chain, and taking it out again.
+import ../examples { named }
+import ../texture/kind { Kind, SocketIndex, most_sockets }
+import ../texture/op { Op }
+import ../texture/tile { Medium }
+import ./edits { finish, pick, put }
+import ./graph { Graph }
+import ./node { Id, Inlet, Node, final_id }
+
+// Unlike `built_by`, this gives small graphs in which many nodes are tied to neither medium.
+type Part = noise | levels | colorize | grayscale | light | blur | warp | blend
+type Parts = List<(Part, u8, u8, u8)> where it.size <= 7
+
+fn assembled(parts: Parts) -> Graph {
+  var graph = Graph()
+  for (part, first, second, third) in parts {
+    id = put(edit graph, Op(Kind.from_name(part.name) else panic("a part is a kind")))
+    for socket, number in [first, second, third] {
+      graph.connect(pick(graph, number).id, Inlet { node: id, socket }) catch _ { continue }
+    }
+
+    finish(edit graph, id)
+  }
+
+  graph
+}
+
+// A slow model of "changing to suit", which tries every way to make the nodes gray or color.
+fn can_be_suited(nodes: [Node]) -> Bool {
+  (1 << nodes.size).any_below(choice => {
+    painted = List.filled_by(nodes.size, at => {
+      Node { ..nodes[at], medium: Medium.all[(choice >> at) & 1] }
+    })
+
+    painted.all(taker => {
+      most_sockets.all_below(socket => {
+        painted.all(it => taker.inputs[socket] != it.id or taker.takes(socket) == it.gives())
+      })
+    })
+  })
+}
+
+// All there is to know of some nodes, but for their order and which are gray.
+fn but_for_media(nodes: [Node]) -> List<Node> {
+  nodes.map(node => Node { ..node, medium: :gray }).sorted_by(node => node.id)
+}
+
+fn with_wires_moved(take nodes: List<Node>, from: Id, to: Id?) -> List<Node> {
+  for edit node in nodes {
+    for edit input in node.inputs {
+      if input == from { input = to }
+    }
+  }
+
+  nodes
+}
+
+test "deleting a node closes the gap just when some choice of media lets it" (parts: Parts) {
+  before = assembled(parts)
+  for deleted in before.nodes.filter(node => node.id != final_id) {
+    others = before.nodes.filter(node => node.id != deleted.id)
+    closed = with_wires_moved(others, deleted.id, deleted.inputs[0])
+    expected = if can_be_suited(closed) {
+      closed
+    } else {
+      with_wires_moved(others, deleted.id, none)
+    }
+
+    var graph = copy before
+    graph.remove(deleted.id)
+    expect but_for_media(graph.nodes) == but_for_media(expected)
+  }
+}
+
+fn inputs_of(graph: Graph, id: Id) -> List<Id?> { graph.get(id)?.inputs[..] else [] }
+
+test "Walnut's Blend takes the place of its Colorize, and the final tile turns gray" {
+  var graph = named("Walnut").graph
+  graph.remove(5)
+  expect graph.get(final_id) is some(tile) and tile.inputs[0] == 4 and tile.gives() == :gray
+}
+
+test "a gray mask can't take the place of Cobblestones' Colorize, so that socket is left empty" {
+  var graph = named("Cobblestones").graph
+  graph.remove(6)
+  expect inputs_of(graph, 10) == [none, 9, none]
+}
+
+test "if one socket can't take what fed a deleted node, none gets it" {
+  var graph = Graph()
+  color = put(edit graph, Op(:colorize), [put(edit graph, Op(:noise))])
+  light = put(edit graph, Op(:light), [color])
+  finish(edit graph, color)
+  graph.remove(color)
+  expect [light, final_id].all(id => inputs_of(graph, id) == [none, none, none])
+}
