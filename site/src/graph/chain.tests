@@ -1,10 +1,11 @@
 // Putting a node into a chain, and taking it out again.
 import ../examples { named }
+import ../painter { paint_once }
 import ../texture/kind { Kind, SocketIndex, most_sockets }
 import ../texture/op { Op }
 import ../texture/tile { Medium }
 import ./edits { finish, pick, put }
-import ./graph { Graph }
+import ./graph { Gap, Graph, Refusal }
 import ./node { Id, Inlet, Node, final_id }
 
 // Unlike `built_by`, this gives small graphs in which many nodes are tied to neither medium.
@@ -93,4 +94,84 @@ test "if one socket can't take what fed a deleted node, none gets it" {
   finish(edit graph, color)
   graph.remove(color)
   expect [light, final_id].all(id => inputs_of(graph, id) == [none, none, none])
+}
+
+pub fn gaps_in(graph: Graph) -> List<Gap> {
+  graph.nodes.flat_map(node => {
+    wires =
+      node.inlets().filter(to => node.inputs[to.socket] is not none).map(to => Gap.wire_to(to))
+    if node.id == final_id { wires } else { wires + [:after(node.id)] }
+  })
+}
+
+// A plain model of inserting, for a graph whose ids have no holes.
+fn spliced(graph: Graph, kind: Kind, gap: Gap) -> List<Node> {
+  var nodes = but_for_media(graph.nodes), added = Node { id: graph.nodes.size, op: Op(kind) }
+  match gap {
+    :wire_to(to) => added.inputs[0] = replace(edit nodes[to.node].inputs[to.socket], added.id)
+    :after(id) => {
+      nodes = with_wires_moved(nodes, id, added.id)
+      added.inputs[0] = id
+    }
+  }
+
+  nodes + [added]
+}
+
+test "a kind is offered and goes in just when some choice of media lets it, and drops no wire" (
+  parts: Parts,
+  number: u8,
+) {
+  set_time_limit(120s)
+  before = assembled(parts)
+  gaps = gaps_in(before)
+  gap = gaps.get(number % max(gaps.size, 1)) else return
+  for kind in Kind.all {
+    expected = spliced(before, kind, gap)
+    fits = kind != :output and not kind.sockets().is_empty() and can_be_suited(expected)
+    expect before.kinds_for(gap).has(kind) == fits
+    var graph = copy before
+    _ = graph.insert(Node { id: 0, op: Op(kind) }, gap) catch _ {
+      expect not fits
+      continue
+    }
+
+    expect fits and but_for_media(graph.nodes) == expected
+  }
+}
+
+test "inserting a node and then deleting it gives back the same wires and pixels" (parts: Parts) {
+  set_time_limit(120s)
+  before = assembled(parts)
+  pixels = paint_once(before.nodes, 1, 2)
+  for gap in gaps_in(before) {
+    for kind in before.kinds_for(gap) {
+      var graph = copy before
+      graph.remove(graph.insert(Node { id: 0, op: Op(kind) }, gap))
+      expect but_for_media(graph.nodes) == but_for_media(before.nodes)
+      expect paint_once(graph.nodes, 1, 2) == pixels
+    }
+  }
+}
+
+test "a Colorize fits after a Noise that's both base and top, but in neither wire alone" {
+  var graph = Graph()
+  noise = put(edit graph, Op(:noise))
+  blend = put(edit graph, Op(:blend), [noise, noise])
+  finish(edit graph, blend)
+  before = copy graph
+  for to in graph.nodes[1].inlets()[..2] { expect not graph.kinds_for(:wire_to(to)).has(:colorize) }
+  expect graph.kinds_for(:after(noise)).has(:colorize)
+  expect graph.insert(Node { id: 0, op: Op(:colorize) }, :after(noise)) == 3
+  expect inputs_of(graph, blend) == [3, 3, none]
+  expect [blend, final_id].all(id => graph.get(id)?.gives() == some(:color))
+  graph.remove(3)
+  expect graph == before
+}
+
+test "nothing goes after the final tile, or into a wire that isn't there" {
+  var graph = Graph()
+  gap = each(Gap.after(final_id), Gap.after(1), Gap.wire_to(Inlet { node: final_id, socket: 0 }))
+  expect graph.kinds_for(gap) == []
+  expect graph.insert(Node { id: 0, op: Op(:blur) }, gap) fails Refusal.no_such_node
 }

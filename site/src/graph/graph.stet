@@ -1,5 +1,6 @@
 import json { Json }
-import ../texture/kind { SocketIndex }
+import ../texture/kind { Kind, SocketIndex }
+import ../texture/op { Op }
 import ./media { adapting_group, converted, undecided }
 import ./node { Id, Inlet, Node, final_id, most_nodes }
 import ../texture/tile { Medium }
@@ -172,7 +173,54 @@ pub fn Graph.remove(edit self, id: Id) {
   self = rest
 }
 
-pub fn Graph.inlets_fed_by(self, id: Id) -> List<Inlet> {
+// Where a node can be put into a chain: in one wire, or in all those that leave a node.
+pub type Gap = wire_to(Inlet) | after(Id)
+
+// The node ahead of a gap, and the sockets that a new node there would take over.
+pub fn Graph.ends_of(self, gap: Gap) -> (Node, List<Inlet>)? {
+  match gap {
+    :wire_to(to) => (try @get(try @get(to.node)?.inputs[to.socket]), [to])
+    :after(id) if id != final_id => (try @get(id), @inlets_fed_by(id))
+    :after(_) => none
+  }
+}
+
+// Adds an unwired node in a gap, and returns its id. Nodes on both sides may change to suit it.
+pub fn Graph.insert(edit self, node: Node, gap: Gap) -> Id {
+  claim if fails { identical(self, old self) }
+
+  (giver, inlets) = @ends_of(gap) else fail Refusal.no_such_node
+  var graph = Graph.of(@rewired(none, inlets))
+  id = graph.add(Node { ..node, medium: giver.gives() })
+  graph.connect(giver.id, Inlet { node: id, socket: 0 })
+  graph.connect_all(id, inlets)
+  self = graph
+  id
+}
+
+// The kinds that `insert` would put in a gap, if the graph weren't full.
+pub fn Graph.kinds_for(self, gap: Gap) -> List<Kind> {
+  (giver, inlets) = @ends_of(gap) else return []
+  cut = @rewired(none, inlets) catch _ { panic("the nodes were just found") }
+  free = undecided(cut)
+  partners = adapting_group(cut, giver.id, [])
+  adapting = inlets.filter(to => @get(to.node) is some(taker) and taker.adapts_at(to.socket))
+  can_start_change = free.has(giver.id)
+  can_end_change = adapting == inlets and inlets.all(to => free.has(to.node))
+
+  // Another run of wires may make the two sides agree.
+  can_differ = not adapting.any(to => partners.has(to.node))
+  Kind.all.filter(kind => {
+    node = Node { id: 0, op: Op(kind), medium: giver.gives() }
+    takes = node.takes(0) else return false
+    kind != :output
+      and (takes == giver.gives() or can_start_change)
+      and (node.gives() == giver.gives() or can_end_change)
+      and (takes == node.gives() or can_differ)
+  })
+}
+
+fn Graph.inlets_fed_by(self, id: Id) -> List<Inlet> {
   @nodes.flat_map(node => node.inlets().filter(to => node.inputs[to.socket] == id))
 }
 

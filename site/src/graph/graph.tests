@@ -1,4 +1,3 @@
-import ../texture/op { Op }
 import ./edits { Edit, built_by, feeds, finish, pick, put }
 
 test "a gray socket refuses a color picture, and a color socket a gray mask" {
