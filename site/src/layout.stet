@@ -8,7 +8,7 @@ pub const box_height = title_height + box_width
 const socket_spacing = 34
 
 // The room that's left round a new box.
-const clearance = 32
+pub const clearance = 32
 
 // How near a wire has to be dropped to count as being on something.
 const reach = socket_spacing / 2
@@ -92,12 +92,12 @@ fn square_ring(radius: Int) -> List<(Int, Int)> {
     .flat_map(along => [(along, radius), (along, -radius), (radius, along), (-radius, along)])
 }
 
-fn is_crowding(a: Node, b: Node) -> Bool {
+pub fn is_crowding(a: Node, b: Node) -> Bool {
   (a.x - b.x).abs() < box_width + clearance and (a.y - b.y).abs() < box_height + clearance
 }
 
 // A wire that only passes by a socket would look wired in too.
-fn is_on_wire(node: Node, curve: Curve) -> Bool {
+pub fn is_on_wire(node: Node, curve: Curve) -> Bool {
   curve.crosses(Area {
     x: node.x - reach,
     y: node.y - reach,

@@ -9,10 +9,10 @@ import ./graph { Gap, Graph, Refusal }
 import ./node { Id, Inlet, Node, final_id }
 
 // Unlike `built_by`, this gives small graphs in which many nodes are tied to neither medium.
-type Part = noise | levels | colorize | grayscale | light | blur | warp | blend
-type Parts = List<(Part, u8, u8, u8)> where it.size <= 7
+pub type Part = noise | levels | colorize | grayscale | light | blur | warp | blend
+pub type Parts = List<(Part, u8, u8, u8)> where it.size <= 7
 
-fn assembled(parts: Parts) -> Graph {
+pub fn assembled(parts: Parts) -> Graph {
   var graph = Graph()
   for (part, first, second, third) in parts {
     id = put(edit graph, Op(Kind.from_name(part.name) else panic("a part is a kind")))
