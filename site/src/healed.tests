@@ -80,3 +80,14 @@ test "a slider doesn't move when it takes a tile from guaranteed to healed" {
   enter(tab, "Across, exactly", "1.5")
   expect verdict(tab) == healed and tab.bounding_box(css("#settings")) == before
 }
+
+test "nor does it move when it takes a tile from guaranteed to one that can be mended or healed" {
+  set_time_limit(120s)
+  tab = open_chain(Op(:stripes), [])
+  tab.resize(each(1440, 390), 800)
+  wait(1s)
+  select(tab, 1)
+  before = tab.bounding_box(css("#settings"))
+  enter(tab, "Across, exactly", "1.5")
+  expect tab.is_visible("Heal it") and tab.bounding_box(css("#settings")) == before
+}

@@ -16,9 +16,8 @@ pub fn made_for(id: Id, nodes: [Node]) -> List<Node> {
   takers = others.filter(node => node.inputs.has(id))
 
   // The box goes halfway to the nearest one that it feeds, choosing one on the right if it can.
-  end = takers.min_by(taker => (not is_right_of(giver, taker), (taker.x - giver.x).abs()))
   (added.x, added.y) = (giver.x, giver.y)
-  if end is some(taker) {
+  if takers.min_by(it => (not is_right_of(giver, it), (it.x - giver.x).abs())) is some(taker) {
     added.move_by((taker.x - giver.x) / 2, (taker.y - giver.y) / 2)
   } else {
     added.move_by(pitch, 0)

@@ -1,5 +1,6 @@
 // Chooses where a new box goes, and what it's wired to.
 import widgets/floating { Anchor }
+import ../graph/graph { Gap }
 import ../graph/node { Id, Node, final_id, variations }
 import ../layout { Place }
 import ../texture/kind { Kind }
@@ -46,9 +47,17 @@ pub fn duplicate_selected() {
   }
 }
 
-fn add(node: Node) {
-  id = editor.add(node) else return
-  camera.bring_into_view(node)
+pub fn insert(kind: Kind, gap: Gap) {
+  id = editor.insert(fresh(kind), gap) else return
+  camera.keep_fitted()
+  show(id)
+}
+
+fn add(node: Node) { show(editor.add(node) else return) }
+
+// A box is selected by getting the focus.
+fn show(id: Id) {
+  camera.bring_into_view(editor.recipe.graph.get(id) else panic("it was just added"))
   Window.focus("box-{id}")
 }
 

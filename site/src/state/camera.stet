@@ -34,6 +34,11 @@ pub fn fit() {
   @is_fitted = true
 }
 
+// Unless someone has panned or zoomed, boxes that have been pushed out of view are shown again.
+pub fn keep_fitted() {
+  if @is_fitted and editor.recipe.graph.nodes.any(node => pan_to(node) != (0.0, 0.0)) { fit() }
+}
+
 pub fn follow(motion: Motion) {
   @placement.follow(motion, min_scale: least_scale, max_scale: most_scale)
   @is_fitted = false
@@ -45,10 +50,14 @@ pub fn zoom(scale: F64) {
 
 // Pans as little as it takes to show all of a box.
 pub fn bring_into_view(node: Node) {
+  (dx, dy) = pan_to(node)
+  if dx != 0.0 or dy != 0.0 { follow(Motion { x: 0.0, y: 0.0, dx, dy }) }
+}
+
+fn pan_to(node: Node) -> (F64, F64) {
   (left, top) = in_frame(Place { x: node.x, y: node.y })
   (right, bottom) = in_frame(Place { x: node.x + layout.box_width, y: node.y + layout.box_height })
-  (dx, dy) = (nudge(left, right, @frame.width), nudge(top, bottom, @frame.height))
-  if dx != 0.0 or dy != 0.0 { follow(Motion { x: 0.0, y: 0.0, dx, dy }) }
+  (nudge(left, right, @frame.width), nudge(top, bottom, @frame.height))
 }
 
 fn nudge(start: F64, end: F64, room: F64) -> F64 {

@@ -3,10 +3,11 @@ import storage
 import extra/undo
 import widgets/toasts
 import ../examples { blank, examples }
-import ../graph/graph { Graph, Refusal }
+import ../graph/graph { Gap, Graph, Refusal }
 import ../graph/node { Id, Inlet, Node, RecipeSeed, final_id, largest_seed }
 import ../graph/recipe { Recipe }
 import ../graph/seams
+import ../room
 import ../words
 import ./earlier
 import ./typing
@@ -77,6 +78,17 @@ pub fn add(node: Node) -> Id? {
   var added: Id? = none
   change_graph(graph => added = graph.add(node))
   added
+}
+
+pub fn insert(node: Node, gap: Gap) -> Id? {
+  var inserted: Id? = none
+  change_graph(graph => {
+    id = graph.insert(node, gap)
+    graph = Graph.of(room.made_for(id, graph.nodes))
+    inserted = id
+  })
+
+  inserted
 }
 
 pub fn remove_selected() {

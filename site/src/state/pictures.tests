@@ -2,15 +2,13 @@ import test_tabs { BrowserTab, css, wait }
 import ../graph/edits { finish, put }
 import ../graph/graph { Graph }
 import ../graph/recipe { Recipe }
-import ../steps { drag, enter, open_example, open_recipe, saved_recipe, select, thumbnail }
+import ../steps { drag, enter, open_example, open_recipe, saved_recipe, select, thumbnail, work_done }
 import ../texture/bricks { Bricks }
 import ../texture/dots { Dots }
 import ../texture/op { Op }
 import ../texture/weave { Weave }
 
 with test_tabs
-
-fn work_done(tab: BrowserTab) -> Text { tab.texts(css(".effort")).join("") }
 
 test "the page redraws only what's downstream of an edit" {
   tab = open_example("Houndstooth")

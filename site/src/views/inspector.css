@@ -13,3 +13,10 @@ header + p { margin: -4px 0 4px }
 select { grid-column: span 2; width: 100%; min-height: 28px; padding-block: 0 }
 ul { display: grid; gap: 8px; margin: 0; padding: 0; color: var(--muted-foreground); list-style: none }
 strong { color: var(--foreground) }
+
+.actions { display: flex; align-items: center; justify-content: space-between }
+
+/* An input that's wired has a button beside it. */
+.inputs { display: grid; grid-template-columns: minmax(0, 1fr) 28px; align-items: center; gap: 6px 4px }
+.inputs:empty { display: none }
+.inputs label { grid-column: 1 }

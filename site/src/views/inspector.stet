@@ -1,5 +1,6 @@
 // The selected box's settings.
-import icons
+import icons { Icon }
+import widgets/menus
 import ../graph/node { Id, Inlet, Node, final_id, variations }
 import ../state/adding
 import ../state/editor
@@ -12,6 +13,7 @@ import ./filter_settings {
   ThresholdSettings, TransformSettings, WarpSettings,
 }
 import ./icon_button { IconButton }
+import ./palette { Insertions }
 import ./pattern_settings {
   BricksSettings, CellsSettings, DotsSettings, GradientSettings, NoiseSettings, StripesSettings,
   WeaveSettings,
@@ -56,6 +58,14 @@ view Details(node: Node) {
     }
   </header>
   <p class="muted">{words.purpose(node.op.kind())}</p>
+  if node.id != final_id {
+    <div class="actions">
+      <menus.Menu class="small" popup_label="Insert a box">
+        view label() { <Icon name={icons.between_vertical_start}/>"Insert after" }
+        <Insertions gap={:after(node.id)}/>
+      </menus.Menu>
+    </div>
+  }
   <Settings node={node}/>
   if node.op.is_random() {
     <Slider
@@ -70,13 +80,13 @@ view Details(node: Node) {
       "{flaw} " <button class="link" on.click={editor.mend(node.id)}>"Mend this box"</button>
     </p>
   }
-  for index, socket in node.op.kind().sockets() key index {
-    <InputPicker
-      label={socket.label}
-      inlet={Inlet { node: node.id, socket: index }}
-      from={node.inputs[index]}
-    />
-  }
+  <div class="inputs">
+    for index, socket in node.op.kind().sockets() key index {
+      inlet = Inlet { node: node.id, socket: index }
+      <InputPicker label={socket.label} inlet={inlet} from={node.inputs[index]}/>
+      if node.inputs[index] is not none { <InsertButton socket={socket.label} inlet={inlet}/> }
+    }
+  </div>
   if editor.verdicts.get(node.id) is some(verdict) {
     <p class="muted">"{words.verdict(verdict)}."</p>
   }
@@ -98,6 +108,15 @@ view InputPicker(label: Str, inlet: Inlet, from: Id?) {
       }
     </select>
   </label>
+}
+
+view InsertButton(socket: Str, inlet: Inlet) {
+  purpose = "Insert a box into the wire to {socket}"
+
+  <menus.Menu class="ghost icon small" aria-label={purpose} data-tip={purpose}>
+    view label() { <Icon name={icons.between_vertical_start}/> }
+    <Insertions gap={:wire_to(inlet)}/>
+  </menus.Menu>
 }
 
 view Settings(node: Node) {

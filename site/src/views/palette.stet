@@ -1,7 +1,9 @@
-// The two ways to add a box: a row of buttons, and a menu on the board.
+// The ways to add a box: a row of buttons, a menu on the board, and a menu for a gap in a chain.
 import icons { Icon }
 import widgets/menus
+import ../graph/graph { Gap }
 import ../state/adding { Offer }
+import ../state/editor
 import ../texture/kind { Kind }
 import ../words
 
@@ -70,6 +72,17 @@ pub view AddMenu(offer: Offer) {
       </menus.MenuItem>
     }
   </menus.ContextMenu>
+}
+
+// The items of a menu of boxes to insert.
+pub view Insertions(gap: Gap) {
+  fitting = editor.recipe.graph.kinds_for(gap)
+
+  for kind in Shelf.all.flat_map(kinds_on).filter(it => fitting.has(it)) {
+    <menus.MenuItem on.click={adding.insert(kind, gap)}>
+      <Icon name={icon_of(kind)}/>{kind.label}
+    </menus.MenuItem>
+  }
 }
 
 expect Kind.all.filter(kind => not Shelf.all.flat_map(kinds_on).has(kind)) == [:output]

@@ -28,7 +28,7 @@ h2 { flex: 1; margin: 0; font-size: 0.95rem }
 /* Every verdict is as tall as the others, so that a slider doesn't move while it's being dragged. */
 .alert {
   display: grid;
-  grid-template: minmax(26px, auto) minmax(2lh, auto) / 1fr auto;
+  grid-template: minmax(2lh, auto) minmax(2lh, auto) / 1fr auto;
   align-items: center;
   gap: 0 8px;
   padding: 6px 10px;
@@ -36,10 +36,13 @@ h2 { flex: 1; margin: 0; font-size: 0.95rem }
 }
 
 .alert p { grid-column: span 2; align-self: start; color: var(--foreground) }
+.remedies { display: flex; gap: 4px }
 
 @media (max-width: 760px) {
   section { grid-template-columns: 132px minmax(0, 1fr); gap: 6px 10px; padding: 6px 16px 10px }
   header { grid-column: span 2 }
   .grid { width: 100% }
-  .alert { grid-template-rows: auto 1fr; min-height: 132px; font-size: 12px }
+  .alert { grid-template: auto 1fr / 1fr; min-height: 132px; font-size: 12px }
+  .alert p { grid-column: auto }
+  .remedies { order: 1 }
 }

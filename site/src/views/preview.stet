@@ -1,6 +1,7 @@
 // The final tile in a grid, and whether it's guaranteed to repeat.
 import icons
 import ../graph/node { Node, final_id }
+import ../state/adding
 import ../state/editor
 import ../state/pictures
 import ../words
@@ -72,7 +73,10 @@ view Edges(repeats: Int) {
 view Blame(culprit: Node) {
   <div class="alert danger">
     <strong>"{culprit.name()} breaks the guarantee."</strong>
-    <button class="small" on.click={editor.mend(culprit.id)}>"Mend it"</button>
+    <div class="remedies">
+      <button class="small" on.click={editor.mend(culprit.id)}>"Mend it"</button>
+      <button class="small" on.click={adding.insert(:heal, :after(culprit.id))}>"Heal it"</button>
+    </div>
     <p>{words.flaw(culprit) else ""}</p>
   </div>
 }
