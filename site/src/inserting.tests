@@ -1,5 +1,5 @@
 // Putting a box into a chain, on the page.
-import test_tabs { BrowserTab, css, role, wait }
+import test_tabs { BrowserTab, css, open_blank_tab, role, wait }
 import ./examples { named }
 import ./graph/graph { Graph }
 import ./graph/node { Id, Node, final_id, most_nodes }
@@ -101,4 +101,94 @@ test "with 200 boxes, Heal it and the menus are refused, and nothing changes" {
 
   expect tab.is_visible("There's no room for more boxes in this recipe.")
   expect saved_recipe(tab) == full
+}
+
+// A wire's middle is halfway between its two sockets. This gives that in the board's own pixels.
+fn middle_of_wire(tab: BrowserTab, from: Id, to: Id, socket: Int) -> (F64, F64) {
+  board = tab.bounding_box(css("#board"))
+  (a, b) = (tab.bounding_box(css("#outlet-{from}")), tab.bounding_box(css("#inlet-{to}-{socket}")))
+  ((a.x + b.x + a.width) / 2.0 - board.x, (a.y + b.y + a.height) / 2.0 - board.y)
+}
+
+fn point_at_wire(tab: BrowserTab, from: Id, to: Id, socket: Int) {
+  (x, y) = middle_of_wire(tab, from, to, socket)
+  tab.point_at(css("#board"), x, y)
+}
+
+fn click_wire(tab: BrowserTab, from: Id, to: Id, socket: Int) {
+  point_at_wire(tab, from, to, socket)
+  tab.pointer_down()
+  tab.pointer_up()
+}
+
+test "a wire lights up under the pointer, and a click on it inserts into that wire alone" {
+  set_time_limit(120s)
+  tab = open_page()
+  point_at_wire(tab, 2, 4, 1)
+  expect tab.attribute(css(".wire.lit"), "d") == "M 128 284 C 164 284 148 205 184 205"
+  tab.hover(css("#box-4 header"))
+  expect tab.count(css(".wire.lit")) == 0
+
+  click_wire(tab, 2, 4, 1)
+  expect tab.texts(role(:menuitem)) == gray_filters
+  choose(tab, "Blur")
+  expect selected(tab) == "Blur 11" and work_done(tab) == "Redrew 5 of 12 boxes"
+  expect inputs(tab, [11, 4, 5]) == [[2, none, none], [1, 11, none], [3, 2, none]]
+  tab.click("Undo")
+  expect saved_recipe(tab) == named("Cobblestones")
+}
+
+test "a Grayscale in Walnut's last wire turns the tile gray, until it's deleted" {
+  set_time_limit(120s)
+  tab = open_example("Walnut")
+  before = thumbnail(tab, 0)
+  click_wire(tab, 5, 0, 0)
+  expect tab.texts(role(:menuitem))
+    == ["Blend", "Warp", "Blur", "Transform", "Heal edges", "Light", "Grayscale"]
+  choose(tab, "Grayscale")
+  expect thumbnail(tab, 0).r == thumbnail(tab, 0).b and tab.count(css("#inlet-0-0.gray")) == 1
+  tab.press("delete")
+  wait(1s)
+  expect thumbnail(tab, 0) == before and tab.count(css("#inlet-0-0.color")) == 1
+}
+
+test "a tap on a wire opens its menu, and picks nothing from it" {
+  set_time_limit(120s)
+  tab = open_blank_tab()
+  tab.add_touch_screen()
+  tab.resize(each(1180, 390), 740)
+  tab.visit("/")
+  wait(1s)
+  (x, y) = middle_of_wire(tab, 6, 10, 0)
+  tab.finger_down(css("#board"), x, y - 10.0)
+  tab.finger_up()
+  wait(1s)
+  expect tab.count(css(".box")) == 11
+  tab.tap(role(:menuitem, "Blur"))
+  expect selected(tab) == "Blur 11" and inputs(tab, [10]) == [[11, 9, none]]
+}
+
+test "a drag from a wire still pans the board, and a right click on one still adds a box" {
+  set_time_limit(120s)
+  tab = open_page()
+  before = tab.bounding_box(css("#box-1"))
+  (x, y) = middle_of_wire(tab, 6, 10, 0)
+  tab.point_at(css("#board"), x, y)
+  tab.pointer_down()
+  tab.point_at(css("#board"), x + 60.0, y)
+  tab.pointer_up()
+  expect (tab.bounding_box(css("#box-1")).x - before.x).round() == 60.0
+  expect tab.count(role(:menuitem)) == 0
+  tab.right_click(css("#board"))
+  expect tab.texts(role(:menuitem)).has("Dots")
+}
+
+test "a wire's menu closes if another tab takes the wire away" {
+  set_time_limit(120s)
+  tab = open_page()
+  click_wire(tab, 6, 10, 0)
+  expect tab.count(role(:menu)) == 1
+  tab.store(:unsent, "recipe", named("Walnut").to_json())
+  wait(1s)
+  expect tab.count(role(:menu)) == 0
 }

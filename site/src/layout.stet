@@ -57,6 +57,22 @@ pub fn node_at(nodes: [Node], at: Place) -> Node? {
     .max_by(node => node.id)
 }
 
+// The socket at the end of the nearest wire that's within `radius`.
+pub fn wire_at(nodes: [Node], at: Place, radius: Int) -> Inlet? {
+  near = wires(nodes).filter(((_, curve)) => curve.crosses(square_round(at, radius)))
+  for tried in 0..=radius {
+    for (to, curve) in near {
+      if curve.crosses(square_round(at, tried)) { return to }
+    }
+  }
+
+  none
+}
+
+fn square_round(at: Place, radius: Int) -> Area {
+  Area { x: at.x - radius, y: at.y - radius, width: 2 * radius, height: 2 * radius }
+}
+
 // The socket that's meant when a wire is dropped on a box. That's the one that it's right on, or
 // else the first that's willing and empty, or else the nearest, preferring those that are willing.
 pub fn inlet_for(node: Node, at: Place, willing: [Inlet]) -> Inlet? {

@@ -48,3 +48,14 @@ test "a box may sit in the corner that a wire curves away from" {
   wanted = Node { id: 2, op: Op(:dots), x: 800, y: 100 }
   expect moved_clear_of(nodes, wanted, avoids_wires: true) == wanted
 }
+
+test "of two wires that are within reach, the nearer is picked" {
+  nodes = [
+    Node { id: 1, op: Op(:noise) },
+    Node { id: 2, op: Op(:blend), inputs: [1, 1, none], x: 328 },
+  ]
+
+  // Halfway along, the wire to the base is at 75, and the wire to the top is at 92.
+  picked = [60, 70, 80, 88, 105, 125].map(y => wire_at(nodes, Place { x: 228, y }, 16)?.socket)
+  expect picked == [0, 0, 0, 1, 1, none]
+}

@@ -2,17 +2,18 @@
 import icons
 import page
 import extra/gestures
-import ../graph/node { Node }
+import ../graph/node { Inlet, Node }
 import ../layout
 import ../state/adding
 import ../state/camera
 import ../state/dragging { Grip }
 import ../state/editor
 import ../state/pictures
+import ../state/pointing
 import ../state/typing
 import ./icon_button { IconButton }
 import ./node_box { NodeBox }
-import ./palette { AddMenu, Palette }
+import ./palette { AddMenu, InsertMenu, Palette }
 
 var pointers = gestures.Pointers.new()
 var is_panning = false
@@ -20,10 +21,14 @@ var is_panning = false
 // A box notes here what was pressed, just before the press reaches the board.
 var pressed: Grip? = none
 
+// A tap on the bare board waits here for its click, which could otherwise land on a wire's menu.
+var tap: PointerEvent? = none
+
 fn press(event: PointerEvent) {
   grip = @pressed.take()
   if event.button > 1 { return }
   typing.finish()
+  pointing.follow(none)
   @pointers.press(event)
 
   // A second finger turns any drag into a pinch.
@@ -36,6 +41,7 @@ fn press(event: PointerEvent) {
 }
 
 fn move(event: PointerEvent) {
+  pointing.follow(if event.target_is_self and @pointers.count() == 0 { event } else { none })
   motion = @pointers.move(event) else return
   if @is_panning {
     camera.follow(motion)
@@ -45,7 +51,8 @@ fn move(event: PointerEvent) {
 }
 
 fn lift(event: PointerEvent) {
-  if @pointers.lift(event) and @is_panning { editor.select(none) }
+  @tap = if @pointers.lift(event) and @is_panning { event } else { none }
+  if @tap is not none { editor.select(none) }
   dragging.finish()
 }
 
@@ -62,10 +69,14 @@ pub view Board() {
       id="board"
       style.background-position="{x}px {y}px"
       style.background-size="{24.0 * scale}px {24.0 * scale}px"
+      class.on-wire={pointing.lit_wire is not none}
+      role="presentation"
       tabindex="-1"
       on.pointerdown={press(event)}
       on.pointermove={move(event)}
       on.pointerup={lift(event)}
+      on.click={if @tap.take() is some(tap) { pointing.open_menu(tap) }}
+      on.pointerleave={pointing.follow(none)}
       on.pointercancel={
         @pointers.cancel(event)
         dragging.cancel()
@@ -86,6 +97,7 @@ pub view Board() {
     <Legend/>
     <ZoomButtons/>
     if adding.offer is some(offer) { <AddMenu offer={offer}/> }
+    if pointing.menu is some(menu) { <InsertMenu menu={menu}/> }
   </section>
 }
 
@@ -97,6 +109,7 @@ view Wires(nodes: [Node]) {
         <path
           class="wire {from.gives().name}"
           class.seamed={editor.verdicts.get(from.id) is some(:seamed(_))}
+          class.lit={pointing.lit_wire == Inlet { node: node.id, socket }}
           d={layout.wire_path(layout.outlet(from), layout.inlet(node, socket))}
         />
       }

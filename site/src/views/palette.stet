@@ -4,6 +4,7 @@ import widgets/menus
 import ../graph/graph { Gap }
 import ../state/adding { Offer }
 import ../state/editor
+import ../state/pointing { WireMenu }
 import ../texture/kind { Kind }
 import ../words
 
@@ -71,6 +72,12 @@ pub view AddMenu(offer: Offer) {
         <Icon name={icon_of(kind)}/>{kind.label}
       </menus.MenuItem>
     }
+  </menus.ContextMenu>
+}
+
+pub view InsertMenu(menu: WireMenu) {
+  <menus.ContextMenu anchor={menu.anchor} popup_label="Insert a box" on.close={pointing.close_menu()}>
+    <Insertions gap={:wire_to(menu.to)}/>
   </menus.ContextMenu>
 }
 
