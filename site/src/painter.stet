@@ -35,7 +35,7 @@ export fn repaint(
   claim every node in nodes {
     if has_picture(result, node.id) and (old painter.cache).knows(node, seed, side) {
       any socket in 0..most_sockets {
-        node.inputs[socket] is some(giver) and has_picture(result, giver)
+        node.inputs_in_use()[socket] is some(giver) and has_picture(result, giver)
       }
     }
   }
@@ -104,7 +104,9 @@ fn Painter.update(edit self, nodes: List<Node>, seed: RecipeSeed, side: Side) ->
 
   claim every node in nodes {
     if result.has(node.id) and (old @cache).knows(node, seed, side) {
-      any socket in 0..most_sockets { node.inputs[socket] is some(giver) and result.has(giver) }
+      any socket in 0..most_sockets {
+        node.inputs_in_use()[socket] is some(giver) and result.has(giver)
+      }
     }
   }
 

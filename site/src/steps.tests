@@ -33,7 +33,9 @@ pub fn verdict(tab: BrowserTab) -> Text { tab.texts(css(".verdict strong")).join
 
 pub fn work_done(tab: BrowserTab) -> Text { tab.texts(css(".effort")).join("") }
 
-pub fn selected(tab: BrowserTab) -> Text { tab.texts(css(".box[aria-current=true] .name")).join("") }
+pub fn selected(tab: BrowserTab) -> Text {
+  tab.texts(css(".box[aria-current=true] .name")).join("")
+}
 
 pub fn mark(tab: BrowserTab, id: Int) -> Text {
   tab.attribute(css("#box-{id} .mark"), "aria-label") else panic("every box has a mark")

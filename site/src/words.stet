@@ -28,10 +28,11 @@ pub table purpose(kind: Kind) -> Str {
 }
 
 pub table refusal(reason: Refusal) -> Str {
-  :makes_a_loop   => "That wire would make a loop."
-  :wrong_medium   => "Gray and color sockets don't join. Put a Colorize or a Grayscale box between them."
-  :no_such_node   => "That box isn't there any more."
-  :too_many_nodes => "There's no room for more boxes in this recipe."
+  :makes_a_loop     => "That wire would make a loop."
+  :wrong_medium     => "Gray and color sockets don't join. Put a Colorize or a Grayscale box between them."
+  :no_such_node     => "That box isn't there any more."
+  :too_many_nodes   => "There's no room for more boxes in this recipe."
+  :cant_be_bypassed => "This box can't be bypassed."
 }
 
 pub const seed_rule: Text = "A seed is a whole number from 0 to {largest_seed}."

@@ -5,12 +5,12 @@ import ../texture/kind { most_sockets }
 import ../texture/op { Op }
 import ../texture/plane { Side }
 import ../texture/tile { Tile }
-import ./graph { Graph, ids_are_unique, source, wires_are_sound }
+import ./graph { Graph, ids_are_unique, source, supplier, wires_are_sound }
 import ./node { Id, Node, RecipeSeed, Wires }
 
 // All that matters to a node's pixels. Where it sits on the board isn't part of that, and nor is
 // its medium, which an edit to another node may change.
-data Step { op: Op, seed: Seed, side: Side, wires: Wires }
+data Step { op: Op, seed: Seed, side: Side, wires: Wires, is_bypassed: Bool }
 
 type Entry { step: Step, inputs: Inputs, tile: Tile }
   claim identical(some(@tile), tile_for(@step, @inputs))
@@ -20,7 +20,7 @@ pub type Cache { entries: Map<Id, Entry> }
 
 pub fn Cache.new() -> Cache { Cache { entries: Map() } }
 
-pub fn Cache.tile(self, id: Id) -> Tile? { tile_in(@entries, id) }
+pub fn Cache.tile(self, id: Id) -> Tile? { @entries.get(id)?.tile }
 
 // Brings the cache up to date with a graph, and returns the nodes that had to be drawn.
 pub fn Cache.update(edit self, graph: Graph, seed: RecipeSeed, side: Side) -> Set<Id> {
@@ -92,18 +92,28 @@ pub fn Cache.update(edit self, graph: Graph, seed: RecipeSeed, side: Side) -> Se
 }
 
 fn step_of(node: Node, seed: RecipeSeed, side: Side) -> Step {
-  Step { op: node.op, seed: node.seed(seed), side, wires: node.inputs }
+  Step {
+    op: node.effect(),
+    seed: node.seed(seed),
+    side,
+    wires: node.inputs_in_use(),
+    is_bypassed: node.is_bypassed(),
+  }
 }
 
 fn gather(entries: Map<Id, Entry>, wires: Wires) -> Inputs {
   Inputs {
-    first: tile_in(entries, wires[0]),
-    second: tile_in(entries, wires[1]),
-    third: tile_in(entries, wires[2]),
+    first: sent_by(entries, wires[0]),
+    second: sent_by(entries, wires[1]),
+    third: sent_by(entries, wires[2]),
   }
 }
 
-fn tile_in(entries: Map<Id, Entry>, id: Id?) -> Tile? { entries.get(try id)?.tile }
+// A bypassed node hands on its first input. Without one it sends nothing, though it shows gray.
+fn sent_by(entries: Map<Id, Entry>, id: Id?) -> Tile? {
+  entry = try entries.get(try id)
+  if entry.step.is_bypassed { entry.inputs.first } else { entry.tile }
+}
 
 // Each tile was drawn from the tiles that its wires lead to now.
 spec fn are_linked(entries: Map<Id, Entry>) -> Bool {
@@ -131,7 +141,8 @@ pub spec fn Cache.holds_just(self, nodes: [Node], seed: RecipeSeed, side: Side) 
 // Whether a node was last drawn with the settings, seed, size and wires that it has now.
 pub spec fn Cache.knows(self, node: Node, seed: RecipeSeed, side: Side) -> Bool {
   step = @entries.get(node.id)?.step else return false
-  (step.op, step.wires) == (node.op, node.inputs)
+  (step.op, step.wires, step.is_bypassed)
+      == (node.effect(), node.inputs_in_use(), node.is_bypassed())
     and (step.seed, step.side) == (node.seed(seed), side)
 }
 
@@ -149,9 +160,9 @@ pub spec fn fresh_tile(nodes: [Node], at: Size?, seed: RecipeSeed, side: Side) -
   place = try at
   node = try nodes.get(place)
   inputs = Inputs {
-    first: fresh_tile(nodes, source(nodes, place, 0), seed, side),
-    second: fresh_tile(nodes, source(nodes, place, 1), seed, side),
-    third: fresh_tile(nodes, source(nodes, place, 2), seed, side),
+    first: fresh_tile(nodes, supplier(nodes, place, 0), seed, side),
+    second: fresh_tile(nodes, supplier(nodes, place, 1), seed, side),
+    third: fresh_tile(nodes, supplier(nodes, place, 2), seed, side),
   }
 
   tile_of(node, seed, side, inputs)
@@ -179,6 +190,11 @@ pub proof fn tiles_are_fresh(
   require cache.holds_just(part, seed, side) and every node in part { graph.nodes.has(node) }
   require at < graph.nodes.size and cache.tile(graph.nodes[at].id) is not none
   claim cache.tile(graph.nodes[at].id) == fresh_tile(graph.nodes, at, seed, side)
+  claim if graph.nodes[at].is_bypassed() {
+    sent_by(cache.entries, graph.nodes[at].id)
+      == fresh_tile(graph.nodes, supplier(graph.nodes, at, 0), seed, side)
+  }
+
   decreases at
 
   // The entry was drawn with this node's settings, and by induction its inputs are fresh.
@@ -187,8 +203,8 @@ pub proof fn tiles_are_fresh(
 
   prove cache.entries.get(node.id)?.step == step_of(node, seed, side)
   prove every socket in 0..most_sockets {
-    tile_in(cache.entries, node.inputs[socket])
-      == fresh_tile(graph.nodes, source(graph.nodes, at, socket), seed, side)
+    sent_by(cache.entries, node.inputs_in_use()[socket])
+      == fresh_tile(graph.nodes, supplier(graph.nodes, at, socket), seed, side)
   } by {
     if source(graph.nodes, at, socket) is some(from) {
       tiles_are_fresh(cache, part, graph, seed, side, from)
@@ -196,8 +212,8 @@ pub proof fn tiles_are_fresh(
   }
 
   entry = cache.entries.get(node.id) else return
-  prove entry.inputs.first == fresh_tile(graph.nodes, source(graph.nodes, at, 0), seed, side)
-  prove entry.inputs.second == fresh_tile(graph.nodes, source(graph.nodes, at, 1), seed, side)
-  prove entry.inputs.third == fresh_tile(graph.nodes, source(graph.nodes, at, 2), seed, side)
+  prove entry.inputs.first == fresh_tile(graph.nodes, supplier(graph.nodes, at, 0), seed, side)
+  prove entry.inputs.second == fresh_tile(graph.nodes, supplier(graph.nodes, at, 1), seed, side)
+  prove entry.inputs.third == fresh_tile(graph.nodes, supplier(graph.nodes, at, 2), seed, side)
   prove fresh_tile(graph.nodes, at, seed, side) == tile_for(entry.step, entry.inputs)
 }

@@ -56,7 +56,7 @@ test "no edit redraws a node that isn't new or downstream of it" (changes: List<
     edited = match change {
       :add(_, _, _) => final_id
       :connect(_, to, _) | :disconnect(to, _) => pick(graph, to).id
-      :remove(which) | :mend(which) | :move(which) => pick(graph, which).id
+      :remove(which) | :mend(which) | :move(which) | :switch(which) => pick(graph, which).id
     }
 
     attempt(edit graph, change)
@@ -66,9 +66,10 @@ test "no edit redraws a node that isn't new or downstream of it" (changes: List<
   }
 }
 
-// Draws a node with no cache at all.
+// Draws what a node sends along its wires, with no cache at all.
 fn from_scratch(graph: Graph, wire: Id?, seed: RecipeSeed) -> Tile? {
   node = try graph.get(try wire)
+  if node.bypass is not none { return from_scratch(graph, node.inputs[0], seed) }
   [first, second, third] =
     node.inputs.map(input => from_scratch(graph, input, seed)) else return none
   draw(node.op, node.gives(), seed * 100 + node.variation, 4, Inputs { first, second, third })

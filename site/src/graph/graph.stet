@@ -1,18 +1,19 @@
 import json { Json }
-import ../texture/kind { Kind, SocketIndex }
+import ../texture/kind { Kind, SocketIndex, can_be_bypassed }
 import ../texture/op { Op }
 import ./media { adapting_group, converted, undecided }
 import ./node { Id, Inlet, Node, final_id, most_nodes }
 import ../texture/tile { Medium }
 
-pub type Refusal = makes_a_loop | wrong_medium | no_such_node | too_many_nodes
+pub type Refusal = makes_a_loop | wrong_medium | no_such_node | too_many_nodes | cant_be_bypassed
 
 // Every edit ends in `Graph.of`, which puts the nodes in order and refuses any that break this.
 pub type Graph { pub readonly nodes: List<Node> }
   claim @nodes.any(node => node.id == final_id)
   claim every at in 0..@nodes.size { is_well_wired(@nodes, at) }
+  claim @nodes.all(is_switched_fairly)
   claim every later in 0..@nodes.size {
-    every earlier in 0..later { comes_first(@nodes, earlier, later) }
+    every earlier in 0..later { is_listed_before(@nodes, earlier, later) }
   }
 
 // A graph as it's saved. One that's written by hand may list its nodes in any order.
@@ -26,19 +27,20 @@ pub Graph is StandIn {
   }
 }
 
-// This is what "first" means: the fewest steps from the start, and then the lowest id.
-pub spec fn comes_first(nodes: [Node], a: Size, b: Size) -> Bool {
-  steps_to(nodes, a) < steps_to(nodes, b)
-    or (steps_to(nodes, a) == steps_to(nodes, b) and nodes[a].id <= nodes[b].id)
+// A graph is in order of depth, and then of id. Depth counts every wire, even one that's not in
+// use.
+pub spec fn is_listed_before(nodes: [Node], a: Size, b: Size) -> Bool {
+  depth_of(nodes, a) < depth_of(nodes, b)
+    or (depth_of(nodes, a) == depth_of(nodes, b) and nodes[a].id <= nodes[b].id)
 }
 
 // The longest run of wires that leads to the node at `at`.
-pub spec fn steps_to(nodes: [Node], at: Size) -> Int {
+pub spec fn depth_of(nodes: [Node], at: Size) -> Int {
   decreases at
 
-  first = if source(nodes, at, 0) is some(from) { steps_to(nodes, from) + 1 } else { 0 }
-  second = if source(nodes, at, 1) is some(from) { steps_to(nodes, from) + 1 } else { 0 }
-  third = if source(nodes, at, 2) is some(from) { steps_to(nodes, from) + 1 } else { 0 }
+  first = if source(nodes, at, 0) is some(from) { depth_of(nodes, from) + 1 } else { 0 }
+  second = if source(nodes, at, 1) is some(from) { depth_of(nodes, from) + 1 } else { 0 }
+  third = if source(nodes, at, 2) is some(from) { depth_of(nodes, from) + 1 } else { 0 }
   max(max(first, second), third)
 }
 
@@ -50,6 +52,24 @@ pub fn source(nodes: [Node], at: Size, socket: SocketIndex) -> Size? {
 
   if at >= nodes.size { return none }
   position(nodes[..at], try nodes[at].inputs[socket])
+}
+
+// The position of the node whose tile arrives at a socket, by way of any that are bypassed.
+pub fn supplier(nodes: [Node], at: Size, socket: SocketIndex) -> Size? {
+  claim if result is some(from) {
+    from < at and from < nodes.size and not nodes[from].is_bypassed()
+  }
+
+  claim terminates
+  decreases at
+
+  from = try source(nodes, at, socket)
+  if nodes[at].is_bypassed() and socket > 0 { return none }
+  if nodes[from].is_bypassed() { supplier(nodes, from, 0) } else { from }
+}
+
+fn is_switched_fairly(node: Node) -> Bool {
+  not node.is_bypassed() or can_be_bypassed(node.op.kind())
 }
 
 fn is_well_wired(nodes: [Node], at: Size) -> Bool {
@@ -84,8 +104,8 @@ pub proof fn ids_are_unique(graph: Graph, at: Size) {
 
 pub fn Graph.new() -> Graph { Graph { nodes: [Node { id: final_id, op: :output }] } }
 
-// Nodes are ordered by how many steps they are from the start, and then by their ids. So the order
-// doesn't depend on how the graph was arrived at.
+// Nodes are ordered by their depths and then by their ids, so the order doesn't depend on how the
+// graph was arrived at.
 pub fn Graph.of(take nodes: List<Node>) -> Graph {
   claim if succeeds { is_permutation(result.nodes, old nodes) }
 
@@ -94,8 +114,9 @@ pub fn Graph.of(take nodes: List<Node>) -> Graph {
   nodes.sort_by(node => (depths[node.id], node.id))
   if not nodes.any(node => node.id == final_id) { fail Refusal.no_such_node }
   if not nodes.size.all_below(at => is_well_wired(nodes, at)) { fail Refusal.wrong_medium }
-  prove every at in 0..nodes.size { steps_to(nodes, at) == depths[nodes[at].id] } by {
-    depths_count_steps(nodes, depths, at)
+  if not nodes.all(is_switched_fairly) { fail Refusal.cant_be_bypassed }
+  prove every at in 0..nodes.size { depth_of(nodes, at) == depths[nodes[at].id] } by {
+    depths_count_wires(nodes, depths, at)
   }
 
   Graph { nodes }
@@ -126,16 +147,16 @@ fn depth_after(depths: Depths, node: Node) -> Int {
 
 fn depth_by(depths: Depths, wire: Id?) -> Int { depths[wire else return 0] + 1 }
 
-proof fn depths_count_steps(nodes: [Node], depths: Depths, at: Size) {
+proof fn depths_count_wires(nodes: [Node], depths: Depths, at: Size) {
   require every other in 0..nodes.size { is_well_wired(nodes, other) }
   require every node in nodes { depths[node.id] == depth_after(depths, node) }
   require at < nodes.size
-  claim steps_to(nodes, at) == depths[nodes[at].id]
+  claim depth_of(nodes, at) == depths[nodes[at].id]
   decreases at
 
-  if source(nodes, at, 0) is some(from) { depths_count_steps(nodes, depths, from) }
-  if source(nodes, at, 1) is some(from) { depths_count_steps(nodes, depths, from) }
-  if source(nodes, at, 2) is some(from) { depths_count_steps(nodes, depths, from) }
+  if source(nodes, at, 0) is some(from) { depths_count_wires(nodes, depths, from) }
+  if source(nodes, at, 1) is some(from) { depths_count_wires(nodes, depths, from) }
+  if source(nodes, at, 2) is some(from) { depths_count_wires(nodes, depths, from) }
 }
 
 pub fn Graph.get(self, id: Id) -> Node? { @nodes.first_where(node => node.id == id) }

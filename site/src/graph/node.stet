@@ -24,6 +24,9 @@ pub type RecipeSeed = Int where 0 <= it <= largest_seed, "A seed is from 0 to 99
 pub const variations = 100
 pub type Variation = Int where 0 <= it < variations
 
+// A none isn't saved, so a recipe with nothing bypassed is written just as it always was.
+pub type Bypass = | on
+
 pub data Node is Json {
   key id: Id,
   op: Op,
@@ -32,6 +35,7 @@ pub data Node is Json {
   variation: Variation = 0,  // This makes two random nodes differ though they share a seed.
   x: Position = 0,
   y: Position = 0,
+  bypass: Bypass? = none,
 }
 
 // The socket at which a wire ends.
@@ -43,9 +47,24 @@ pub fn Node.name(self) -> Text {
 
 pub fn Node.gives(self) -> Medium { @op.kind().gives else @medium }
 
+pub fn Node.is_bypassed(self) -> Bool { @bypass is not none }
+
+pub fn Node.switched(self) -> Node {
+  Node { ..self, bypass: if @is_bypassed() { none } else { :on } }
+}
+
+// What a node does to its inputs. One that's bypassed only shows the first, as the final tile does.
+pub fn Node.effect(self) -> Op {
+  if @is_bypassed() { :output } else { @op }
+}
+
+pub fn Node.inputs_in_use(self) -> Wires {
+  if @is_bypassed() { [@inputs[0], none, none] } else { @inputs }
+}
+
 // A node that isn't random ignores the recipe's seed, so a new seed doesn't redraw it.
 pub fn Node.seed(self, seed: RecipeSeed) -> Seed {
-  if @op.is_random() { seed * variations + @variation } else { 0 }
+  if @effect().is_random() { seed * variations + @variation } else { 0 }
 }
 
 // What a socket takes, or none if the node has no such socket.

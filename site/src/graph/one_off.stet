@@ -5,7 +5,7 @@ import ../texture/kind { most_sockets }
 import ../texture/plane { Side }
 import ../texture/tile { Tile }
 import ./cache { fresh_tile, tile_of }
-import ./graph { position, source }
+import ./graph { position, supplier }
 import ./node { Node, RecipeSeed, final_id }
 
 pub fn final_tile(nodes: [Node], seed: RecipeSeed, side: Side) -> Tile? {
@@ -17,9 +17,9 @@ pub fn final_tile(nodes: [Node], seed: RecipeSeed, side: Side) -> Tile? {
   for at, node in nodes {
     if last_use[at] is none { continue }
     inputs = Inputs {
-      first: kept(tiles, source(nodes, at, 0)),
-      second: kept(tiles, source(nodes, at, 1)),
-      third: kept(tiles, source(nodes, at, 2)),
+      first: kept(tiles, supplier(nodes, at, 0)),
+      second: kept(tiles, supplier(nodes, at, 1)),
+      third: kept(tiles, supplier(nodes, at, 2)),
     }
 
     tiles[at] = tile_of(node, seed, side, inputs)
@@ -40,7 +40,7 @@ fn last_uses(nodes: [Node], final: Size) -> List<Size?> {
   for at in reverse 0..nodes.size {
     if last_use[at] is none { continue }
     for socket in 0..most_sockets {
-      from = source(nodes, at, socket) else continue
+      from = supplier(nodes, at, socket) else continue
       if last_use[from] is none { last_use[from] = at }
     }
   }

@@ -1,4 +1,6 @@
 import random
+import ../texture/kind { Kind }
+import ../texture/op { Op }
 import ./edits { Edit, built_by }
 
 test "a recipe reads back, alone or from a tile" (
@@ -33,6 +35,19 @@ test "a recipe that breaks a rule isn't read" {
     final_tile,
     `{"id":2,"op":{"kind":"blur"},"inputs":[0,null,null]}`,
   ])
+}
+
+test "a recipe may bypass just the kinds that have a switch" {
+  bypassable = Kind.all.filter(kind => {
+    op = json.encode(Op(kind))
+    id = if kind == :output { 0 } else { 1 }
+    others = if kind == :output { "" } else { `,{"id":0,"op":{"kind":"output"}}` }
+    expect read_nodes("\{\"id\":{id},\"op\":{op}}{others}") is not none
+    read_nodes("\{\"id\":{id},\"op\":{op},\"bypass\":\"on\"}{others}") is not none
+  })
+
+  expect bypassable
+    == [:blur, :warp, :transform, :heal, :threshold, :levels, :bands, :blend, :light]
 }
 
 test "a recipe is the same whatever order its boxes are listed in" (changes: List<Edit>, seed: u8) {

@@ -1,7 +1,7 @@
 // Works out which nodes are guaranteed to repeat cleanly, and who's to blame where one isn't. Nodes
 // are known here by their positions in the graph, so the first of several is the lowest.
 import ../texture/kind { SocketIndex, handling, most_sockets }
-import ./graph { Graph, comes_first, position, source, wires_are_sound }
+import ./graph { Graph, is_listed_before, position, source, wires_are_sound }
 import ./node { Id, Node }
 
 // What the page says of a node. Unless it's guaranteed, this has the first node responsible.
@@ -112,14 +112,14 @@ spec fn is_fair(nodes: [Node], at: Size, verdict: Verdict) -> Bool {
 spec fn is_first_to_reach(nodes: [Node], at: Size, named: Node) -> Bool {
   first = position(nodes, named.id) else return false
   named == nodes[first] and reaches(nodes, first, at) and every origin in 0..nodes.size {
-    if reaches(nodes, origin, at) { comes_first(nodes, first, origin) }
+    if reaches(nodes, origin, at) { is_listed_before(nodes, first, origin) }
   }
 }
 
 spec fn is_first_to_spoil(nodes: [Node], at: Size, named: Node) -> Bool {
   first = position(nodes, named.id) else return false
   named == nodes[first] and spoils(nodes, first, at) and every origin in 0..nodes.size {
-    if spoils(nodes, origin, at) { comes_first(nodes, first, origin) }
+    if spoils(nodes, origin, at) { is_listed_before(nodes, first, origin) }
   }
 }
 

@@ -83,4 +83,6 @@ pub fn place_at(x: F64, y: F64) -> Place {
 }
 
 // How much of the board this many pixels of the window cover.
-pub fn span_of(pixels: F64) -> Int { (pixels / @placement.scale).ceil().to_int_clamped(0, board_limit) }
+pub fn span_of(pixels: F64) -> Int {
+  (pixels / @placement.scale).ceil().to_int_clamped(0, board_limit)
+}

@@ -2,7 +2,9 @@ import test_tabs { BrowserTab, css, wait }
 import ../graph/edits { finish, put }
 import ../graph/graph { Graph }
 import ../graph/recipe { Recipe }
-import ../steps { drag, enter, open_example, open_recipe, saved_recipe, select, thumbnail, work_done }
+import ../steps {
+  drag, enter, open_example, open_recipe, saved_recipe, select, thumbnail, work_done,
+}
 import ../texture/bricks { Bricks }
 import ../texture/dots { Dots }
 import ../texture/op { Op }

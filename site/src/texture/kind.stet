@@ -48,6 +48,13 @@ pub fn Kind.sockets(self) -> List<Socket> {
   }
 }
 
+// Each of these gives the medium that its first socket takes, so it can hand that on unchanged.
+pub table can_be_bypassed(kind: Kind) -> Bool {
+  :blend or :warp or :blur or :transform or :heal => true
+  :threshold or :levels or :bands or :light => true
+  _                                         => false
+}
+
 // What a box does to a seam that comes in along the edges of its input.
 pub type Handling = leaves_it | moves_it_inside | hides_it
 

@@ -76,7 +76,11 @@ pub view AddMenu(offer: Offer) {
 }
 
 pub view InsertMenu(menu: WireMenu) {
-  <menus.ContextMenu anchor={menu.anchor} popup_label="Insert a box" on.close={pointing.close_menu()}>
+  <menus.ContextMenu
+    anchor={menu.anchor}
+    popup_label="Insert a box"
+    on.close={pointing.close_menu()}
+  >
     <Insertions gap={:wire_to(menu.to)}/>
   </menus.ContextMenu>
 }
