@@ -53,7 +53,7 @@ pub fn healed_advice(culprit: Node) -> Text {
 
 // Says what's wrong with a node's own settings, if anything is.
 pub fn flaw(node: Node) -> Text? {
-  seams = try node.op.seams()
+  seams = try node.seams()
   cause: Text = match node.op {
     :stripes(_) => "It ends partway through a stripe"
     :bricks(it) => "It staggers an odd number of rows ({it.rows})"
@@ -74,5 +74,5 @@ table edges(seams: Seams) -> Str {
 }
 
 test "every seam has an explanation" (node: Node) {
-  expect (flaw(node) is none) == (node.op.seams() is none)
+  expect (flaw(node) is none) == (node.seams() is none)
 }

@@ -3,11 +3,13 @@ import ../texture/blend { Blend }
 import ../texture/kind { can_be_bypassed }
 import ../texture/op { Op }
 import ../texture/transform { Transform }
+import ../words
 import ./cache { Cache }
 import ./edits { feeds, finish, pick, put, switch }
 import ./graph { Graph, Refusal }
 import ./node { Id, Inlet, Node, final_id }
 import ./one_off
+import ./seams { verdicts }
 
 // Generated edits seldom give long runs of bypassed nodes, or seams that compete for the blame.
 const ops: List<Op> = [
@@ -53,7 +55,11 @@ fn drawn(graph: Graph) -> Cache {
   cache
 }
 
-test "with a node bypassed, every other has the pixels that it has with that node deleted" (
+fn said_of(graph: Graph, id: Id) -> Text {
+  words.verdict(verdicts(graph).get(id) else panic("every node has a verdict"))
+}
+
+test "with a node bypassed, every other has the pixels and verdict that it has with that node deleted" (
   parts: [Part; 9],
 ) {
   graph = wired(parts)
@@ -63,6 +69,7 @@ test "with a node bypassed, every other has the pixels that it has with that nod
     rest.remove(node.id)
     without = drawn(rest)
     expect rest.nodes.all(other => cache.tile(other.id) == without.tile(other.id))
+    expect rest.nodes.all(other => said_of(graph, other.id) == said_of(rest, other.id))
     expect one_off.final_tile(graph.nodes, 1, 5) == without.tile(final_id)
   }
 }
@@ -80,14 +87,18 @@ test "switching a node and switching it back restores every tile" (parts: [Part;
   }
 }
 
-test "a bypassed node shows its first input, or else mid gray" (parts: [Part; 9]) {
+test "a bypassed node has the tile and verdict of its first input, or else is gray and guaranteed" (
+  parts: [Part; 9],
+) {
   graph = wired(parts)
   cache = drawn(graph)
   for node in graph.nodes.filter(it => it.is_bypassed()) {
     if node.inputs[0] is some(first) {
       expect cache.tile(node.id) == cache.tile(first)
+      expect said_of(graph, node.id) == said_of(graph, first)
     } else {
       expect cache.tile(node.id) == drawn(Graph()).tile(final_id)
+      expect said_of(graph, node.id) == "Repeats cleanly"
     }
   }
 }

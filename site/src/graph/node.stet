@@ -3,6 +3,7 @@ import json { Json }
 import ../texture/fixed { Seed }
 import ../texture/kind { SocketIndex, most_sockets }
 import ../texture/op { Op }
+import ../texture/space { Seams }
 import ../texture/tile { Medium }
 
 // Every node keeps a tile in memory, so there can't be any number of them.
@@ -57,6 +58,8 @@ pub fn Node.switched(self) -> Node {
 pub fn Node.effect(self) -> Op {
   if @is_bypassed() { :output } else { @op }
 }
+
+pub fn Node.seams(self) -> Seams? { @effect().seams() }
 
 pub fn Node.inputs_in_use(self) -> Wires {
   if @is_bypassed() { [@inputs[0], none, none] } else { @inputs }

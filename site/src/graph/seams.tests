@@ -6,7 +6,7 @@ import ../texture/tile { Tile }
 import ../texture/op { Op }
 import ../texture/stripes { Stripes }
 import ../texture/transform { Transform }
-import ./edits { Edit, built_by, feeds, finish, put }
+import ./edits { Edit, built_by, feeds, finish, put, switch }
 import ./node { Inlet, final_id }
 
 const uneven_stripes = Op.stripes(Stripes { tenths_across: 45 })
@@ -105,6 +105,46 @@ test "whoever is blamed for a seam is upstream, and no seam comes into it" (chan
     expect feeds(graph, culprit.id, node.id)
     expect not culprit.inputs.any(input => input is some(id) and blamed(graph, id) is not none)
   }
+}
+
+test "a bypassed Blur no longer moves a seam out of the healing's reach" {
+  var graph = Graph()
+  gradient = put(edit graph, Op(:gradient))
+  blur = put(edit graph, Op(:blur), [gradient])
+  finish(edit graph, put(edit graph, Op(:heal), [blur]))
+  expect blamed(graph, final_id) == gradient
+  switch(edit graph, blur)
+  expect healed_of(graph, final_id) == gradient
+}
+
+test "a bypassed Warp ignores its guide's seam, and a bypassed Transform makes none" {
+  var graph = Graph()
+  tilted = put(edit graph, tilt, [put(edit graph, Op(:noise))])
+  gradient = put(edit graph, Op(:gradient))
+  warp = put(edit graph, Op(:warp), [tilted, gradient])
+  finish(edit graph, warp)
+  expect blamed(graph, final_id) == gradient
+  switch(edit graph, warp)
+  expect blamed(graph, final_id) == tilted
+  switch(edit graph, tilted)
+  expect graph.nodes.all(
+    node => (verdict_on(graph, node.id) == :guaranteed) == (node.id != gradient)
+  )
+}
+
+test "a bypassed node isn't a step, and nor is what feeds only its other sockets" {
+  var graph = Graph()
+  noise = put(edit graph, Op(:noise))
+  between = put(edit graph, Op(each(Kind.blur, Kind.warp)), [noise])
+  (base, top) = (put(edit graph, tilt, [between]), put(edit graph, tilt, [noise]))
+  finish(edit graph, put(edit graph, Op(:blend), [base, top]))
+  if graph.get(between)?.op is some(:warp(_)) {
+    graph.connect(put(edit graph, Op(:blur), [noise]), Inlet { node: between, socket: 1 })
+  }
+
+  expect blamed(graph, final_id) == top
+  switch(edit graph, between)
+  expect blamed(graph, final_id) == base
 }
 
 // Draws a kind of node from inputs that are flat but for their first column.

@@ -18,7 +18,7 @@ pub view NodeBox(node: Node, on.grab: Grip) {
     class="box"
     class.wiring={dragging.is_wiring}
     class.final={node.id == final_id}
-    class.culprit={node.op.seams() is not none}
+    class.culprit={node.seams() is not none}
     style.left="{node.x}px"
     style.top="{node.y}px"
     style.width="{layout.box_width}px"
