@@ -161,6 +161,11 @@ proof fn depths_count_wires(nodes: [Node], depths: Depths, at: Size) {
 
 pub fn Graph.get(self, id: Id) -> Node? { @nodes.first_where(node => node.id == id) }
 
+// Whether a tile arrives at a socket. None does from a bypassed node that has no input.
+pub fn Graph.is_supplied(self, to: Inlet) -> Bool {
+  supplier(@nodes, position(@nodes, to.node) else return false, to.socket) is not none
+}
+
 // Adds a node under the lowest id that's free, and returns that.
 pub fn Graph.add(edit self, node: Node) -> Id {
   claim if fails { identical(self, old self) }

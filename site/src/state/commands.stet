@@ -5,13 +5,14 @@ import ./camera
 import ./dragging
 import ./editor
 
-pub type Action = undo | redo | duplicate | delete | reseed | fit | save | help
+pub type Action = undo | redo | duplicate | delete | bypass | reseed | fit | save | help
 
 pub const commands: List<Command<Action>> = [
   Command { id: :undo, label: "Undo", keys: "mod+z" },
   Command { id: :redo, label: "Redo", keys: "mod+shift+z" },
   Command { id: :duplicate, label: "Duplicate the box", keys: "d" },
   Command { id: :delete, label: "Delete the box", keys: "delete" },
+  Command { id: :bypass, label: "Bypass the box, or switch it back on", keys: "b" },
   Command { id: :reseed, label: "Try another seed", keys: "r" },
   Command { id: :fit, label: "Show the whole graph", keys: "f" },
   Command { id: :save, label: "Save the tile", keys: "mod+s" },
@@ -39,6 +40,7 @@ pub fn run(chosen: Action) {
     :redo => editor.step_forward()
     :duplicate => adding.duplicate_selected()
     :delete => editor.remove_selected()
+    :bypass => editor.switch_selected()
     :reseed => editor.shuffle_seed()
     :fit => camera.fit()
     :save => @open_dialog = :save

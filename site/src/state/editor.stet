@@ -28,7 +28,7 @@ var tuning: Id? = none
 
 pub live selected = @recipe.graph.get(try @selected_id)
 pub live verdicts = seams.verdicts(@recipe.graph)
-pub live has_final_tile = @recipe.graph.get(final_id)?.inputs[0] is not none
+pub live has_final_tile = @recipe.graph.is_supplied(Inlet { node: final_id, socket: 0 })
 live is_own_work = not examples.has(@recipe) and @recipe != blank
 pub live can_undo = @history.can_undo()
 pub live can_redo = @history.can_redo()
@@ -96,6 +96,11 @@ pub fn remove_selected() {
   if node.id == final_id { return }
   change_graph(graph => graph.remove(node.id))
   select(none)
+}
+
+pub fn switch_selected() {
+  node = @selected else return
+  change_graph(graph => graph.replace(node.switched()))
 }
 
 pub fn move_by(id: Id, x: Int, y: Int) {

@@ -29,6 +29,7 @@ section {
 .wire { fill: none; stroke: var(--wire); stroke-width: 2; stroke-linecap: round }
 .wire.color { stroke-width: 3.5 }
 .wire.seamed { stroke-dasharray: 5 8 }
+.wire.unused:not(.lit) { opacity: 0.25 }
 .wire.lit { stroke: white; stroke-width: 5; filter: drop-shadow(0 0 4px var(--wire)) }
 #board.on-wire { cursor: pointer }
 

@@ -109,6 +109,7 @@ view Wires(nodes: [Node]) {
         <path
           class="wire {from.gives().name}"
           class.seamed={editor.verdicts.get(from.id) is some(:seamed(_))}
+          class.unused={node.inputs_in_use()[socket] is none}
           class.lit={pointing.lit_wire == Inlet { node: node.id, socket }}
           d={layout.wire_path(layout.outlet(from), layout.inlet(node, socket))}
         />

@@ -4,10 +4,11 @@ import widgets/menus
 import ../graph/node { Id, Inlet, Node, final_id, variations }
 import ../state/adding
 import ../state/editor
+import ../texture/kind { can_be_bypassed }
 import ../texture/op { Op }
 import ../words
 import ./color_settings { ColorizeSettings }
-import ./controls { Slider }
+import ./controls { Slider, Switch }
 import ./filter_settings {
   BandsSettings, BlendSettings, BlurSettings, HealSettings, LevelsSettings, LightSettings,
   ThresholdSettings, TransformSettings, WarpSettings,
@@ -41,6 +42,8 @@ view Introduction() {
       " to wire two boxes. Round sockets carry gray masks, and diamonds carry color pictures."
     </li>
     <li><strong>"Drop a new wire on the board"</strong>" to add a box at its end."</li>
+    <li><strong>"Click a wire"</strong>" to put a box into it."</li>
+    <li><strong>"Bypass a box"</strong>" to compare without it. Deleting it closes the gap."</li>
     <li><strong>"Pull a wire out"</strong>" of the box that it feeds to remove it."</li>
   </ul>
 }
@@ -59,7 +62,10 @@ view Details(node: Node) {
   </header>
   <p class="muted">{words.purpose(node.op.kind())}</p>
   if node.id != final_id {
-    <div class="actions">
+    <div class="trials">
+      if can_be_bypassed(node.op.kind()) {
+        <Switch label="Bypass" is_on={node.is_bypassed()} on.set={editor.switch_selected()}/>
+      }
       <menus.Menu class="small" popup_label="Insert a box">
         view label() { <Icon name={icons.between_vertical_start}/>"Insert after" }
         <Insertions gap={:after(node.id)}/>

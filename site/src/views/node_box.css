@@ -19,6 +19,21 @@ header { display: flex; align-items: center; justify-content: space-between; pad
 
 .thumbnail { aspect-ratio: 1; overflow: hidden; border-radius: 0 0 9px 9px; background: var(--muted) }
 
+.bypassed .name, .bypassed .thumbnail { opacity: 0.45 }
+
+.tag {
+  position: absolute;
+  top: 31px;
+  left: 50%;
+  padding: 0 8px;
+  border-radius: 9px;
+  background: #000d;
+  color: white;
+  font-weight: 600;
+  line-height: 17px;
+  translate: -50%;
+}
+
 /* A socket is larger than it looks, so that it's easy to grab. */
 .socket { position: absolute; width: 32px; height: 32px; translate: -50% -50%; cursor: crosshair }
 .inlet { left: 0 }

@@ -19,6 +19,7 @@ pub view NodeBox(node: Node, on.grab: Grip) {
     class.wiring={dragging.is_wiring}
     class.final={node.id == final_id}
     class.culprit={node.seams() is not none}
+    class.bypassed={node.is_bypassed()}
     style.left="{node.x}px"
     style.top="{node.y}px"
     style.width="{layout.box_width}px"
@@ -37,6 +38,7 @@ pub view NodeBox(node: Node, on.grab: Grip) {
     <div class="thumbnail">
       <Tiles picture={pictures.drafts.get(node.id)} label="What {node.name()} makes"/>
     </div>
+    if node.is_bypassed() { <span class="tag">"Bypassed"</span> }
     if pictures.drafts.get(node.id) is some(draft) { <div key={draft.stamp} class="flash"></div> }
     <Sockets node={node} on.grab={on.grab(value)}/>
   </div>
