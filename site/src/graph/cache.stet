@@ -206,8 +206,12 @@ pub proof fn tiles_are_fresh(
     sent_by(cache.entries, node.inputs_in_use()[socket])
       == fresh_tile(graph.nodes, supplier(graph.nodes, at, socket), seed, side)
   } by {
-    if source(graph.nodes, at, socket) is some(from) {
-      tiles_are_fresh(cache, part, graph, seed, side, from)
+    if node.inputs_in_use()[socket] is some(giver) {
+      wires_are_sound(graph, at, socket, giver)
+      prove is_known(cache.entries, step_of(node, seed, side).wires[socket])
+      if source(graph.nodes, at, socket) is some(from) {
+        tiles_are_fresh(cache, part, graph, seed, side, from)
+      }
     }
   }
 

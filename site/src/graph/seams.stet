@@ -123,6 +123,7 @@ fn earlier(ranks: [Rank], a: Size?, b: Size?) -> Size? {
 
 // This is what "first" means: the fewest steps from the start, and then the lowest id.
 spec fn comes_first(nodes: [Node], a: Size, b: Size) -> Bool {
+  if a >= nodes.size or b >= nodes.size { return false }
   steps_to(nodes, a) < steps_to(nodes, b)
     or (steps_to(nodes, a) == steps_to(nodes, b) and nodes[a].id <= nodes[b].id)
 }
