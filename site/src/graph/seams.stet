@@ -122,14 +122,14 @@ fn earlier(ranks: [Rank], a: Size?, b: Size?) -> Size? {
 // The rest of this file says what a verdict means, by following one node's seam along the wires.
 
 // This is what "first" means: the fewest steps from the start, and then the lowest id.
-spec fn comes_first(nodes: [Node], a: Size, b: Size) -> Bool {
+pub spec fn comes_first(nodes: [Node], a: Size, b: Size) -> Bool {
   if a >= nodes.size or b >= nodes.size { return false }
   steps_to(nodes, a) < steps_to(nodes, b)
     or (steps_to(nodes, a) == steps_to(nodes, b) and nodes[a].id <= nodes[b].id)
 }
 
 // The longest run of nodes that leads to the one at `at`, leaving out those that are bypassed.
-spec fn steps_to(nodes: [Node], at: Size) -> Int {
+pub spec fn steps_to(nodes: [Node], at: Size) -> Int {
   decreases at
 
   first = if supplier(nodes, at, 0) is some(from) { steps_to(nodes, from) + 1 } else { 0 }
@@ -152,7 +152,7 @@ spec fn are_the_verdicts(nodes: [Node], found: Map<Id, Verdict>) -> Bool {
   }
 }
 
-spec fn is_fair(nodes: [Node], at: Size, verdict: Verdict) -> Bool {
+pub spec fn is_fair(nodes: [Node], at: Size, verdict: Verdict) -> Bool {
   is_clear = every origin in 0..nodes.size { not reaches(nodes, origin, at) }
   match verdict {
     :guaranteed => is_clear and every origin in 0..nodes.size { not spoils(nodes, origin, at) }
@@ -177,12 +177,12 @@ spec fn is_first_to_spoil(nodes: [Node], at: Size, named: Node) -> Bool {
 }
 
 // Whether `origin` costs the node at `at` its guarantee, as it does even if its seam is hidden.
-spec fn spoils(nodes: [Node], origin: Size, at: Size) -> Bool {
+pub spec fn spoils(nodes: [Node], origin: Size, at: Size) -> Bool {
   origin < nodes.size and nodes[origin].seams() is not none and goes_into(nodes, origin, at)
 }
 
 // Whether `origin` is the node at `at`, or feeds it by some run of wires.
-spec fn goes_into(nodes: [Node], origin: Size, at: Size) -> Bool {
+pub spec fn goes_into(nodes: [Node], origin: Size, at: Size) -> Bool {
   decreases at
 
   origin == at
@@ -191,12 +191,12 @@ spec fn goes_into(nodes: [Node], origin: Size, at: Size) -> Bool {
     or (supplier(nodes, at, 2) is some(third) and goes_into(nodes, origin, third))
 }
 
-spec fn reaches(nodes: [Node], origin: Size, at: Size) -> Bool {
+pub spec fn reaches(nodes: [Node], origin: Size, at: Size) -> Bool {
   is_at_edge(nodes, origin, at) or is_inside(nodes, origin, at)
 }
 
 // Whether a seam that's made by `origin` lies along the edges of the tile of the node at `at`.
-spec fn is_at_edge(nodes: [Node], origin: Size, at: Size) -> Bool {
+pub spec fn is_at_edge(nodes: [Node], origin: Size, at: Size) -> Bool {
   decreases (at, 1)
 
   if at >= nodes.size { return false }
@@ -204,7 +204,7 @@ spec fn is_at_edge(nodes: [Node], origin: Size, at: Size) -> Bool {
     or (handling(nodes[at].effect().kind()) == :leaves_it and arrives_at_edge(nodes, origin, at))
 }
 
-spec fn arrives_at_edge(nodes: [Node], origin: Size, at: Size) -> Bool {
+pub spec fn arrives_at_edge(nodes: [Node], origin: Size, at: Size) -> Bool {
   decreases (at, 0)
 
   (supplier(nodes, at, 0) is some(first) and is_at_edge(nodes, origin, first))
@@ -212,7 +212,7 @@ spec fn arrives_at_edge(nodes: [Node], origin: Size, at: Size) -> Bool {
     or (supplier(nodes, at, 2) is some(third) and is_at_edge(nodes, origin, third))
 }
 
-spec fn is_inside(nodes: [Node], origin: Size, at: Size) -> Bool {
+pub spec fn is_inside(nodes: [Node], origin: Size, at: Size) -> Bool {
   decreases at
 
   if at >= nodes.size { return false }

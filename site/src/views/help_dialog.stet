@@ -13,7 +13,9 @@ pub view HelpDialog(on.close) {
         "Insert after gives the new box all the wires that leave the selected one."
       </p>
       <p>"Deleting a box closes the gap, if what fed its first socket suits all that it fed."</p>
-      <p>"Bypass switches a box off, so that it hands on its first input and keeps its settings."</p>
+      <p>
+        "Bypass switches a box off, so that it hands on its first input and keeps its settings."
+      </p>
       <shortcuts.Sheet commands={commands.commands}/>
       <button on.click={on.close()}>"Close"</button>
     </div>
