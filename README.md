@@ -18,9 +18,14 @@ It's written in Stet, whose pages are experimental. It has only been tried in Ch
   board. Click a box to change its settings.
 - **Drag between sockets** to wire them, or choose a box's inputs in its settings. Round sockets
   carry gray masks, and diamonds carry color pictures.
+- **Insert a box** into a wire by clicking or tapping it, or with the button beside that input in
+  the settings. *Insert after* gives the new box all the wires that leave the selected one.
+- **Bypass a box** with the switch in its settings or with `B`, to compare with and without it.
+  That's for Blend, Warp, Blur, Threshold, Levels, Bands, Transform, Heal edges and Light.
+- **Deleting a box closes the gap**, if what fed its first socket suits all that it fed.
 - If the tile may have a seam, the preview **names the box responsible** and says why. *Mend it*
-  changes that box to nearby settings that repeat. To keep its settings, put *Heal edges* after it.
-  The tile is then called **healed**, and not guaranteed, so look along its edges.
+  changes that box to nearby settings that repeat. To keep its settings, *Heal it* puts *Heal edges*
+  after it. The tile is then called **healed**, and not guaranteed, so look along its edges.
 - **Save** writes a PNG of up to 2048 pixels a side with the recipe inside it, or the recipe alone.
   Open either one, or drop it on the page, to go on editing. The browser also keeps your work.
 - If you open something over a texture of your own, yours is kept at the end of the Examples menu.
@@ -49,17 +54,20 @@ out of memory, except where a rule here says so.
 
 **An edit recomputes only the boxes downstream of it** (the same files). Those glow for a moment,
 and the corner of the board counts them.
-- Proved: a box is redrawn only if it's new, if its own settings, seed or wires have changed, or if
-  a box that feeds it was redrawn. So being moved is no cause, and nor is turning from gray to color
-  to suit another box's wire. There's one drawing for each new thumbnail, and no more.
+- Proved: a box is redrawn only if it's new, if its own settings, seed, wires or bypass have
+  changed, or if a box that feeds it was redrawn. So being moved is no cause, and nor is turning
+  from gray to color to suit another box's wire. There's one drawing for each new thumbnail, and no
+  more.
+- Proved: a bypassed box's settings are no cause, and nor is anything at its other sockets.
 - The larger preview has a cache of its own, to which a box is new until it feeds the final tile. A
   save draws afresh.
-- Tested: an edit gives no such cause to a box that isn't downstream, and a new seed redraws only
-  what depends on chance.
+- Tested: an edit or a switch gives no such cause to a box that isn't downstream, and a new seed
+  redraws only what depends on chance.
 
 **When a tile loses its guarantee, the page names the first box responsible** (`graph/seams.stet`).
 Each box has exactly one of three verdicts, and all that this table says is proved. The first box
 has the fewest steps from the start, and then the lowest number, however the recipe listed them.
+Here a bypassed box counts as having no settings, and only its first input.
 
 | Verdict | When | The box that's named |
 |-|-|-|
@@ -97,22 +105,26 @@ nothing jumps where the squares meet.
   guaranteed or healed tile has a hard line anywhere, and most of the others do. The examples'
   verdicts match their pixels too.
 
-**A box goes into a chain and comes out again, and no wire is dropped.**
-- A box is inserted into one wire, or after a box, where it takes over all the outgoing wires. The
-  menu offers just the kinds that fit, with boxes on either side turning gray or color to suit.
-- Boxes move only if there's no room between the two ends. No new overlap appears, and wires that
-  ran left to right still do, as do both halves of such a wire.
+**A box goes into a chain and comes out again, and no wire is dropped** (`graph/graph.stet` and
+`room.stet`). It's proved that a refused insert changes nothing. The rest is only tested.
+- The menu offers just the kinds that fit, with boxes on either side turning gray or color to suit.
+  Small graphs are checked against trying every choice of gray and color.
 - Whatever fed a deleted box's first socket feeds every socket that the box fed. If nothing did, or
-  they can't all take it, they're all left empty. Nothing moves.
+  they can't all take it, they're all left empty. Nothing moves. That's checked in the same way.
 - Inserting a box and then deleting it gives back the same wires and pixels.
+- Boxes move only if there's no room between the two ends. No new overlap appears, and wires that
+  ran left to right still do, as do both halves of such a wire, even at the edge of the board.
 - Each insert, delete or switch is one step to undo.
 
-**A bypassed box is as good as deleted, until it's switched back on.**
-- Every other box has the pixels, verdict and named box that it would have with that box deleted.
-- Its own thumbnail and verdict are those of its first input. Without one it's mid gray and
+**A bypassed box is as good as deleted, until it's switched back on** (`graph/bypass.stet`).
+- Proved: every other box has the pixels, verdict and named box that it has in the graph without
+  that box, where its first input is wired in its place. That Delete gives that very graph is only
+  tested, and so is that switching it back on restores them all.
+- Tested: its own thumbnail and verdict are those of its first input. Without one it's mid gray and
   guaranteed, and the sockets that it feeds read as empty.
-- Switching redraws only it and what's downstream. Its settings and other inputs redraw nothing.
-- Bypass is part of the recipe. One that bypasses a kind that can't be is refused as broken.
+- Tested: bypass lasts through saved files, reloads, other tabs and duplicates. A recipe with
+  nothing bypassed is written just as older versions wrote it.
+- Checked on every edit and every recipe that's read: no other kind of box is bypassed.
 
 **Sockets tell gray from color, and wires never loop** (`graph/graph.stet`).
 - Checked at run time, on every edit and on every recipe that's read. It's proved that no graph gets
@@ -159,6 +171,13 @@ limit on how many are kept.
 - Blur, Warp, Transform, Heal edges, Blend and the final tile work on either gray or color, and
   change to suit their wires. An empty socket reads as mid gray, but a blend's mask reads as white.
 - A box that's added from the top row lands on no box and no wire.
+- There's room for an inserted box if it would have 32 pixels to each side. It goes above or below
+  any box that's there, and keeps off other wires if it can do so nearby. Otherwise the boxes that
+  it feeds move right, and push those in their way. A wire that runs backward moves nothing.
+- If that pushes a box out of view, the board zooms out, unless you've panned or zoomed it.
+- A box that's tied to neither medium, such as a Blur with no input, turns to suit one that's
+  inserted after it, as it does for a wire that's dragged.
+- If only a bypassed box with no input feeds the final tile, the page says that there's no tile yet.
 - One seed drives every random box. Two boxes with the same *Variation* make the same choices, which
   is how the Cobblestones example gives each stone both a shape and a color.
 - Thumbnails are drawn at 256 pixels, and the preview at 512 once the edits pause. A larger tile has
