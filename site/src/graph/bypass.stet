@@ -2,7 +2,7 @@
 import ../texture/kind { SocketIndex, can_be_bypassed, most_sockets }
 import ../texture/plane { Side }
 import ./cache { Cache, fresh_tile }
-import ./graph { Graph, ids_are_unique, position, source, supplier, wires_are_sound }
+import ./graph { Graph, ids_are_unique, position, source, supplier }
 import ./node { Node, RecipeSeed }
 import ./seams {
   Verdict, arrives_at_edge, blames_no_innocent, comes_first, goes_into, is_at_edge, is_fair,
@@ -141,14 +141,12 @@ proof fn suppliers_are_twins(deletion: Deletion, at: Size, twin: Size, socket: S
   wires_lead_to_ids(whole, at, socket)
   wires_lead_to_ids(whole, deletion.gone, 0)
   wires_lead_to_ids(rest, twin, socket)
-  ids_are_unique(whole, deletion.gone)
 
   // The wire comes from the same node in both, once it's followed past the one that's gone.
   direct = source(whole.nodes, at, socket) else return
   beyond = if direct == deletion.gone { source(whole.nodes, direct, 0) } else { some(direct) }
   from = beyond else return
   other = source(rest.nodes, twin, socket) else return
-  prove deletion.twin_of(from) == other
   twins_are_alike(deletion, from, other)
   suppliers_are_twins(deletion, from, other, 0)
 }
@@ -161,9 +159,6 @@ proof fn wires_lead_to_ids(graph: Graph, at: Size, socket: SocketIndex) {
       and position(graph.nodes, id) == from
     none => source(graph.nodes, at, socket) is none
   }
-
-  if graph.nodes[at].inputs[socket] is some(id) { wires_are_sound(graph, at, socket, id) }
-  if source(graph.nodes, at, socket) is some(from) { ids_are_unique(graph, from) }
 }
 
 proof fn steps_are_the_same(deletion: Deletion, at: Size, twin: Size) {
@@ -206,9 +201,6 @@ proof fn seams_go_the_same_way(
 
   (whole, rest) = (deletion.whole.nodes, deletion.rest.nodes)
   twins_are_alike(deletion, at, twin)
-  twins_are_alike(deletion, origin, origin_twin)
-  ids_are_unique(deletion.whole, at)
-  ids_are_unique(deletion.whole, origin)
   prove (origin == at) == (origin_twin == twin)
   prove every socket in 0..most_sockets {
     course(whole, origin, supplier(whole, at, socket))
