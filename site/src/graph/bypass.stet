@@ -98,6 +98,15 @@ pub proof fn verdicts_are_the_same(
   }
 }
 
+// The claims on pixels and verdicts go by these helpers, so this says what they are elsewhere.
+pub proof fn other_nodes_work_as_wired(nodes: [Node], at: Size, socket: SocketIndex) {
+  require at < nodes.size and nodes[at].bypass is none
+  claim nodes[at].effect() == nodes[at].op and nodes[at].seams() == nodes[at].op.seams()
+  claim nodes[at].inputs_in_use() == nodes[at].inputs
+  claim (source(nodes, at, socket) is some(from) and nodes[from].bypass is not none)
+    or supplier(nodes, at, socket) == source(nodes, at, socket)
+}
+
 // Whatever feeds a bypassed node suits every socket that it feeds, with no change of medium.
 pub proof fn gives_what_it_takes(node: Node) {
   require can_be_bypassed(node.op.kind())
