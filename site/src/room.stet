@@ -11,19 +11,24 @@ const longest_detour = 2 * (box_height + clearance)
 // `id` is the new box, which is already wired in.
 pub fn made_for(id: Id, nodes: [Node]) -> List<Node> {
   var added = nodes.first_where(node => node.id == id) else panic("the box was just inserted")
+  ahead = nodes.filter(node => is_right_of(giver_of(added, nodes), node)).map(node => node.id)
   others = spread(nodes.filter(node => node.id != id), added)
-  giver = others.first_where(node => added.inputs[0] == node.id) else panic("it has an input")
+  giver = giver_of(added, others)
   takers = others.filter(node => node.inputs.has(id))
 
-  // The box goes halfway to the nearest one that it feeds, choosing one on the right if it can.
+  // The box goes halfway to the nearest one that it feeds, choosing one that room was made for.
   (added.x, added.y) = (giver.x, giver.y)
-  if takers.min_by(it => (not is_right_of(giver, it), (it.x - giver.x).abs())) is some(taker) {
+  if takers.min_by(it => (not ahead.has(it.id), (it.x - giver.x).abs())) is some(taker) {
     added.move_by((taker.x - giver.x) / 2, (taker.y - giver.y) / 2)
   } else {
     added.move_by(pitch, 0)
   }
 
   others + [slid_clear_of(others, added)]
+}
+
+fn giver_of(added: Node, nodes: [Node]) -> Node {
+  nodes.first_where(node => added.inputs[0] == node.id) else panic("an inserted box has an input")
 }
 
 // Pushes boxes to the right, each no farther than it has to go.

@@ -94,3 +94,13 @@ test "an inserted box keeps off other boxes' wires, if it can do so nearby" {
   graph = with_blur_in(named("Cobblestones").graph, :wire_to(Inlet { node: 4, socket: 1 }))
   expect not covers_a_wire(box(graph, 11), graph.nodes.filter(node => node.id != 11))
 }
+
+test "a wire that only runs left to right once boxes have moved doesn't decide where the new one goes" {
+  graph = Graph.of([
+    Node { id: 0, op: :output },
+    Node { id: 1, op: Op(:noise), x: board_limit - 184, y: 400 },
+    Node { id: 2, op: Op(:blur), inputs: [1, none, none], x: board_limit, y: 200 },
+    Node { id: 3, op: Op(:blur), inputs: [1, none, none], x: board_limit - 184 },
+  ])
+  expect_tidy(graph, :after(1))
+}
