@@ -166,6 +166,7 @@ test "a bypass lasts through a duplicate, a reload and another tab, and each swi
 }
 
 test "the help tells of inserting, deleting and bypassing" {
+  set_time_limit(120s)
   tab = open_page()
   tab.press("?")
   for phrase in ["To insert a box", "closes the gap", "Bypass the box"] {

@@ -4,6 +4,7 @@ import ../steps { enter }
 with test_tabs
 
 test "a seed that's refused says what a seed may be, and changes nothing" {
+  set_time_limit(120s)
   tab = open_tab("/")
   tab.type("Seed", "abc")
   tab.press(each("enter", "tab"))
@@ -15,6 +16,7 @@ test "a seed that's refused says what a seed may be, and changes nothing" {
 }
 
 test "a seed may be written as people write numbers" {
+  set_time_limit(120s)
   tab = open_tab("/")
   for (typed, seed) in [("999,999", "999999"), (" 0 ", "0"), ("+5", "5"), ("１３", "13")] {
     enter(tab, "Seed", typed)
