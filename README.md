@@ -18,6 +18,9 @@ It's written in Stet, whose pages are experimental. It has only been tried in Ch
   board. Click a box to change its settings.
 - **Drag between sockets** to wire them, or choose a box's inputs in its settings. Round sockets
   carry gray masks, and diamonds carry color pictures.
+- **Slant** the grain of Noise, from -100 to 100. The top edge stays, the bottom edge slides right
+  by that percent of the tile's width, and what leaves one side comes back in at the other. Only 0,
+  100 and -100 repeat cleanly. At any other Slant the bottom edge no longer meets the top.
 - **Insert a box** into a wire by clicking or tapping it, or with the button beside that input in
   the settings. *Insert after* gives the new box all the wires that leave the selected one.
 - **Bypass a box** with the switch in its settings or with `B`, to compare with and without it.
@@ -170,7 +173,10 @@ limit on how many are kept.
   restores the guarantee. On a guaranteed source it's still guaranteed.
 - Blur, Warp, Transform, Heal edges, Blend and the final tile work on either gray or color, and
   change to suit their wires. An empty socket reads as mid gray, but a blend's mask reads as white.
-- A box that's added from the top row lands on no box and no wire.
+- Noise is drawn at any Slant as it's asked for, and is named as the box responsible unless that's
+  0, 100 or -100. *Mend it* goes to the nearest of those, and from 50 or -50 it keeps the lean.
+- Older recipes open with Slant 0. One with a Slant beyond the limits is refused.
+- A duplicate, or a box that's added from the top row, lands on no box and on no other box's wire.
 - There's room for an inserted box if it would have 32 pixels to each side. It goes above or below
   any box that's there, and keeps off other wires if it can do so nearby. Otherwise the boxes that
   it feeds move right, and push those in their way. A wire that runs backward moves nothing.
