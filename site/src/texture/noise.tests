@@ -1,3 +1,9 @@
+import crc
+import ./plane { Plane }
+import ./tile { Tile }
+
+fn tile_of(noise: Noise, side: Int) -> Plane { Plane.shaded(side, point => noise.level(1, point)) }
+
 fn along_a_row(noise: Noise, seed: Int) -> List<Level> {
   List.filled_by(1025, i => noise.level(seed, Point { x: i * one / 1024, y: 5000 }))
 }
@@ -20,3 +26,15 @@ test "noise has lights and darks, and another seed moves them" {
 }
 
 expect along_a_row(Noise { roughness: 0 }, 1) == along_a_row(Noise { layers: 1 }, 1)
+
+test "upright noise gives the pixels that it always has, in every style and with any layers" {
+  var sum: u32 = 0
+  for style in Style.all {
+    for layers in 1..=6 {
+      noise = Noise { columns: 7, rows: 2, layers, style }
+      sum = crc.crc32(sum, Tile(:gray, _ => tile_of(noise, 50)).rgba())
+    }
+  }
+
+  expect sum == 919580893
+}
