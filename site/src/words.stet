@@ -55,6 +55,7 @@ pub fn healed_advice(culprit: Node) -> Text {
 pub fn flaw(node: Node) -> Text? {
   seams = try node.seams()
   cause: Text = match node.op {
+    :noise(it) => "Its Slant ({it.slant}) isn't 0, 100 or -100"
     :stripes(_) => "It ends partway through a stripe"
     :bricks(it) => "It staggers an odd number of rows ({it.rows})"
     :weave(it) => "Its {it.threads} threads aren't a multiple of the pattern's {it.pattern.period}"

@@ -64,12 +64,20 @@ test "a recipe with a loop, or with far too many boxes, is refused at once" {
   expect read_nodes("{blur},{heal},".repeat(20_000) + final_tile) is none
 }
 
-test "a recipe that the first version saved is read, and is written back as it was" {
+test "a recipe with a slant beyond the limits isn't read" {
+  slants = ["-101", "-100", "37", "2.5", "100", "101"]
+  expect slants.filter(slant => is_readable([
+    noise.replace(`rows":2`, `slant":` + slant),
+    final_tile,
+  ])) == ["-100", "37", "100"]
+}
+
+test "a recipe that the first version saved is read, and is written back with only a slant of 0 added" {
   saved = `{"name":"New texture","seed":1,"graph":{"nodes":[{"id":0,"op":{"kind":"output"},`
     + `"inputs":[null,null,null],"medium":"gray","variation":0,"x":736,"y":0},{"id":1,"op":`
     + `{"kind":"noise","columns":4,"rows":4,"layers":4,"roughness":50,"style":"clouds"},`
     + `"inputs":[null,null,null],"medium":"gray","variation":0,"x":0,"y":0}]}}`
-  expect from_file(saved)?.to_json() == saved
+  expect from_file(saved)?.to_json() == saved.replace(`"rows":4,`, `"rows":4,"slant":0,`)
 }
 
 test "a file is named after its recipe" {

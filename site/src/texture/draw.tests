@@ -43,6 +43,8 @@ test "any settings can be drawn" (op: Op, medium: Medium, seed: Seed, is_wired: 
 
 test "settings that are said to leave a seam make a picture that doesn't repeat" {
   op = each(
+    Op.noise(noise.Noise { slant: 50 }),
+    Op.noise(noise.Noise { slant: -1 }),
     Op.stripes(stripes.Stripes { tenths_across: 45 }),
     Op.bricks(bricks.Bricks { rows: 5 }),
     Op.weave(weave.Weave { threads: 7 }),

@@ -5,6 +5,7 @@ import ./dots { Dots }
 import ./draw { Inputs, Sources, draw, shade }
 import ./fixed { Level, Seed, half, one, scatter }
 import ./kind { Kind }
+import ./noise { Noise, Style }
 import ./op { Op }
 import ./plane { Plane }
 import ./space { Point, turn }
@@ -60,6 +61,14 @@ test "that measure finds a real seam" {
   expect has_seam(Op(:gradient), 1, 0)
   expect has_seam(:stripes(Stripes { tenths_down: 1 }), 1, 0)
   expect has_seam(:weave(Weave { threads: 7, pattern: :twill }), 1, 2000)
+}
+
+test "Noise is said to leave a seam at just those slants at which it jumps at an edge" {
+  noise = Noise { style: each(Style.all) }
+  for slant in -100..=100 {
+    op = Op.noise(Noise { ..noise, slant })
+    expect (op.seams() is not none) == has_seam(op, 1, 0)
+  }
 }
 
 const side = 16

@@ -1,14 +1,20 @@
 // Perlin's noise, in layers that each have twice as many cells as the one before.
 import json { Json }
 import ./fixed { Level, Percent, Seed, ease, half, one, saturate, scatter }
-import ./space { Count, Divisions, Point, Spot, are_one_place, are_twins, locate }
+import ./space {
+  Count, Divisions, Point, Seams, Spot, are_one_place, are_twins, locate, seams_unless,
+}
 
 pub type Layers = Int where 1 <= it <= 6
 pub type Style = clouds | billows | ridges
 
+// How far right the bottom edge slides, as a percent of the tile's width.
+pub type Slant = Int where -100 <= it <= 100
+
 pub data Noise is Json {
   columns: Count = 4,
   rows: Count = 4,
+  slant: Slant = 0,
   layers: Layers = 4,
   roughness: Percent = 50,
   style: Style = :clouds,
@@ -18,7 +24,16 @@ pub data Noise is Json {
 const slopes: [Int] = [63, 53, 36, 12, -12, -36, -53, -63, -63, -53, -36, -12, 12, 36, 53, 63]
 
 pub fn Noise.level(self, seed: Seed, point: Point) -> Level {
-  @level_in_tile(seed, point.x.floor_mod(one), point.y.floor_mod(one))
+  slide = (point.y * @slant).floor_div(100)
+  @level_in_tile(seed, (point.x - slide).floor_mod(one), point.y.floor_mod(one))
+}
+
+// The bottom edge only meets the top if it has slid by a whole tile, or not at all.
+pub fn Noise.seams(self) -> Seams? { seams_unless(true, @slant % 100 == 0) }
+
+// Halfway between upright and a full slant, it keeps its lean.
+pub fn Noise.mended(self) -> Noise {
+  Noise { ..self, slant: if @slant.abs() < 50 { 0 } else { 100 * @slant.clamp(-1, 1) } }
 }
 
 fn Noise.level_in_tile(self, seed: Seed, x: Level, y: Level) -> Level {
@@ -73,7 +88,7 @@ fn slope(chance: Level, x: Int, y: Int) -> Int {
 fn between(from: Int, to: Int, spot: Spot) -> Int { from + (to - from) * ease(spot.part) / one }
 
 pub proof fn repeats(noise: Noise, seed: Seed, a: Point, b: Point) {
-  require are_twins(a, b)
+  require noise.seams() is none and are_twins(a, b)
   claim noise.level(seed, a) == noise.level(seed, b)
 }
 

@@ -38,3 +38,21 @@ test "upright noise gives the pixels that it always has, in every style and with
 
   expect sum == 919580893
 }
+
+test "a slant slides each line of the same noise, and what leaves one side comes in at the other" {
+  upright = Noise { columns: 9, rows: 2, layers: each(1, 6), style: each(Style.all) }
+
+  // Each of these is a slant, how many eighths down a line is, and how many eighths it slides.
+  for (slant, down, slide) in [(100, 0, 0), (100, 3, 3), (-100, 7, -7), (50, 6, 3), (-25, 4, -1)] {
+    y = down * one / 8
+    for x in 0..one by one / 16 {
+      slid = Point { x: (x + slide * one / 8).floor_mod(one), y }
+      expect Noise { ..upright, slant }.level(1, slid) == upright.level(1, Point { x, y })
+    }
+  }
+}
+
+test "mending goes to the nearest slant that repeats, and keeps the lean from halfway" {
+  expect [-100, -99, -50, -49, 0, 1, 49, 50, 100].map(slant => Noise { slant }.mended().slant)
+    == [-100, -100, -100, 0, 0, 0, 0, 100, 100]
+}

@@ -103,6 +103,7 @@ pub fn Op.is_random(self) -> Bool {
 // The seams that this leaves even when all of its inputs repeat cleanly.
 pub fn Op.seams(self) -> Seams? {
   match self {
+    :noise(it) => it.seams()
     :stripes(it) => it.seams()
     :bricks(it) => it.seams()
     :weave(it) => it.seams()
@@ -119,6 +120,7 @@ pub fn Op.mended(self) -> Op {
   claim if @seams() is none { result == self }
 
   match self {
+    :noise(it) => :noise(it.mended())
     :stripes(it) => :stripes(it.mended())
     :bricks(it) => :bricks(it.mended())
     :weave(it) => :weave(it.mended())
@@ -132,6 +134,7 @@ pub fn Op.mended(self) -> Op {
 // pattern. Stripes are the only kind whose counts can be zero.
 spec fn keeps_the_look(before: Op, after: Op) -> Bool {
   match (before, after) {
+    (:noise(a), :noise(b)) => b == Noise { ..a, slant: b.slant } and (b.slant - a.slant).abs() <= 50
     (:stripes(a), :stripes(b)) => b.profile == a.profile
       and (b.tenths_across - a.tenths_across).abs() < 10
       and (b.tenths_down - a.tenths_down).abs() < 10
