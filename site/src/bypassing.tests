@@ -8,8 +8,8 @@ import ./graph/recipe { Recipe }
 import ./painter { paint_once }
 import ./png_reader { decode }
 import ./steps {
-  enter, healed, mark, open_example, open_page, open_recipe, saved_recipe, select, thumbnail,
-  verdict, work_done,
+  enter, healed, mark, open_example, open_page, open_recipe, save_png, saved_recipe, select,
+  thumbnail, verdict, work_done,
 }
 import ./texture/blend { Blend }
 import ./texture/noise { Noise }
@@ -26,14 +26,6 @@ fn press_b(tab: BrowserTab) {
 fn bypassed(tab: BrowserTab) -> List<Text> { tab.texts(css(".box:has(.tag) .name")) }
 
 fn pixels(recipe: Recipe) -> List<u8> { paint_once(recipe.graph.nodes, recipe.seed, 256).rgba }
-
-fn save_png(tab: BrowserTab) -> List<u8> {
-  tab.click("Save")
-  tab.type("Size", "256 × 256 pixels")
-  tab.click("Save PNG")
-  wait(2s)
-  tab.downloads().last()?.body else panic("a tile should be saved")
-}
 
 // Opens a graph with its boxes in a row.
 fn open_graph(graph: Graph) -> BrowserTab {

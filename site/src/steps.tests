@@ -69,6 +69,14 @@ pub fn drag(tab: BrowserTab, from: Str, to: Str, x: F64 = 12.0, y: F64 = 12.0) {
   wait(1s)
 }
 
+pub fn save_png(tab: BrowserTab) -> List<u8> {
+  tab.click("Save")
+  tab.type("Size", "256 × 256 pixels")
+  tab.click("Save PNG")
+  wait(2s)
+  tab.downloads().last()?.body else panic("a tile should be saved")
+}
+
 pub fn saved_recipe(tab: BrowserTab) -> Recipe {
   tab.click("Save")
   tab.click("Recipe only")

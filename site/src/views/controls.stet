@@ -12,9 +12,10 @@ pub view Slider(label: Str, at: Int, on.set: Int, least: Int = 0, most: Int = 10
       value={at}
       on.input={on.set(value)}
     />
+    // A phone's numeric keypad may have no minus sign.
     <input
       aria-label="{label}, exactly"
-      inputmode="numeric"
+      inputmode={if least < 0 { "text" } else { "numeric" }}
       value={at}
       on.change={on.set(value.clamp(least, most))}
     />

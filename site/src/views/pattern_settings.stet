@@ -29,6 +29,7 @@ pub view NoiseSettings(it: Noise, on.set: Noise) {
     most={128}
     on.set={on.set(Noise { ..it, rows: value })}
   />
+  <Slider label="Slant" at={it.slant} least={-100} on.set={on.set(Noise { ..it, slant: value })}/>
   <Slider
     label="Layers"
     at={it.layers}
