@@ -84,9 +84,10 @@ pub fn inlet_for(node: Node, at: Place, willing: [Inlet]) -> Inlet? {
 
 fn distance(a: Place, b: Place) -> Int { max((a.x - b.x).abs(), (a.y - b.y).abs()) }
 
-// Moves a node to a nearby place where it covers no other, searching outward in square rings.
-pub fn moved_clear_of(others: [Node], node: Node, avoids_wires: Bool = false) -> Node {
-  avoided = if avoids_wires { wires(others) } else { [] }
+// Moves a node to a nearby place where it covers none of the others or their wires, searching
+// outward in square rings.
+pub fn moved_clear_of(others: [Node], node: Node) -> Node {
+  avoided = wires(others)
   var ring = 0
   loop {
     for (x, y) in square_ring(ring) {

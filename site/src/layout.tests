@@ -34,7 +34,15 @@ test "a new box that's put anywhere in an example is moved off its boxes and wir
   for example in examples {
     nodes = example.graph.nodes
     wanted = Node { id: 99, op: Op(:dots), x: 4 * Int(x), y: 2 * Int(y) }
-    moved = moved_clear_of(nodes, wanted, avoids_wires: true)
+    moved = moved_clear_of(nodes, wanted)
+    expect not covers_a_wire(moved, nodes) and not nodes.any(node => overlap(node, moved))
+  }
+}
+
+test "a copy of any box in an example is moved off its boxes and wires" {
+  nodes = each(examples).graph.nodes
+  for original in nodes {
+    moved = moved_clear_of(nodes, original)
     expect not covers_a_wire(moved, nodes) and not nodes.any(node => overlap(node, moved))
   }
 }
@@ -46,7 +54,7 @@ test "a box may sit in the corner that a wire curves away from" {
   ]
 
   wanted = Node { id: 2, op: Op(:dots), x: 800, y: 100 }
-  expect moved_clear_of(nodes, wanted, avoids_wires: true) == wanted
+  expect moved_clear_of(nodes, wanted) == wanted
 }
 
 test "of two wires that are within reach, the nearer is picked" {

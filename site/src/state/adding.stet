@@ -38,7 +38,7 @@ pub fn add_in_view(kind: Kind) {
   middle = camera.place_at(camera.frame.width / 2.0, camera.frame.height / 2.0)
   var node = fresh(kind)
   node.move_by(middle.x - layout.box_width / 2, middle.y - layout.box_height / 2)
-  add(layout.moved_clear_of(editor.recipe.graph.nodes, node, avoids_wires: true))
+  add(layout.moved_clear_of(editor.recipe.graph.nodes, node))
 }
 
 pub fn duplicate_selected() {

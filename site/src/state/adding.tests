@@ -70,6 +70,16 @@ test "a box from the top row doesn't land on a wire" {
   expect graph.get(11) is some(dots) and not layout.covers_a_wire(dots, graph.nodes)
 }
 
+test "a duplicate doesn't land on another box's wire" {
+  set_time_limit(120s)
+  tab = open_page()
+  select(tab, 7)
+  tab.click("Duplicate this box")
+  graph = saved_recipe(tab).graph
+  others = graph.nodes.filter(node => node.id != 11)
+  expect graph.get(11) is some(duplicate) and not layout.covers_a_wire(duplicate, others)
+}
+
 test "a duplicate has the same settings and inputs, and deleting a box takes its wires" {
   tab = open_example("Walnut")
   select(tab, 2)
