@@ -15,8 +15,6 @@ ul { display: grid; gap: 8px; margin: 0; padding: 0; color: var(--muted-foregrou
 strong { color: var(--foreground) }
 
 .trials { display: flex; align-items: center; justify-content: space-between }
-.trials :global(.control) { display: flex }
-.trials :global(.control > span) { width: 5.75rem }
 
 /* An input that's wired has a button beside it. */
 .inputs { display: grid; grid-template-columns: minmax(0, 1fr) 28px; align-items: center; gap: 6px 4px }

@@ -1,4 +1,4 @@
-import test_tabs { BrowserTab, TestColor, css, open_blank_tab, wait }
+import test_tabs { BrowserTab, TestColor, css, open_blank_tab, role, wait }
 import ../steps { drag, enter, guaranteed, open_example, open_page, select, thumbnail, verdict }
 import ../texture/kind { Kind }
 
@@ -142,6 +142,24 @@ test "another seed gives other pixels, and the first seed gives the first ones a
   expect thumbnail(tab, 0) == before
   enter(tab, "Seed", "-1")
   expect thumbnail(tab, 0) == before
+}
+
+test "each switch is beside its label, in line with that of Bypass" {
+  set_time_limit(120s)
+  tab = open_example("New texture")
+  var lefts = Set<Text>()
+  for (kind, label) in [
+    ("Blur", "Bypass"), ("Dots", "Staggered"), ("Levels", "Inverted"), ("Gradient", "Mirrored"),
+  ] {
+    tab.click("Add {kind}")
+    words = tab.bounding_box(css(".control > span", text: label))
+    switch = tab.bounding_box(role(:switch, label))
+    expect switch.x >= words.x + words.width
+    expect (switch.y + switch.height / 2.0 - words.y - words.height / 2.0).abs() < 2.0
+    lefts.add(switch.x.to_fixed(0))
+  }
+
+  expect lefts.size == 1
 }
 
 test "every slider goes to both of its ends, and moves no other" {
