@@ -58,9 +58,9 @@ expect Kind.all.all(kind => kind == :output or (patterns + filters).any(op => op
 
 // Three patterns and a color picture, and then three rounds of filters that are wired to anything
 // from before.
-fn random_graph(seed: RecipeSeed) -> Graph {
+fn random_graph(seed: RecipeSeed, sources: [Op] = patterns) -> Graph {
   var rng = random.new(seed), graph = Graph()
-  for _ in 0..3 { _ = put(edit graph, patterns[rng.below(patterns.size)]) }
+  for _ in 0..3 { _ = put(edit graph, sources[rng.below(sources.size)]) }
   _ = put(edit graph, Op(:colorize), [1])
   for _ in 0..3 {
     givers = graph.nodes.map(node => node.id).filter(id => id != final_id)
@@ -114,8 +114,8 @@ fn nodes_with_seams(graph: Graph, seed: RecipeSeed) -> List<Id> {
 
 data Finding { node: Text, has_warning: Bool, shows_a_seam: Bool }
 
-fn findings(seed: RecipeSeed) -> List<Finding> {
-  graph = random_graph(seed)
+fn findings(seed: RecipeSeed, sources: [Op] = patterns) -> List<Finding> {
+  graph = random_graph(seed, sources: sources)
   found = verdicts(graph)
   with_seams = nodes_with_seams(graph, seed)
   graph.nodes.map(node => {
@@ -137,6 +137,17 @@ test "many of those tiles are guaranteed or healed, and a seam is found in most 
   others = all.filter(it => it.has_warning)
   expect all.size / 8 < others.size < all.size / 2
   expect others.count(it => it.shows_a_seam) > others.size / 2
+}
+
+// These have a list of their own, since the seeds below need the other to stay as it is.
+test "in graphs of slanted noise, seams are found, but only in tiles that have a warning" {
+  set_time_limit(120s)
+  sources =
+    [-100, -60, 35, 100].map(slant => Op.noise(Noise { columns: 2, rows: 3, slant, layers: 2 }))
+  all = List.filled_by(12, seed => seed).flat_map(seed => findings(seed, sources: sources))
+  expect all.filter(it => it.shows_a_seam and not it.has_warning) == []
+  warned = all.count(it => it.has_warning)
+  expect warned < all.size * 3 / 4 and all.count(it => it.shows_a_seam) > warned / 2
 }
 
 // In the first graph, Threshold 12 steepens bands that have been warped by themselves. The last
