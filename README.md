@@ -55,6 +55,13 @@ out of memory, except where a rule here says so.
 - Neither: that other browsers agree. They should, since drawing uses only whole numbers and a
   square root.
 
+**Slanted Noise is the same noise, leaning** (`texture/noise.stet`).
+- Proved: for any settings and seed, each line is that line at Slant 0, slid sideways by Slant's
+  share of how far down it is. What leaves one side comes back in at the other.
+- Tested: at Slant 0, every style and count of layers has the pixels that it had before there was a
+  Slant. Slant lasts through saved files, reloads, other tabs and duplicates, and can be undone.
+- Tested, for every Slant and style: Noise is named just when it jumps at an edge.
+
 **An edit recomputes only the boxes downstream of it** (the same files). Those glow for a moment,
 and the corner of the board counts them.
 - Proved: a box is redrawn only if it's new, if its own settings, seed, wires or bypass have
@@ -80,8 +87,8 @@ Here a bypassed box counts as having no settings, and only its first input.
 
 - Proved: a box whose own settings leave a seam is never called healed or guaranteed, and only *Heal
   edges* stops a seam. A mended box's own settings leave no seam. Mending moves a count by less than
-  one repeat and an angle by at most 45°, never removes the last stripe, and leaves the rest alone.
-  It doesn't change settings that leave no seam.
+  one repeat, an angle by at most 45° and a Slant by at most 50, never removes the last stripe, and
+  leaves the rest alone. It doesn't change settings that leave no seam.
 - Tested: a healed tile has the same note in the preview and the Save dialog, has no *Mend it*, and
   saves as usual. A healed box has a mark of its own, and its wires stay solid.
 - Tested, for every count of rows and every stagger: one row of Bricks is guaranteed. An odd number
@@ -125,8 +132,8 @@ nothing jumps where the squares meet.
   tested, and so is that switching it back on restores them all.
 - Tested: its own thumbnail and verdict are those of its first input. Without one it's mid gray and
   guaranteed, and the sockets that it feeds read as empty.
-- Tested: bypass lasts through saved files, reloads, other tabs and duplicates. A recipe with
-  nothing bypassed is written just as older versions wrote it.
+- Tested: bypass lasts through saved files, reloads, other tabs and duplicates. A box that isn't
+  bypassed is written with no mention of it.
 - Checked on every edit and every recipe that's read: no other kind of box is bypassed.
 
 **Sockets tell gray from color, and wires never loop** (`graph/graph.stet`).
@@ -175,7 +182,8 @@ limit on how many are kept.
   change to suit their wires. An empty socket reads as mid gray, but a blend's mask reads as white.
 - Noise is drawn at any Slant as it's asked for, and is named as the box responsible unless that's
   0, 100 or -100. *Mend it* goes to the nearest of those, and from 50 or -50 it keeps the lean.
-- Older recipes open with Slant 0. One with a Slant beyond the limits is refused.
+- Older recipes open with Slant 0. One with a Slant beyond the limits is refused. An older copy of
+  the page ignores Slant, and loses it if it saves.
 - A duplicate, or a box that's added from the top row, lands on no box and on no other box's wire.
 - There's room for an inserted box if it would have 32 pixels to each side. It goes above or below
   any box that's there, and keeps off other wires if it can do so nearby. Otherwise the boxes that

@@ -92,6 +92,19 @@ pub proof fn repeats(noise: Noise, seed: Seed, a: Point, b: Point) {
   claim noise.level(seed, a) == noise.level(seed, b)
 }
 
+// A slant makes no new choices. Each line of the upright noise slides right, by the slant's share
+// of how far down it is.
+pub proof fn is_the_same_noise_leaning(noise: Noise, seed: Seed, from: Point, to: Point) {
+  require to.y == from.y and to.x == from.x + (from.y * noise.slant).floor_div(100)
+  claim noise.level(seed, to) == Noise { ..noise, slant: 0 }.level(seed, from)
+}
+
+// At any slant, what leaves one side comes back in at the other.
+pub proof fn wraps_sideways(noise: Noise, seed: Seed, a: Point, b: Point) {
+  require are_twins(a, b) and a.y == b.y
+  claim noise.level(seed, a) == noise.level(seed, b)
+}
+
 // A layer doesn't jump from one cell to the next, either across or down, even at the tile's edges.
 pub proof fn cells_meet(
   seed: Int,
