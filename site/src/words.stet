@@ -6,7 +6,7 @@ import ./texture/kind { Kind }
 import ./texture/space { Seams }
 
 pub table purpose(kind: Kind) -> Str {
-  :noise     => "Soft, random clouds. Stretch them for grain or fibers, and slant them to make it lean."
+  :noise     => "Soft, random clouds. Stretch them for grain or fibers, and slant them so that the streaks lean."
   :cells     => "Irregular cells, for stones, scales and cracks."
   :stripes   => "Stripes, counted along each side. Use both to slant them."
   :bricks    => "Rows of blocks, for walls, planks and floor tiles."
