@@ -37,15 +37,18 @@ It's written in Stet, whose pages are experimental. It has only been tried in Ch
 
 ## The rules
 
-The proofs stop at the functions that the page calls: `verdicts`, and `repaint`, `paint_final` and
-`paint_once` in `painter.stet`. That the page passes them the current recipe and shows their answers
-is only tested, as are its gestures and undo. A proof says nothing about a call that panics or runs
-out of memory, except where a rule here says so.
+The proofs stop at the code that draws a recipe, gives its verdicts and edits it. That the page
+hands that code the current recipe and shows its answers is only tested, as are its buttons,
+gestures and undo. A proof says nothing about code that panics or runs out of memory, except where a
+rule here says so.
+
+Each box describes an endless picture, and its tile is one square of that. The proofs about Slant
+and about a box's edges are about the endless picture. Turning it into pixels is only tested.
 
 **The same graph and seed always give the same pixels** (`painter.stet` and `graph/cache.stet`).
-- Proved: each picture for a thumbnail, the preview or a save has the bytes that its box gets when
-  the graph is drawn at that size with no cache, whatever edits came before. A box that gets no new
-  picture has the tile that it had.
+- Proved: whatever edits came before, each picture for a thumbnail, the preview or a save is just
+  what drawing the graph afresh at that size would give. A thumbnail that isn't redrawn is still
+  right.
 - Tested: each box is handed the right settings and seed, the pixels of the examples and of a recipe
   with every kind of box don't change, and a recipe reads back from its file.
 - Tested: the preview follows edits that are too fine to show in a thumbnail, and a color box whose
@@ -62,8 +65,8 @@ out of memory, except where a rule here says so.
   Slant. Slant lasts through saved files, reloads, other tabs and duplicates, and can be undone.
 - Tested, for every Slant and style: Noise is named just when it jumps at an edge.
 
-**An edit recomputes only the boxes downstream of it** (the same files). Those glow for a moment,
-and the corner of the board counts them.
+**An edit recomputes only the boxes downstream of it** (`painter.stet` and `graph/cache.stet`).
+Those glow for a moment, and the corner of the board counts them.
 - Proved: a box is redrawn only if it's new, if its own settings, seed, wires or bypass have
   changed, or if a box that feeds it was redrawn. So being moved is no cause, and nor is turning
   from gray to color to suit another box's wire. There's one drawing for each new thumbnail, and no
@@ -75,9 +78,10 @@ and the corner of the board counts them.
   redraws only what depends on chance.
 
 **When a tile loses its guarantee, the page names the first box responsible** (`graph/seams.stet`).
-Each box has exactly one of three verdicts, and all that this table says is proved. The first box
-has the fewest steps from the start, and then the lowest number, however the recipe listed them.
-Here a bypassed box counts as having no settings, and only its first input.
+Each box has exactly one of three verdicts. The first box has the fewest steps from the start, and
+then the lowest number, however the recipe listed them. The table is proved, but it takes two things
+as given: which settings leave a seam, and which boxes pass one on, move it or hide it. The next rule
+checks those. Bypassed boxes have a rule of their own below.
 
 | Verdict | When | The box that's named |
 |-|-|-|
@@ -86,31 +90,33 @@ Here a bypassed box counts as having no settings, and only its first input.
 | Guaranteed | Neither it nor any box that feeds it has such settings | None |
 
 - Proved: a box whose own settings leave a seam is never called healed or guaranteed, and only *Heal
-  edges* stops a seam. A mended box's own settings leave no seam. Mending moves a count by less than
-  one repeat, an angle by at most 45° and a Slant by at most 50, never removes the last stripe, and
-  leaves the rest alone. It doesn't change settings that leave no seam.
+  edges* stops a seam.
+- Proved: a mended box's own settings leave no seam, and only those that left one have changed. A
+  count moves by less than one repeat of its pattern, an angle by at most 45° and a Slant by at most
+  50. A Gradient becomes mirrored, and Stripes never lose their last stripe.
 - Tested: a healed tile has the same note in the preview and the Save dialog, has no *Mend it*, and
   saves as usual. A healed box has a mark of its own, and its wires stay solid.
 - Tested, for every count of rows and every stagger: one row of Bricks is guaranteed. An odd number
   of rows from 3 up is named at any stagger above 0. Out of caution that includes 100, where the
   joints line up again.
-- The proofs take two things as given: which settings leave a seam, and which boxes pass one on,
-  move it or hide it. The next rule checks those.
 
-**A tile that's called guaranteed has no seam** (`texture/`). Each box describes an endless picture,
-and its tile is one square of that. It repeats cleanly if every other square is the same, and
-nothing jumps where the squares meet.
-- Proved: if a box's settings are said to leave no seam, its picture is the same in every square,
-  for a thousand tiles each way. That settles Stripes and Weave, which know nothing of the edges. It
-  says little of a box that wraps its coordinates, so those have the proofs below.
-- Proved: in a layer of Noise, each cell meets the next, and the last meets the first. So do the
-  pixels that Warp, Transform and Light read between. Both sides of an edge agree on where the sites
-  of Cells are. Dots and a mirrored Gradient are mirrors at their edges.
-- Proved: each pass of a Blur gives what blurring an endless row of copies would. The outer pixels of
-  the thumbnail of *Heal edges* are those along its middle, to within one shade in 256.
-- How a box puts those parts together is only tested, on generated settings (`texture/edges.tests`).
-  No pattern jumps at an edge, once its own hard lines are softened. Moving a box's inputs just
-  moves its picture, but for *Heal edges*. Cells finds the sites that trying them all does.
+**A tile that's called guaranteed has no seam** (`texture/`). Only parts of this are proved. A tile
+has no seam if every square of its endless picture is the same, and nothing jumps where they meet. A
+pattern's own hard line doesn't count, even along an edge.
+- Proved: if a box's settings are said to leave no seam, every square is the same, for a thousand
+  tiles each way. That alone doesn't rule out a jump where they meet.
+- Proved, about those jumps:
+  - Each layer of Noise, before it's slanted, has no jump at the edges.
+  - Cells has the same cell centers on both sides of an edge.
+  - Dots and a mirrored Gradient are mirror images across each edge.
+  - Warp, Transform and Light mix neighboring pixels across an edge with no jump.
+  - Each pass of a Blur gives what blurring an endless row of copies would.
+  - The outermost pixels in a thumbnail of *Heal edges* match those along its middle, to within one
+    shade in 256.
+- That a whole box has no such jump is only tested, on generated settings (`texture/edges.tests`).
+  For Bricks, Stripes and Weave, that's the only check. Patterns are tested with their own hard lines
+  softened. Every other box but *Heal edges* is tested to treat the edges like anywhere else.
+- Tested: Cells finds the nearest centers.
 - Whole graphs are only tested (`graph/guarantee.tests`). In random graphs of soft patterns, no
   guaranteed or healed tile has a hard line anywhere, and most of the others do. The examples'
   verdicts match their pixels too.
