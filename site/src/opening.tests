@@ -1,0 +1,84 @@
+// Opening something over a texture of one's own, when the browser may not be able to keep that.
+import test_tabs { BrowserTab, css, wait }
+import ./examples { named }
+import ./graph/recipe { Recipe }
+import ./steps { earlier_textures, enter, open_example, saved_recipe }
+
+with test_tabs
+
+const question = "Your texture can't be kept"
+const own_label = "Walnut, seed 777, 6 boxes"
+
+fn own_walnut() -> Recipe { Recipe { ..named("Walnut"), seed: 777 } }
+
+fn open_own_walnut() -> BrowserTab {
+  tab = open_example("Walnut")
+  enter(tab, "Seed", "777")
+  tab
+}
+
+fn choose(tab: BrowserTab, item: Str) {
+  tab.click("Examples")
+  tab.click(item)
+}
+
+fn drop(tab: BrowserTab, opened: Recipe) {
+  name = "{opened.file_stem()}-{opened.seed}.json"
+  tab.add_file(name, "application/json", opened.to_json())
+  tab.drop_files(css(".studio"), [name])
+}
+
+fn is_asked(tab: BrowserTab) -> Bool {
+  wait(1s)
+  tab.count(css("dialog"), showing: question) == 1
+}
+
+fn says_kept(tab: BrowserTab) -> Bool { tab.screen().contains("is kept") }
+
+test "with storage full the page asks, and Cancel leaves the texture open" {
+  set_time_limit(120s)
+  tab = open_own_walnut()
+  tab.set_storage_full(true)
+  if each(true, false) { choose(tab, "Cobblestones") } else { drop(tab, named("Cobblestones")) }
+  expect is_asked(tab) and not says_kept(tab)
+  tab.click("Cancel")
+  expect saved_recipe(tab) == own_walnut() and earlier_textures(tab) == [] and not says_kept(tab)
+
+  tab.reload()
+  expect saved_recipe(tab) == own_walnut() and earlier_textures(tab) == []
+}
+
+test "Open anyway calls nothing kept and can be undone, and with room again nothing is asked" {
+  set_time_limit(120s)
+  tab = open_own_walnut()
+  tab.set_storage_full(true)
+  choose(tab, "Cobblestones")
+  expect is_asked(tab)
+  tab.click("Open anyway")
+  expect saved_recipe(tab) == named("Cobblestones")
+  expect earlier_textures(tab) == [] and not says_kept(tab)
+  tab.click("Undo")
+  expect saved_recipe(tab) == own_walnut()
+
+  tab.set_storage_full(false)
+  choose(tab, "Cobblestones")
+  expect not is_asked(tab) and says_kept(tab)
+  tab.reload()
+  expect saved_recipe(tab) == named("Cobblestones") and earlier_textures(tab) == [own_label]
+}
+
+test "opening something over an unchanged example asks nothing, even with storage full" {
+  tab = open_example("Walnut")
+  tab.set_storage_full(true)
+  choose(tab, "Cobblestones")
+  expect not is_asked(tab) and saved_recipe(tab) == named("Cobblestones")
+}
+
+test "a reload just after opening something finds the texture open or listed" {
+  set_time_limit(120s)
+  tab = open_own_walnut()
+  choose(tab, "Cobblestones")
+  tab.reload()
+  wait(1s)
+  expect saved_recipe(tab) == own_walnut() or earlier_textures(tab) == [own_label]
+}
