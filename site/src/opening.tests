@@ -1,6 +1,7 @@
 // Opening something over a texture of one's own, when the browser may not be able to keep that.
+import random
 import test_tabs { BrowserTab, css, wait }
-import ./examples { named }
+import ./examples { blank, named }
 import ./graph/recipe { Recipe }
 import ./steps { earlier_textures, enter, open_example, saved_recipe }
 
@@ -81,4 +82,50 @@ test "a reload just after opening something finds the texture open or listed" {
   tab.reload()
   wait(1s)
   expect saved_recipe(tab) == own_walnut() or earlier_textures(tab) == [own_label]
+}
+
+// No example has a seed this high, so such a seed marks one's own work.
+const own_seed = 100
+
+test "however storage fills and empties, her work is kept or asked about, and what's listed lasts" {
+  set_time_limit(240s)
+  var rng = random.new(each(1, 2)), kept = Set<Text>(), is_full = false, questions = 0
+  tab = open_example("New texture")
+  for step in 0..40 {
+    seed = tab.value("Seed").to_int() else panic("the seed is a number")
+    label = "New texture, seed {seed}, 2 boxes"
+    match rng.below(10) {
+      0..=3 => {
+        opened = if rng.below(2) == 0 { blank } else { Recipe { ..blank, seed: own_seed + step } }
+        if opened == blank { choose(tab, blank.name) } else { drop(tab, opened) }
+        is_at_risk = seed >= own_seed and is_full and not kept.has(label)
+        expect is_asked(tab) == is_at_risk
+        cancels = is_at_risk and rng.below(2) == 0
+        if is_at_risk {
+          questions += 1
+          tab.click(if cancels { "Cancel" } else { "Open anyway" })
+        } else if seed >= own_seed {
+          kept.add(label)
+        }
+
+        expect tab.value("Seed") == "{if cancels { seed } else { opened.seed }}"
+        expect earlier_textures(tab) == kept.keys().reversed()
+      }
+      4 | 5 => {
+        is_full = not is_full
+        tab.set_storage_full(is_full)
+      }
+      6 => {
+        tab.reload()
+        tab.set_storage_full(is_full)
+      }
+      7 => if tab.is_enabled("Undo") { tab.click("Undo") }
+      else => enter(tab, "Seed", "{own_seed + step}")
+    }
+
+    wait(1s)
+  }
+
+  tab.reload()
+  expect earlier_textures(tab) == kept.keys().reversed() and kept.size >= 2 and questions >= 2
 }
