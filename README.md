@@ -32,7 +32,8 @@ It's written in Stet, whose pages are experimental. It has only been tried in Ch
 - **Save** writes a PNG of up to 2048 pixels a side with the recipe inside it, or the recipe alone.
   Open either one, or drop it on the page, to go on editing. The browser also keeps your work.
 - If you open something over a texture of your own, yours is kept at the end of the Examples menu.
-  The bin beside it there removes it, and so does the Delete key.
+  The bin beside it there removes it, and so does the Delete key. If the browser has no room to keep
+  it, the page asks first.
 - Press `?` for the keys.
 
 ## The rules
@@ -162,6 +163,17 @@ pattern's own hard line doesn't count, even along an edge.
   next visit has no notice.
 - Only tested: the notice also comes if such a text arrives while the page is open. One that's
   already showing keeps the text that it has.
+
+**A texture that the page calls kept is there after a reload** (`earlier.stet` and `editor.stet` in
+`state/`). Whatever you open replaces your own texture only once that's on disk. If it can't be
+kept, the page says so and asks. *Cancel* leaves it open. After *Open anyway* only Undo brings it
+back, and nothing calls it kept.
+- Proved: the code that keeps a texture reports success only if the browser has said that it wrote a
+  file, or found one. That it's the right file, and what the page then does, are only tested.
+- Tested, in random sessions where storage fills and empties: the page asks just when your own work
+  can't be kept, and lists just what a reload finds. An unchanged example isn't your own work.
+- Tried by hand, since a test can't reload that fast: a reload in the instant after opening finds
+  your texture still open, or listed, or both.
 
 **An earlier texture goes only when you remove that very one** (`state/earlier.stet`). There's no
 limit on how many are kept.

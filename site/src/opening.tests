@@ -3,7 +3,7 @@ import random
 import test_tabs { BrowserTab, css, wait }
 import ./examples { blank, named }
 import ./graph/recipe { Recipe }
-import ./steps { earlier_textures, enter, open_example, saved_recipe }
+import ./steps { earlier_textures, enter, open_example, open_page, saved_recipe }
 
 with test_tabs
 
@@ -23,10 +23,10 @@ fn choose(tab: BrowserTab, item: Str) {
   tab.click(item)
 }
 
-fn drop(tab: BrowserTab, opened: Recipe) {
+fn drop(tab: BrowserTab, opened: Recipe, on: Str = "#board") {
   name = "{opened.file_stem()}-{opened.seed}.json"
   tab.add_file(name, "application/json", opened.to_json())
-  tab.drop_files(css(".studio"), [name])
+  tab.drop_files(css(on), [name])
 }
 
 fn is_asked(tab: BrowserTab) -> Bool {
@@ -36,11 +36,22 @@ fn is_asked(tab: BrowserTab) -> Bool {
 
 fn says_kept(tab: BrowserTab) -> Bool { tab.screen().contains("is kept") }
 
+type Way = menu | drop | button
+
 test "with storage full the page asks, and Cancel leaves the texture open" {
   set_time_limit(120s)
   tab = open_own_walnut()
   tab.set_storage_full(true)
-  if each(true, false) { choose(tab, "Cobblestones") } else { drop(tab, named("Cobblestones")) }
+  match each(Way.all) {
+    :menu => choose(tab, "Cobblestones")
+    :drop => drop(tab, named("Cobblestones"))
+    :button => {
+      tab.add_file("stones.json", "application/json", named("Cobblestones").to_json())
+      tab.click("Open")
+      tab.type(css("input[type=file]"), "stones.json")
+    }
+  }
+
   expect is_asked(tab) and not says_kept(tab)
   tab.click("Cancel")
   expect saved_recipe(tab) == own_walnut() and earlier_textures(tab) == [] and not says_kept(tab)
@@ -82,6 +93,42 @@ test "a reload just after opening something finds the texture open or listed" {
   tab.reload()
   wait(1s)
   expect saved_recipe(tab) == own_walnut() or earlier_textures(tab) == [own_label]
+}
+
+test "a texture that's already kept isn't asked about, even with storage full" {
+  set_time_limit(120s)
+  tab = open_own_walnut()
+  choose(tab, "Cobblestones")
+  tab.click("Undo")
+  tab.set_storage_full(true)
+  choose(tab, "Cobblestones")
+  expect not is_asked(tab) and earlier_textures(tab) == [own_label]
+}
+
+test "Open anyway doesn't give up a texture that another tab has made meanwhile" {
+  set_time_limit(120s)
+  tab = open_own_walnut()
+  tab.set_storage_full(true)
+  choose(tab, "Cobblestones")
+  expect is_asked(tab)
+  tab.set_storage_full(false)
+  enter(open_page(), "Seed", "778")
+  tab.click("Open anyway")
+  wait(1s)
+  expect saved_recipe(tab) == named("Cobblestones")
+  expect earlier_textures(tab) == ["Walnut, seed 778, 6 boxes"]
+}
+
+test "a file that's dropped on the question doesn't get round it" {
+  set_time_limit(120s)
+  tab = open_own_walnut()
+  tab.set_storage_full(true)
+  choose(tab, "Cobblestones")
+  expect is_asked(tab)
+  drop(tab, blank, on: "dialog")
+  tab.click("Cancel")
+  wait(1s)
+  expect saved_recipe(tab) == own_walnut()
 }
 
 // No example has a seed this high, so such a seed marks one's own work.

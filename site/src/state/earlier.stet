@@ -22,9 +22,27 @@ live kept = storage.records<Recipe>("earlier")
 live ids = @kept.all.keys() + @kept.unreadable
 pub live newest_first = @ids.sorted().reversed().map(id => Entry { id, work: @kept.all.get(id) })
 
-pub fn keep(work: Recipe) {
-  if @newest_first.any(entry => entry.work == work) { return }
-  @kept.set("{Clock.now().ms().zero_pad(15)} {page.uuid()}", work)
+fn file_of(id: Str) -> Text { "earlier/{id}" }
+
+// Returns whether the work is on disk.
+pub fn keep(work: Recipe) -> Bool {
+  claim not result or Storage.get_file returned :found(_) or Storage.set_file returned true
+
+  await until not @kept.is_loading
+  id = if @newest_first.first_where(entry => entry.work == work) is some(listed) {
+    listed.id
+  } else {
+    "{Clock.now().ms().zero_pad(15)} {page.uuid()}"
+  }
+
+  if await Storage.get_file(file_of(id)) is :found(_) { return true }
+
+  // A record is listed as soon as it's set, even if it's never stored. So its file is written
+  // first.
+  file = Files.from_bytes("recipe.json", "application/json", work.to_json())
+  if not await Storage.set_file(file_of(id), file) { return false }
+  @kept.set(id, work)
+  true
 }
 
 pub action ask_to_remove(entry: Entry) {
@@ -42,7 +60,7 @@ pub action ask_to_remove(entry: Entry) {
 pub action download_unread(entry: Entry) {
   overlap if running
 
-  if await Storage.get_file("earlier/{entry.id}") is :found(file)
+  if await Storage.get_file(file_of(entry.id)) is :found(file)
       and await Files.read_bytes(file) is some(text) {
     unread.download(text)
   } else {

@@ -1,6 +1,7 @@
 // The recipe that's being edited, and every way of changing it.
 import storage
 import extra/undo
+import widgets/dialog
 import widgets/toasts
 import ../examples { blank, examples }
 import ../graph/graph { Gap, Graph, Refusal }
@@ -35,14 +36,35 @@ pub live can_redo = @history.can_redo()
 
 pub fn select(id: Id?) { @selected_id = id }
 
-pub fn open(other: Recipe) {
-  if @is_own_work and other != @recipe {
-    earlier.keep(@recipe)
-    toasts.show("The texture that you had is kept under Examples. Undo also brings it back.")
+// Returns whether it was opened.
+pub fn open(other: Recipe) -> Bool {
+  while @is_own_work and other != @recipe {
+    work = copy @recipe
+    is_kept = await earlier.keep(work)
+    if not is_kept and not await agrees_to_risk(work) { return false }
+
+    // An edit or another tab may have changed it meanwhile.
+    if @recipe != work { continue }
+    if is_kept {
+      toasts.show("The texture that you had is kept under Examples. Undo also brings it back.")
+    }
+
+    break
   }
 
   commit(other)
   select(none)
+  true
+}
+
+fn agrees_to_risk(work: Recipe) -> Bool {
+  await dialog.confirm(
+    "Your texture can't be kept",
+    detail: "The browser's storage is full or blocked. If you open something over “{work.name}”, "
+      + "only Undo can bring it back, until you reload. To save it as a file first, cancel.",
+    accept: "Open anyway",
+    is_destructive: true,
+  )
 }
 
 pub fn rename(name: Str) { commit(Recipe { ..@recipe, name }) }

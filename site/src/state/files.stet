@@ -42,7 +42,8 @@ pub action open_file(file: File) {
   }
 }
 
-pub fn open(other: Recipe) {
-  editor.open(other)
-  camera.fit()
+pub action open(other: Recipe) {
+  queue if running
+
+  if await editor.open(other) { camera.fit() }
 }
