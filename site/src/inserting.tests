@@ -7,7 +7,7 @@ import ./graph/recipe { Recipe }
 import ./layout { overlap }
 import ./room { runs_right }
 import ./steps {
-  healed, mark, open_example, open_page, open_recipe, saved_recipe, select, selected, thumbnail,
+  click_wire, healed, mark, middle_of_wire, point_at_wire, open_example, open_page, open_recipe, saved_recipe, select, selected, thumbnail,
   verdict, work_done,
 }
 import ./texture/op { Op }
@@ -101,24 +101,6 @@ test "with 200 boxes, Heal it and the menus are refused, and nothing changes" {
 
   expect tab.is_visible("There's no room for more boxes in this recipe.")
   expect saved_recipe(tab) == full
-}
-
-// A wire's middle is halfway between its two sockets. This gives that in the board's own pixels.
-fn middle_of_wire(tab: BrowserTab, from: Id, to: Id, socket: Int) -> (F64, F64) {
-  board = tab.bounding_box(css("#board"))
-  (a, b) = (tab.bounding_box(css("#outlet-{from}")), tab.bounding_box(css("#inlet-{to}-{socket}")))
-  ((a.x + b.x + a.width) / 2.0 - board.x, (a.y + b.y + a.height) / 2.0 - board.y)
-}
-
-fn point_at_wire(tab: BrowserTab, from: Id, to: Id, socket: Int) {
-  (x, y) = middle_of_wire(tab, from, to, socket)
-  tab.point_at(css("#board"), x, y)
-}
-
-fn click_wire(tab: BrowserTab, from: Id, to: Id, socket: Int) {
-  point_at_wire(tab, from, to, socket)
-  tab.pointer_down()
-  tab.pointer_up()
 }
 
 test "a wire lights up under the pointer, and a click on it inserts into that wire alone" {

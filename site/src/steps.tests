@@ -69,6 +69,24 @@ pub fn drag(tab: BrowserTab, from: Str, to: Str, x: F64 = 12.0, y: F64 = 12.0) {
   wait(1s)
 }
 
+// A wire's middle is halfway between its two sockets. This gives that in the board's own pixels.
+pub fn middle_of_wire(tab: BrowserTab, from: Int, to: Int, socket: Int) -> (F64, F64) {
+  board = tab.bounding_box(css("#board"))
+  (a, b) = (tab.bounding_box(css("#outlet-{from}")), tab.bounding_box(css("#inlet-{to}-{socket}")))
+  ((a.x + b.x + a.width) / 2.0 - board.x, (a.y + b.y + a.height) / 2.0 - board.y)
+}
+
+pub fn point_at_wire(tab: BrowserTab, from: Int, to: Int, socket: Int) {
+  (x, y) = middle_of_wire(tab, from, to, socket)
+  tab.point_at(css("#board"), x, y)
+}
+
+pub fn click_wire(tab: BrowserTab, from: Int, to: Int, socket: Int) {
+  point_at_wire(tab, from, to, socket)
+  tab.pointer_down()
+  tab.pointer_up()
+}
+
 pub fn save_png(tab: BrowserTab) -> List<u8> {
   tab.click("Save")
   tab.type("Size", "256 × 256 pixels")

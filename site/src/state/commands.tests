@@ -1,6 +1,6 @@
-import test_tabs { css, role }
+import test_tabs { BrowserTab, css, role }
 import ../graph/node { Node }
-import ../steps { guaranteed, open_example, pull, saved_recipe, select, verdict }
+import ../steps { click_wire, drag, guaranteed, open_example, pull, saved_recipe, select, verdict }
 
 with test_tabs
 
@@ -69,6 +69,40 @@ test "a letter that picks from a menu or a list isn't taken as a shortcut" {
   tab.press("d")
   tab.press("r")
   expect tab.count(css(".box")) == 6 and tab.value("Seed") == "12"
+}
+
+type Menu = insert_after | examples | right_click | dropped_wire | wire | input
+
+// Leaves Bands 2 selected, unless the way to the menu is a click on the board.
+fn open_walnut_at(menu: Menu) -> BrowserTab {
+  tab = open_example("Walnut")
+  select(tab, 2)
+  match menu {
+    :insert_after => tab.click("Insert after")
+    :examples => tab.click("Examples")
+    :right_click => {
+      tab.point_at(css("#board"), 700.0, 120.0)
+      tab.right_click(css("#board"))
+    }
+    :dropped_wire => drag(tab, "#outlet-2", "#board")
+    :wire => click_wire(tab, 2, 4, 0)
+    :input => tab.click("Insert a box into the wire to Mask")
+  }
+
+  expect tab.count(role(:menu)) == 1
+  tab
+}
+
+test "Delete and Backspace spare the box behind a menu, and take it once the menu has closed" {
+  set_time_limit(240s)
+  tab = open_walnut_at(each(Menu.all))
+  for key in ["delete", "t", "backspace"] { tab.press(key) }
+  expect tab.count(css(".box")) == 6 and tab.count(css(".wire")) == 5
+  tab.press("escape")
+  select(tab, 2)
+  tab.press("delete")
+  select(tab, 4)
+  expect tab.count(css(".box")) == 5 and tab.value("Base") == "1"
 }
 
 test "undo works while a slider has the focus" {
