@@ -1,4 +1,5 @@
 import test_tabs { BrowserTab, css, role }
+import ../examples { named }
 import ../graph/node { Node }
 import ../steps { click_wire, drag, guaranteed, open_example, pull, saved_recipe, select, verdict }
 
@@ -103,6 +104,20 @@ test "Delete and Backspace spare the box behind a menu, and take it once the men
   tab.press("delete")
   select(tab, 4)
   expect tab.count(css(".box")) == 5 and tab.value("Base") == "1"
+}
+
+// A shortcut that's added later is tried too. Those with Ctrl mean the same everywhere.
+test "no plain key reaches the recipe from any menu" {
+  set_time_limit(240s)
+  tab = open_walnut_at(each(Menu.all))
+  plain = (commands + unlisted).map(it => it.keys).filter(keys => not keys.starts_with("mod+"))
+  for key in plain + ["left", "right", "up", "down"] {
+    tab.press(key)
+    expect tab.count(role(:menu)) == 1
+  }
+
+  tab.press("escape")
+  expect saved_recipe(tab) == named("Walnut")
 }
 
 test "undo works while a slider has the focus" {
