@@ -154,6 +154,11 @@ pattern's own hard line doesn't count, even along an edge.
 - Tested: that a box's inputs are at hand when it's drawn, that every kind of box is saved at each
   size, and that a chain of 200 color boxes is saved at 2048 without running out of memory.
 
+**A key or a gesture changes only what it's aimed at** (`layout.stet`, `state/` and
+`views/board.stet`).
+- Only tested: while a menu is open, no key without Ctrl or Command changes the recipe, apart from
+  choosing an item. Delete on an earlier texture asks to remove that.
+
 **The browser keeps your work** (`editor.stet`, `earlier.stet` and `unread.stet` in `state/`).
 - Only tested: it outlasts a reload, and being opened over in any tab. That it outlasts a killed
   browser was tried by hand.

@@ -1,4 +1,5 @@
 // What the toolbar and the keyboard can both do.
+import page
 import widgets/shortcuts { Command }
 import ./adding
 import ./camera
@@ -28,6 +29,8 @@ pub var open_dialog: Dialog? = none
 var listener = shortcuts.Listener()
 
 pub fn hear(key: KeyEvent) {
+  // A plain key is meant for an open menu, even if that has no use for it.
+  if page.exists("[role=menu]") and not key.ctrl and not key.meta { return }
   if @listener.press(key, commands + unlisted) is some(chosen) { run(chosen) }
 }
 

@@ -86,7 +86,7 @@ fn choose(entry: earlier.Entry) {
   if entry.work is some(work) { files.open(work) } else { earlier.download_unread(entry) }
 }
 
-// Left to the page, these keys would delete the selected box from behind the menu.
+// The menu closes, so the page would take these keys as meant for the selected box.
 fn hear(entry: earlier.Entry, event: KeyEvent) {
   if event.key != "Delete" and event.key != "Backspace" { return }
   event.stop_propagation()
