@@ -69,6 +69,12 @@ pub fn drag(tab: BrowserTab, from: Str, to: Str, x: F64 = 12.0, y: F64 = 12.0) {
   wait(1s)
 }
 
+// In the window's pixels.
+pub fn middle_of(tab: BrowserTab, selector: Str) -> (F64, F64) {
+  box = tab.bounding_box(css(selector))
+  (box.x + box.width / 2.0, box.y + box.height / 2.0)
+}
+
 // A wire's middle is halfway between its two sockets. This gives that in the board's own pixels.
 pub fn middle_of_wire(tab: BrowserTab, from: Int, to: Int, socket: Int) -> (F64, F64) {
   board = tab.bounding_box(css("#board"))
