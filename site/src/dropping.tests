@@ -1,9 +1,12 @@
 // Where a wire goes when it's let go.
-import test_tabs { BrowserTab, css, role }
+import random
+import test_tabs { BoundingBox, BrowserTab, css, role }
 import ./examples { named }
-import ./graph/node { Id }
+import ./graph/graph { Graph }
+import ./graph/node { Id, Node, final_id }
 import ./graph/recipe { Recipe }
-import ./steps { drag, middle_of, open_example, select }
+import ./steps { drag, enter, pull, middle_of, open_example, open_recipe, select }
+import ./texture/op { Op }
 
 with test_tabs
 
@@ -18,7 +21,8 @@ fn inputs(tab: BrowserTab, id: Id) -> [Id?; 3] {
 // Drags from the middle of an element to a point of the window.
 fn drag_to(tab: BrowserTab, from: Str, to: (F64, F64)) {
   board = tab.bounding_box(css("#board"))
-  drag(tab, from, "#board", x: to.0 - board.x, y: to.1 - board.y)
+  pull(tab, from, "#board", x: to.0 - board.x, y: to.1 - board.y)
+  tab.pointer_up()
 }
 
 fn open_walnut_moving(id: Id, keys: [Str]) -> BrowserTab {
@@ -55,4 +59,107 @@ test "a wire that's pulled out goes back from over the preview, and is removed o
   expect kept_recipe(tab) == named("Walnut") and tab.count(css(".wire")) == 5
   drag(tab, "#inlet-0-0", "#board")
   expect inputs(tab, 0) == [none, none, none]
+}
+
+test "no wire does anything when it's let go on something other than the board" {
+  set_time_limit(120s)
+  tab = open_example("Walnut")
+  enter(tab, "Seed", "none")
+  for _ in 0..2 { tab.click("Zoom in") }
+  others = [".toasts [data-kind]", ".zoom", ".shelves", ".seed", ".grid", "#settings"]
+  points = others.map(it => middle_of(tab, it)) + [(-20.0, 400.0), (700.0, 920.0)]
+  for held in ["#outlet-3", "#inlet-4-0", "#inlet-4-2"] {
+    for point in points {
+      drag_to(tab, held, point)
+      expect kept_recipe(tab) == named("Walnut") and tab.count(css(".loose, [role=menu]")) == 0
+    }
+  }
+}
+
+// A box or a socket, where the browser has drawn it. An outlet's socket is 0.
+data Part { node: Id, socket: Int?, is_outlet: Bool = false, box: BoundingBox }
+
+fn Part.middle(self) -> (F64, F64) { (@box.x + @box.width / 2.0, @box.y + @box.height / 2.0) }
+
+// How many pixels a point is outside this, or inside it if that's negative. A socket's element is
+// larger than it looks.
+fn Part.distance(self, to: (F64, F64)) -> F64 {
+  (x, y) = ((to.0 - @middle().0).abs(), (to.1 - @middle().1).abs())
+  if @socket is not none { return (x * x + y * y).sqrt() - @box.width * 0.3 }
+  max(x - @box.width / 2.0, y - @box.height / 2.0)
+}
+
+fn parts_of(tab: BrowserTab, node: Id) -> List<Part> {
+  var parts: List<Part> = [Part { node, socket: none, box: tab.bounding_box(css("#box-{node}")) }]
+  for socket, box in tab.bounding_boxes(css("#box-{node} .inlet")) {
+    parts.push(Part { node, socket, box })
+  }
+
+  if node != final_id {
+    parts.push(Part {
+      node,
+      socket: 0,
+      is_outlet: true,
+      box: tab.bounding_box(css("#outlet-{node}")),
+    })
+  }
+
+  parts
+}
+
+// This goes by where the browser has put things, and knows nothing of layout.stet.
+test "in a crowd of boxes, a wire goes to the socket or the box that shows under it" {
+  set_time_limit(240s)
+  var rng = random.new(each(1, 2, 3)), tried = 0
+  is_forward = each(true, false)
+  nodes = List.filled_by(6, id => {
+    op = if id == final_id { Op(:output) } else { Op(:blend) }
+    Node { id, op, x: id % 3 * 120 + rng.below(32), y: id / 3 * 110 + rng.below(80) }
+  })
+
+  crowd = Recipe { name: "Crowd", seed: 1, graph: Graph.of(nodes) }
+  tab = open_recipe(crowd)
+
+  // The wire starts at box 2, which is selected, and so is in front.
+  tab.focus(css("#box-2"))
+  parts = [0, 1, 3, 4, 5, 2].flat_map(id => parts_of(tab, id))
+  var points = parts.map(part => part.middle())
+  for part in parts.filter(it => it.socket is none) {
+    for across in [4.0, part.box.width - 4.0] {
+      points.push((part.box.x + across, part.box.y + 10.0 + F64(rng.below(160))))
+    }
+  }
+
+  for point in points {
+    seen = parts.last_where(part => part.distance(point) < 0.0) else continue
+
+    // Points at the very edge of something could go either way, as could sockets that overlap.
+    others = parts.filter(part => part.node != seen.node)
+    if others.any(it => it.distance(point).abs() < 1.5) { continue }
+    if others.any(it => it.socket is not none and it.distance(point) < 5.0) { continue }
+
+    drag_to(tab, if is_forward { "#outlet-2" } else { "#inlet-2-0" }, point)
+    tried += 1
+    var wires = List<(Id, Id, Int)>()
+    for node in kept_recipe(tab).graph.nodes {
+      for socket, input in node.inputs { wires.push((input else continue, node.id, socket)) }
+    }
+
+    if seen.node == 2 or (seen.node == final_id and not is_forward) {
+      expect wires == []
+      continue
+    }
+
+    socket = if seen.is_outlet { none } else { seen.socket }
+    expect wires is [(from, to, at)]
+      and if is_forward {
+        (from, to) == (2, seen.node) and at == (socket else at)
+      } else {
+        (from, to, at) == (seen.node, 2, 0)
+      }
+
+    tab.press("ctrl+z")
+  }
+
+  expect tried >= 20
 }
