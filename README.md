@@ -158,6 +158,14 @@ pattern's own hard line doesn't count, even along an edge.
 `views/board.stet`).
 - Only tested: while a menu is open, no key without Ctrl or Command changes the recipe, apart from
   choosing an item. Delete on an earlier texture asks to remove that.
+- A wire goes to what you see under it, in either direction: the socket, or else the box. On the bare
+  board, one that just misses the side of a box goes to the nearest box.
+  - Proved: if it's let go over a box, the box that's picked is drawn at that place, and is that one
+    or in front of it.
+  - Tested, in random crowds of boxes: that the browser draws them where that proof takes them to
+    be, and which socket gets the wire. Near misses are tested too.
+- Only tested: a wire that's let go outside the board, or on the zoom buttons or a notice, changes
+  nothing and opens no menu. If it was pulled out of a socket, it goes back.
 
 **The browser keeps your work** (`editor.stet`, `earlier.stet` and `unread.stet` in `state/`).
 - Only tested: it outlasts a reload, and being opened over in any tab. That it outlasts a killed

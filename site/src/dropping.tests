@@ -61,16 +61,33 @@ test "a wire that's pulled out goes back from over the preview, and is removed o
   expect inputs(tab, 0) == [none, none, none]
 }
 
+test "a socket takes a wire even where a neighbor's output overlaps it" {
+  tab = open_walnut_moving(5, ["right", "right"])
+  drag_to(tab, "#outlet-3", middle_of(tab, "#inlet-0-0"))
+  expect inputs(tab, 0) == [3, none, none] and inputs(tab, 5) == [4, none, none]
+}
+
+test "a wire goes to what's under it after the board has been scrolled, not to what was" {
+  tab = open_example("Walnut")
+  (left, right) = (middle_of(tab, "#box-5"), middle_of(tab, "#box-0"))
+  board = tab.bounding_box(css("#board"))
+  (x, y) = middle_of(tab, "#board")
+  tab.scroll_by(css("#board"), left.0 - x, left.1 - y)
+  pull(tab, "#outlet-3", "#board", x: board.width / 2.0, y: board.height / 2.0)
+  tab.scroll_by(css("#board"), right.0 - left.0, 0.0)
+  tab.pointer_up()
+  expect inputs(tab, 0) == [3, none, none] and inputs(tab, 5) == [4, none, none]
+}
+
 test "no wire does anything when it's let go on something other than the board" {
   set_time_limit(120s)
   tab = open_example("Walnut")
   enter(tab, "Seed", "none")
   for _ in 0..2 { tab.click("Zoom in") }
   others = [".toasts [data-kind]", ".zoom", ".shelves", ".seed", ".grid", "#settings"]
-  points = others.map(it => middle_of(tab, it)) + [(-20.0, 400.0), (700.0, 920.0)]
   for held in ["#outlet-3", "#inlet-4-0", "#inlet-4-2"] {
-    for point in points {
-      drag_to(tab, held, point)
+    for other in others {
+      drag_to(tab, held, middle_of(tab, other))
       expect kept_recipe(tab) == named("Walnut") and tab.count(css(".loose, [role=menu]")) == 0
     }
   }

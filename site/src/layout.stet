@@ -1,11 +1,15 @@
 // Where boxes, sockets and wires are on the board.
 import ./curve { Curve }
-import ./graph/node { Inlet, Node }
+import ./graph/node { Id, Inlet, Node, final_id }
 
 pub const box_width = 128
 pub const title_height = 28
 pub const box_height = title_height + box_width
 const socket_spacing = 34
+
+// How large node_box.css draws a socket, and one that's lit because it would take a wire.
+const socket_radius = 9
+const lit_radius = 12
 
 // The room that's left round a new box.
 pub const clearance = 32
@@ -48,14 +52,63 @@ pub fn bounds(nodes: [Node]) -> Area? {
   Area { x, y, width: (try xs.max()) - x + box_width, height: (try ys.max()) - y + box_height }
 }
 
-// Of boxes that overlap, the one with the highest id is drawn on top.
-pub fn node_at(nodes: [Node], at: Place) -> Node? {
-  nodes
-    .filter(node => {
-      -reach <= at.x - node.x <= box_width + reach and 0 <= at.y - node.y <= box_height
-    })
-    .max_by(node => node.id)
+// The boxes as they're drawn, from the back to the front.
+pub fn stacked(nodes: [Node], selected: Id?) -> List<Node> {
+  nodes.sorted_by(node => (node.id == selected, node.id))
 }
+
+// The kind of socket that a wire's loose end can go to.
+pub type End = inlet | outlet
+
+// The box that's meant when a wire is let go. A socket that could take it comes first, unless a box
+// hides that. Then comes whatever shows there, and on the bare board a near miss.
+pub fn target_at(stack: [Node], at: Place, sought: End) -> Node? {
+  // A wire that's let go over a box goes to nothing that's behind that box, or that's only nearby.
+  claim every covering in 0..stack.size {
+    if covers(stack[covering], at) {
+      any found in covering..stack.size {
+        result == stack[found]
+          and (is_drawn_at(stack[found], at) or has_socket_at(stack[found], sought, at, lit_radius))
+      }
+    }
+  }
+
+  for node in reverse stack {
+    if has_socket_at(node, sought, at, lit_radius) { return node }
+    if covers(node, at) { break }
+  }
+
+  if stack.last_where(node => is_drawn_at(node, at)) is some(node) { return node }
+  if not stack.any(node => is_within_reach(node, at)) { return none }
+  stack.reversed().min_by(node => squared_distance(nearest_place(node, at), at))
+}
+
+fn is_drawn_at(node: Node, at: Place) -> Bool {
+  covers(node, at) or End.all.any(end => has_socket_at(node, end, at, socket_radius))
+}
+
+fn covers(node: Node, at: Place) -> Bool {
+  0 < at.x - node.x < box_width and 0 < at.y - node.y < box_height
+}
+
+fn has_socket_at(node: Node, end: End, at: Place, radius: Int) -> Bool {
+  middles: List<Place> = match end {
+    :inlet => node.inlets().map(it => inlet(node, it.socket))
+    :outlet => if node.id == final_id { [] } else { [outlet(node)] }
+  }
+
+  middles.any(middle => squared_distance(middle, at) <= radius * radius)
+}
+
+fn is_within_reach(node: Node, at: Place) -> Bool {
+  -reach <= at.x - node.x <= box_width + reach and 0 <= at.y - node.y <= box_height
+}
+
+fn nearest_place(node: Node, to: Place) -> Place {
+  Place { x: to.x.clamp(node.x, node.x + box_width), y: to.y.clamp(node.y, node.y + box_height) }
+}
+
+fn squared_distance(a: Place, b: Place) -> Int { (a.x - b.x).pow(2) + (a.y - b.y).pow(2) }
 
 // The socket at the end of the nearest wire that's within `radius`.
 pub fn wire_at(nodes: [Node], at: Place, radius: Int) -> Inlet? {

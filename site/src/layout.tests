@@ -67,3 +67,11 @@ test "of two wires that are within reach, the nearer is picked" {
   picked = [60, 70, 80, 88, 105, 125].map(y => wire_at(nodes, Place { x: 228, y }, 16)?.socket)
   expect picked == [0, 0, 0, 1, 1, none]
 }
+
+test "a near miss goes to the nearest box, whichever is in front" {
+  nodes = [Node { id: 1, op: Op(:blur) }, Node { id: 2, op: Op(:blur), x: 148 }]
+  stack = stacked(nodes, each(1, 2))
+  sought = each(End.all)
+  picked = [-18, -17, 137, 139, 293, 294].map(x => target_at(stack, Place { x, y: 20 }, sought)?.id)
+  expect picked == [none, 1, 1, 2, 2, none]
+}

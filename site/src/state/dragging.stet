@@ -44,22 +44,24 @@ pub fn move_to(at: Place) {
 
 pub fn cancel() { @drag = none }
 
-pub fn finish() {
+// A wire that's let go anywhere but on the board changes nothing.
+pub fn finish(is_on_board: Bool) {
   ended = @drag.take() else return
   if ended.grip is :box(id) { editor.select(id) }
   if not ended.has_moved { return }
   match ended.grip {
     :box(id) => editor.move_by(id, ended.at.x - ended.start.x, ended.at.y - ended.start.y)
+    _ if not is_on_board => {}
     :wire_from(from, lifted) => drop_wire(from, lifted, ended.at)
     :wire_to(to) => {
-      giver = layout.node_at(editor.recipe.graph.nodes, ended.at) else return
+      giver = target_at(ended.at, :outlet) else return
       if giver.id != to.node and giver.id != final_id { editor.connect(giver.id, to) }
     }
   }
 }
 
 fn drop_wire(from: Id, lifted: Inlet?, at: Place) {
-  if layout.node_at(editor.recipe.graph.nodes, at) is some(node) {
+  if target_at(at, :inlet) is some(node) {
     if node.id == from { return }
     to = layout.inlet_for(node, at, inlets_for(from, lifted)) else return
     editor.connect(from, to, lifted: lifted)
@@ -68,6 +70,10 @@ fn drop_wire(from: Id, lifted: Inlet?, at: Place) {
   } else {
     adding.make_offer(at, from: from)
   }
+}
+
+fn target_at(at: Place, sought: layout.End) -> Node? {
+  layout.target_at(layout.stacked(editor.recipe.graph.nodes, editor.selected?.id), at, sought)
 }
 
 fn inlets_for(from: Id, lifted: Inlet?) -> List<Inlet> {

@@ -1,4 +1,5 @@
 // The board on which boxes are wired together.
+import browser
 import icons
 import page
 import extra/gestures
@@ -53,7 +54,18 @@ fn move(event: PointerEvent) {
 fn lift(event: PointerEvent) {
   @tap = if @pointers.lift(event) and @is_panning { event } else { none }
   if @tap is not none { editor.select(none) }
-  dragging.finish()
+  dragging.finish(is_on_board(event))
+}
+
+// The board hears a drag wherever it goes, even over the notices and buttons that cover it.
+fn is_on_board(event: PointerEvent) -> Bool {
+  document.element_from_point(event.client_x, event.client_y)?.closest("#board") is not none
+}
+
+// Scrolling brings another place under a wire's loose end.
+fn scroll(event: PointerEvent) {
+  camera.follow(gestures.wheel(event))
+  if dragging.is_wiring { dragging.move_to(camera.place_at(event.x, event.y)) }
 }
 
 pub view Board() {
@@ -84,7 +96,7 @@ pub view Board() {
       on.contextmenu.prevent={
         if event.target_is_self { adding.make_offer(camera.place_at(event.x, event.y)) }
       }
-      on.wheel.prevent={camera.follow(gestures.wheel(event))}
+      on.wheel.prevent={scroll(event)}
     >
       <div class="world" style.translate="{x}px {y}px" style.scale="{scale}">
         <Wires nodes={dragging.nodes}/>
