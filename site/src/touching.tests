@@ -1,0 +1,66 @@
+// Fingers on the board.
+import test_tabs { BrowserTab, css, open_blank_tab, role, wait }
+import ./steps { middle_of, middle_of_wire, saved_recipe, selected }
+
+with test_tabs
+
+fn open_on_touch_screen(example: Str, width: Int = 390, height: Int = 844) -> BrowserTab {
+  tab = open_blank_tab()
+  tab.add_touch_screen()
+  tab.resize(width, height)
+  tab.visit("/")
+  tab.tap("Examples")
+  tab.tap(example)
+  wait(1s)
+  tab
+}
+
+// Fingers go by the window's pixels.
+fn put_down(tab: BrowserTab, at: (F64, F64), finger: Int = 1) {
+  tab.finger_down(css(".studio"), at.0, at.1, finger: finger)
+}
+
+fn slide(tab: BrowserTab, to: (F64, F64), finger: Int = 1) {
+  tab.finger_move(css(".studio"), to.0, to.1, finger: finger)
+}
+
+fn tap_at(tab: BrowserTab, at: (F64, F64)) {
+  put_down(tab, at)
+  tab.finger_up()
+}
+
+fn tap_wire(tab: BrowserTab, from: Int, to: Int, socket: Int) {
+  (x, y) = middle_of_wire(tab, from, to, socket)
+  tab.finger_down(css("#board"), x, y)
+  tab.finger_up()
+  wait(1s)
+}
+
+test "on a phone, a tap on each of Walnut's wires opens that wire's menu, and selects nothing" {
+  set_time_limit(120s)
+  tab = open_on_touch_screen("Walnut")
+  for index, (from, to, socket) in [(1, 2, 0), (2, 4, 0), (3, 4, 1), (4, 5, 0), (5, 0, 0)] {
+    tap_wire(tab, from, to, socket)
+    expect tab.count(role(:menu)) == 1 and tab.count(css(".wire:nth-child({index + 1}).lit")) == 1
+    tab.press("escape")
+    expect selected(tab) == ""
+  }
+
+  tap_wire(tab, 4, 5, 0)
+  tab.tap(role(:menuitem, "Blur"))
+  expect selected(tab) == "Blur 6"
+  graph = saved_recipe(tab).graph
+  expect graph.get(6)?.inputs[0] == 4 and graph.get(5)?.inputs[0] == 6
+}
+
+test "on a phone, a tap selects a box and a finger drags a wire, even at the smallest zoom" {
+  set_time_limit(120s)
+  tab = open_on_touch_screen("Walnut")
+  for _ in 0..each(0, 5) { tab.tap("Zoom out") }
+  tap_at(tab, middle_of(tab, "#box-2 .thumbnail"))
+  expect selected(tab) == "Bands 2" and tab.count(role(:menu)) == 0
+  put_down(tab, middle_of(tab, "#outlet-3"))
+  slide(tab, middle_of(tab, "#inlet-0-0"))
+  tab.finger_up()
+  expect saved_recipe(tab).graph.get(0)?.inputs[0] == 3
+}
