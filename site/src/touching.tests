@@ -1,5 +1,8 @@
 // Fingers on the board.
 import test_tabs { BrowserTab, css, open_blank_tab, role, wait }
+import ./examples { named }
+import ./graph/node { Node }
+import ./layout { Place, box_height, box_width, places_along }
 import ./steps { middle_of, middle_of_wire, saved_recipe, selected }
 
 with test_tabs
@@ -63,4 +66,49 @@ test "on a phone, a tap selects a box and a finger drags a wire, even at the sma
   slide(tab, middle_of(tab, "#inlet-0-0"))
   tab.finger_up()
   expect saved_recipe(tab).graph.get(0)?.inputs[0] == 3
+}
+
+fn is_near(a: Place, b: Place, by_at_most: Int) -> Bool {
+  (a.x - b.x).pow(2) + (a.y - b.y).pow(2) <= by_at_most.pow(2)
+}
+
+fn is_clear_of(node: Node, at: Place) -> Bool {
+  sockets = node.inlets().map(it => layout.inlet(node, it.socket)) + [layout.outlet(node)]
+  not (-2 <= at.x - node.x <= box_width + 2 and -2 <= at.y - node.y <= box_height + 2)
+    and not sockets.any(socket => is_near(socket, at, 11))
+}
+
+test "at any zoom, a tap opens the menu of the wire that it's on, or selects the box that it's on" {
+  set_time_limit(300s)
+  (example, width, height, zooms_out) =
+    each(("Cobblestones", 390, 844, 0), ("Walnut", 390, 844, 5), ("Walnut", 1024, 768, 0))
+  tab = open_on_touch_screen(example, width: width, height: height)
+  for _ in 0..zooms_out { tab.tap("Zoom out") }
+  nodes = named(example).graph.nodes
+
+  // Box 1 is at the board's origin.
+  origin = tab.bounding_box(css("#box-1"))
+  scale = origin.width / F64(box_width)
+  for (_, curve) in layout.wires(nodes) {
+    clear = places_along(curve.path()).filter(at => nodes.all(node => is_clear_of(node, at)))
+    for at in [clear[0], clear[clear.size / 2], clear[clear.size - 1]] {
+      tap_at(tab, (origin.x + F64(at.x) * scale, origin.y + F64(at.y) * scale))
+      expect tab.count(role(:menu)) == 1
+
+      // Where two wires cross, either will do.
+      lit = tab.attribute(css(".wire.lit"), "d") else panic("a wire has a path")
+      expect places_along(lit).any(place => is_near(place, at, 3))
+      tab.press("escape")
+      expect selected(tab) == ""
+      wait(1s)
+    }
+  }
+
+  for node in nodes {
+    for (x, y) in [(4, 40), (64, 92), (124, 140)] {
+      tap_at(tab, (origin.x + F64(node.x + x) * scale, origin.y + F64(node.y + y) * scale))
+      expect selected(tab) == node.name() and tab.count(role(:menu)) == 0
+      wait(1s)
+    }
+  }
 }
