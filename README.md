@@ -166,6 +166,9 @@ pattern's own hard line doesn't count, even along an edge.
     be, and which socket gets the wire. Near misses are tested too.
 - Only tested: a wire that's let go outside the board, or on the zoom buttons or a notice, changes
   nothing and opens no menu. If it was pulled out of a socket, it goes back.
+- Only tested: a tap on a wire, clear of the boxes and sockets as they're drawn, opens its menu. A
+  tap on a box selects it, and a finger can drag a wire from a socket. No zoom is too small for that,
+  but at the smallest, 15%, an example's shortest wires show for only about 6 pixels.
 
 **The browser keeps your work** (`editor.stet`, `earlier.stet` and `unread.stet` in `state/`).
 - Only tested: it outlasts a reload, and being opened over in any tab. That it outlasts a killed

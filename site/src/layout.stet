@@ -83,7 +83,7 @@ pub fn target_at(stack: [Node], at: Place, sought: End) -> Node? {
   stack.reversed().min_by(node => squared_distance(nearest_place(node, at), at))
 }
 
-fn is_drawn_at(node: Node, at: Place) -> Bool {
+pub fn is_drawn_at(node: Node, at: Place) -> Bool {
   covers(node, at) or End.all.any(end => has_socket_at(node, end, at, socket_radius))
 }
 

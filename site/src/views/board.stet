@@ -27,6 +27,7 @@ var tap: PointerEvent? = none
 
 fn press(event: PointerEvent) {
   grip = @pressed.take()
+  @tap = none
   if event.button > 1 { return }
   typing.finish()
   pointing.follow(none)
@@ -52,9 +53,22 @@ fn move(event: PointerEvent) {
 }
 
 fn lift(event: PointerEvent) {
-  @tap = if @pointers.lift(event) and @is_panning { event } else { none }
-  if @tap is not none { editor.select(none) }
+  // The browser hands a touch to a box that's only near the finger. That helps with grabbing a
+  // socket, but a tap may be meant for a wire.
+  if @pointers.lift(event) and (@is_panning or (event.touch and pointing.is_on_bare_wire(event))) {
+    @tap = event
+    dragging.cancel()
+    editor.select(none)
+  }
+
   dragging.finish(is_on_board(event))
+}
+
+// A finger's tap is followed by a mouse's events, which would focus that nearby box, and select it.
+fn keep_focus_off_boxes(event: PointerEvent) {
+  if @tap is none { return }
+  event.prevent_default()
+  Window.focus("board")
 }
 
 // The board hears a drag wherever it goes, even over the notices and buttons that cover it.
@@ -87,6 +101,7 @@ pub view Board() {
       on.pointerdown={press(event)}
       on.pointermove={move(event)}
       on.pointerup={lift(event)}
+      on.mousedown={keep_focus_off_boxes(event)}
       on.click={if @tap.take() is some(tap) { pointing.open_menu(tap) }}
       on.pointerleave={pointing.follow(none)}
       on.pointercancel={
