@@ -112,3 +112,42 @@ test "at any zoom, a tap opens the menu of the wire that it's on, or selects the
     }
   }
 }
+
+// Drags Bands 2 down, and expects that it alone moves.
+fn expect_drag_to_work(tab: BrowserTab) {
+  var wanted = tab.bounding_boxes(css(".box"))
+  wanted[2].y += 30.0
+  (x, y) = middle_of(tab, "#box-2")
+  put_down(tab, (x, y))
+  slide(tab, (x, y + 30.0))
+  tab.finger_up()
+  wait(1s)
+  for id, box in tab.bounding_boxes(css(".box")) {
+    if id == 2 {
+      expect (box.x - wanted[id].x).abs() < 2.0 and (box.y - wanted[id].y).abs() < 2.0
+    } else {
+      expect box == wanted[id]
+    }
+  }
+}
+
+fn expect_pinch_to_work(tab: BrowserTab) {
+  before = tab.bounding_box(css("#box-2")).width
+  (x, y) = middle_of(tab, "#board")
+  put_down(tab, (x - 40.0, y))
+  put_down(tab, (x + 40.0, y), finger: 2)
+  slide(tab, (x + 120.0, y), finger: 2)
+  for finger in [1, 2] { tab.finger_up(finger: finger) }
+  expect (tab.bounding_box(css("#box-2")).width - 2.0 * before).abs() < 2.0
+}
+
+test "after a phone is turned with a finger on the board, a box can be dragged, and two fingers zoom" {
+  set_time_limit(120s)
+  tab = open_on_touch_screen("Walnut")
+  put_down(tab, (200.0, 420.0))
+  tab.resize(844, 390)
+  wait(1s)
+  if each(true, false) { tab.finger_up() } else { tab.cancel_touch() }
+  expect_drag_to_work(tab)
+  expect_pinch_to_work(tab)
+}
