@@ -5,14 +5,10 @@ import ./examples { named }
 import ./graph/graph { Graph }
 import ./graph/node { Id, Node, final_id }
 import ./graph/recipe { Recipe }
-import ./steps { drag, enter, pull, middle_of, open_example, open_recipe, select }
+import ./steps { drag, enter, kept_recipe, pull, middle_of, open_example, open_recipe, select }
 import ./texture/op { Op }
 
 with test_tabs
-
-fn kept_recipe(tab: BrowserTab) -> Recipe {
-  recipe.from_file(tab.stored(:unsent, "recipe") else "") else panic("a recipe should be kept")
-}
 
 fn inputs(tab: BrowserTab, id: Id) -> [Id?; 3] {
   kept_recipe(tab).graph.get(id)?.inputs else panic("the box should be there")

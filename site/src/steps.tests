@@ -107,6 +107,11 @@ pub fn saved_recipe(tab: BrowserTab) -> Recipe {
   recipe.from_file(tab.downloads().last()?.body else []) else panic("a recipe should be saved")
 }
 
+// This reads the recipe without touching the page.
+pub fn kept_recipe(tab: BrowserTab) -> Recipe {
+  recipe.from_file(tab.stored(:unsent, "recipe") else "") else panic("a recipe should be kept")
+}
+
 // The textures of one's own that the page offers to open again.
 pub fn earlier_textures(tab: BrowserTab) -> List<Text> {
   tab.click("Examples")

@@ -1,9 +1,9 @@
 // Fingers on the board.
 import test_tabs { BrowserTab, css, open_blank_tab, role, wait }
-import ./examples { named }
+import ./examples { blank, named }
 import ./graph/node { Node }
 import ./layout { Place, box_height, box_width, places_along }
-import ./steps { middle_of, middle_of_wire, saved_recipe, selected }
+import ./steps { kept_recipe, middle_of, middle_of_wire, saved_recipe, selected }
 
 with test_tabs
 
@@ -150,4 +150,43 @@ test "after a phone is turned with a finger on the board, a box can be dragged, 
   if each(true, false) { tab.finger_up() } else { tab.cancel_touch() }
   expect_drag_to_work(tab)
   expect_pinch_to_work(tab)
+}
+
+type Interruption = turn_phone | turn_tablet | dialog | other_tab
+
+test "whatever interrupts whatever a finger holds, nothing changes and the next drag works" {
+  set_time_limit(300s)
+  interruption = each(Interruption.all)
+  var size = if interruption == :turn_tablet { (1180, 820) } else { (390, 844) }
+  tab = open_on_touch_screen("Walnut", width: size.0, height: size.1)
+  for held in ["#board", "#box-2", "#outlet-2", "#inlet-2-0"] {
+    for is_canceled in [false, true] {
+      tab.tap("Show the whole graph")
+      board = tab.bounding_box(css("#board"))
+      bare = (board.x + board.width / 2.0, board.y + 25.0)
+      put_down(tab, if held == "#board" { (bare.0 - 40.0, bare.1) } else { middle_of(tab, held) })
+      slide(tab, bare)
+      match interruption {
+        :turn_phone | :turn_tablet => {
+          size = (size.1, size.0)
+          tab.resize(size.0, size.1)
+        }
+        :dialog => tab.press("ctrl+s")
+        :other_tab => tab.store(:unsent, "recipe", blank.to_json())
+      }
+
+      wait(1s)
+      if is_canceled { tab.cancel_touch() } else { tab.finger_up() }
+
+      // Another tab only takes the box away, so a new wire is still dropped, and offers boxes.
+      is_dropped = interruption == :other_tab and held == "#outlet-2" and not is_canceled
+      expect tab.count(css(".loose")) == 0 and (tab.count(role(:menu)) == 1) == is_dropped
+      expect kept_recipe(tab) == if interruption == :other_tab { blank } else { named("Walnut") }
+      if interruption == :dialog or is_dropped { tab.press("escape") }
+      tab.store(:unsent, "recipe", named("Walnut").to_json())
+      tab.tap("Show the whole graph")
+      expect_drag_to_work(tab)
+      tab.tap("Undo")
+    }
+  }
 }
