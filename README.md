@@ -169,6 +169,8 @@ pattern's own hard line doesn't count, even along an edge.
 - Only tested: a tap on a wire, clear of the boxes and sockets as they're drawn, opens its menu. A
   tap on a box selects it, and a finger can drag a wire from a socket. No zoom is too small for that,
   but at the smallest, 15%, an example's shortest wires show for only about 6 pixels.
+- Only tested: turning the screen or resizing the board calls off a drag, and the next one works as
+  usual. Touch and turning are emulated, and no real phone has been tried.
 
 **The browser keeps your work** (`editor.stet`, `earlier.stet` and `unread.stet` in `state/`).
 - Only tested: it outlasts a reload, and being opened over in any tab. That it outlasts a killed

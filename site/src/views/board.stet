@@ -82,9 +82,17 @@ fn scroll(event: PointerEvent) {
   if dragging.is_wiring { dragging.move_to(camera.place_at(event.x, event.y)) }
 }
 
+// What's held is about to move out from under the pointer.
+fn resize(rect: page.Rect) {
+  dragging.cancel()
+  camera.resize(rect)
+}
+
 pub view Board() {
   task follow_frame {
-    await page.watch_rect("#board", found => if found is some(rect) { camera.resize(rect) })
+    // Turning a phone makes the board afresh, and this one won't hear the old one's fingers lift.
+    @pointers = gestures.Pointers.new()
+    await page.watch_rect("#board", found => if found is some(rect) { resize(rect) })
   }
 
   (x, y, scale) = (camera.placement.x, camera.placement.y, camera.placement.scale)
