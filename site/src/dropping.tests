@@ -1,4 +1,4 @@
-// Where a wire goes when it's let go.
+// Where a wire goes when it's let go, and what a press takes hold of.
 import random
 import test_tabs { BoundingBox, BrowserTab, css, role }
 import ./examples { named }
@@ -61,6 +61,18 @@ test "a socket takes a wire even where a neighbor's output overlaps it" {
   tab = open_walnut_moving(5, ["right", "right"])
   drag_to(tab, "#outlet-3", middle_of(tab, "#inlet-0-0"))
   expect inputs(tab, 0) == [3, none, none] and inputs(tab, 5) == [4, none, none]
+}
+
+test "a drag from a box's edge moves it, and doesn't pull out the wire of the box beside it" {
+  tab = open_walnut_moving(5, ["right", "right"])
+  select(tab, 0)
+  (x, y) = middle_of(tab, "#inlet-0-0")
+  tab.point_at(css(".studio"), x - 15.0, y - 16.0)
+  tab.pointer_down()
+  tab.point_at(css(".studio"), x - 15.0, y + 200.0)
+  tab.pointer_up()
+  expect inputs(tab, 0) == [5, none, none] and tab.is_focused(css("#box-5"))
+  expect tab.bounding_box(css("#box-5")).y > y
 }
 
 test "a wire goes to what's under it after the board has been scrolled, not to what was" {
