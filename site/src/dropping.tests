@@ -5,7 +5,9 @@ import ./examples { named }
 import ./graph/graph { Graph }
 import ./graph/node { Id, Node, final_id }
 import ./graph/recipe { Recipe }
-import ./steps { drag, enter, kept_recipe, pull, middle_of, open_example, open_recipe, select }
+import ./steps {
+  drag, enter, kept_recipe, pull, middle_of, open_example, open_recipe, select, selected,
+}
 import ./texture/op { Op }
 
 with test_tabs
@@ -64,10 +66,10 @@ test "a socket takes a wire even where a neighbor's output overlaps it" {
 }
 
 test "a drag from a box's edge moves it, and doesn't pull out the wire of the box beside it" {
-  tab = open_walnut_moving(5, ["right", "right"])
+  tab = open_walnut_moving(5, ["right", "right", "up", "up"])
   select(tab, 0)
   (x, y) = middle_of(tab, "#inlet-0-0")
-  tab.point_at(css(".studio"), x - 15.0, y - 16.0)
+  tab.point_at(css(".studio"), x - 15.0, y)
   tab.pointer_down()
   tab.point_at(css(".studio"), x - 15.0, y + 200.0)
   tab.pointer_up()
@@ -132,39 +134,78 @@ fn parts_of(tab: BrowserTab, node: Id) -> List<Part> {
   parts
 }
 
-// This goes by where the browser has put things, and knows nothing of layout.stet.
-test "in a crowd of boxes, a wire goes to the socket or the box that shows under it" {
-  set_time_limit(240s)
-  var rng = random.new(each(1, 2, 3)), tried = 0
-  is_forward = each(true, false)
+// Six unwired boxes that touch or overlap. Box 2 is selected, and so is in front.
+fn open_crowd(edit rng: random.Rng) -> BrowserTab {
   nodes = List.filled_by(6, id => {
     op = if id == final_id { Op(:output) } else { Op(:blend) }
     Node { id, op, x: id % 3 * 120 + rng.below(32), y: id / 3 * 110 + rng.below(80) }
   })
 
-  crowd = Recipe { name: "Crowd", seed: 1, graph: Graph.of(nodes) }
-  tab = open_recipe(crowd)
-
-  // The wire starts at box 2, which is selected, and so is in front.
+  tab = open_recipe(Recipe { name: "Crowd", seed: 1, graph: Graph.of(nodes) })
   tab.focus(css("#box-2"))
+  tab
+}
+
+// Points all over a crowd, with the part that shows at each. This goes by where the browser has put
+// things, and knows nothing of layout.stet.
+fn sights(tab: BrowserTab, edit rng: random.Rng) -> List<((F64, F64), Part)> {
   parts = [0, 1, 3, 4, 5, 2].flat_map(id => parts_of(tab, id))
   var points = parts.map(part => part.middle())
-  for part in parts.filter(it => it.socket is none) {
-    for across in [4.0, part.box.width - 4.0] {
-      points.push((part.box.x + across, part.box.y + 10.0 + F64(rng.below(160))))
+  for part in parts {
+    if part.socket is not none {
+      (x, y) = part.middle()
+      points.push((x + if part.is_outlet { 16.0 } else { -16.0 }, y + 16.0))
+    } else {
+      for across in [4.0, part.box.width - 4.0] {
+        points.push((part.box.x + across, part.box.y + 10.0 + F64(rng.below(160))))
+      }
     }
   }
 
-  for point in points {
-    seen = parts.last_where(part => part.distance(point) < 0.0) else continue
+  found = points.filter_map(point => {
+    seen = try parts.last_where(part => part.distance(point) < 0.0)
 
     // Points at the very edge of something could go either way, as could sockets that overlap.
     others = parts.filter(part => part.node != seen.node)
-    if others.any(it => it.distance(point).abs() < 1.5) { continue }
-    if others.any(it => it.socket is not none and it.distance(point) < 5.0) { continue }
+    if others.any(it => it.distance(point).abs() < 1.5) { return none }
+    if others.any(it => it.socket is not none and it.distance(point) < 5.0) { return none }
+    (point, seen)
+  })
 
+  expect found.size >= 20
+  found
+}
+
+test "in a crowd of boxes, a press takes the socket or the box that shows under it" {
+  set_time_limit(240s)
+  var rng = random.new(each(1, 2, 3))
+  tab = open_crowd(edit rng)
+  for (point, seen) in sights(tab, edit rng) {
+    tab.focus(css("#box-2"))
+    tab.point_at(css(".studio"), point.0, point.1)
+    tab.pointer_down()
+    tab.point_at(css("#board"), 12.0, 12.0)
+    expect selected(tab) == kept_recipe(tab).graph.get(seen.node)?.name()
+
+    // A wire from a box can go to any socket but its own, and one to a box lights only outlets.
+    if seen.socket is not none {
+      (lit, unlit) = if seen.is_outlet { (".inlet", ".outlet") } else { (".outlet", ".inlet") }
+      expect tab.count(css("{lit}.willing")) > 0
+      expect tab.count(css("{unlit}.willing, #box-{seen.node} .willing")) == 0
+    }
+
+    tab.press("escape")
+    tab.pointer_up()
+  }
+}
+
+test "in a crowd of boxes, a wire goes to the socket or the box that shows under it" {
+  set_time_limit(240s)
+  var rng = random.new(each(1, 2, 3))
+  is_forward = each(true, false)
+  tab = open_crowd(edit rng)
+  for (point, seen) in sights(tab, edit rng) {
     drag_to(tab, if is_forward { "#outlet-2" } else { "#inlet-2-0" }, point)
-    tried += 1
     var wires = List<(Id, Id, Int)>()
     for node in kept_recipe(tab).graph.nodes {
       for socket, input in node.inputs { wires.push((input else continue, node.id, socket)) }
@@ -185,6 +226,4 @@ test "in a crowd of boxes, a wire goes to the socket or the box that shows under
 
     tab.press("ctrl+z")
   }
-
-  expect tried >= 20
 }
