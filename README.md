@@ -164,6 +164,7 @@ pattern's own hard line doesn't count, even along an edge.
     or in front of it.
   - Tested, in random crowds of boxes: that the browser draws them where that proof takes them to
     be, and which socket gets the wire. Near misses are tested too.
+- Only tested, in the same crowds: a press on a box or a socket never takes hold of its neighbor.
 - Only tested: a wire that's let go outside the board, or on the zoom buttons or a notice, changes
   nothing and opens no menu. If it was pulled out of a socket, it goes back.
 - Only tested: a tap on a wire, clear of the boxes and sockets as they're drawn, opens its menu. A

@@ -130,9 +130,17 @@ fn square_round(at: Place, radius: Int) -> Area {
 // else the first that's willing and empty, or else the nearest, preferring those that are willing.
 pub fn inlet_for(node: Node, at: Place, willing: [Inlet]) -> Inlet? {
   inlets = node.inlets()
-  inlets.first_where(it => distance(inlet(node, it.socket), at) <= reach)
+  inlet_at(node, at)
     else inlets.first_where(it => willing.has(it) and node.inputs[it.socket] is none)
     else inlets.min_by(it => (not willing.has(it), (inlet(node, it.socket).y - at.y).abs()))
+}
+
+pub fn inlet_at(node: Node, at: Place) -> Inlet? {
+  node.inlets().first_where(it => distance(inlet(node, it.socket), at) <= reach)
+}
+
+pub fn is_at_outlet(node: Node, at: Place) -> Bool {
+  node.id != final_id and distance(outlet(node), at) <= reach
 }
 
 fn distance(a: Place, b: Place) -> Int { max((a.x - b.x).abs(), (a.y - b.y).abs()) }

@@ -11,6 +11,25 @@ pub type Grip =
   | wire_from(Id, lifted: Inlet?)
   | wire_to(Inlet)
 
+// The box that's pressed to take hold of this.
+pub fn Grip.node(self) -> Id {
+  match self {
+    :box(id) | :wire_from(id, none) => id
+    :wire_from(_, some(inlet)) | :wire_to(inlet) => inlet.node
+  }
+}
+
+pub fn grip_of_inlet(node: Node, inlet: Inlet) -> Grip {
+  if node.inputs[inlet.socket] is some(from) { :wire_from(from, inlet) } else { :wire_to(inlet) }
+}
+
+// The socket or the box that's drawn at a place.
+pub fn grip_at(at: Place) -> Grip? {
+  node = try stack().last_where(it => layout.is_drawn_at(it, at))
+  if layout.inlet_at(node, at) is some(inlet) { return grip_of_inlet(node, inlet) }
+  if layout.is_at_outlet(node, at) { :wire_from(node.id, none) } else { :box(node.id) }
+}
+
 data Drag { grip: Grip, start: Place, at: Place, has_moved: Bool = false }
 
 var drag: Drag? = none
@@ -54,14 +73,14 @@ pub fn finish(is_on_board: Bool) {
     _ if not is_on_board => {}
     :wire_from(from, lifted) => drop_wire(from, lifted, ended.at)
     :wire_to(to) => {
-      giver = target_at(ended.at, :outlet) else return
+      giver = layout.target_at(stack(), ended.at, :outlet) else return
       if giver.id != to.node and giver.id != final_id { editor.connect(giver.id, to) }
     }
   }
 }
 
 fn drop_wire(from: Id, lifted: Inlet?, at: Place) {
-  if target_at(at, :inlet) is some(node) {
+  if layout.target_at(stack(), at, :inlet) is some(node) {
     if node.id == from { return }
     to = layout.inlet_for(node, at, inlets_for(from, lifted)) else return
     editor.connect(from, to, lifted: lifted)
@@ -72,9 +91,7 @@ fn drop_wire(from: Id, lifted: Inlet?, at: Place) {
   }
 }
 
-fn target_at(at: Place, sought: layout.End) -> Node? {
-  layout.target_at(layout.stacked(editor.recipe.graph.nodes, editor.selected?.id), at, sought)
-}
+fn stack() -> List<Node> { layout.stacked(editor.recipe.graph.nodes, editor.selected?.id) }
 
 fn inlets_for(from: Id, lifted: Inlet?) -> List<Inlet> {
   var graph = copy editor.recipe.graph

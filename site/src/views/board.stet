@@ -25,10 +25,22 @@ var pressed: Grip? = none
 // A tap on the bare board waits here for its click, which could otherwise land on a wire's menu.
 var tap: PointerEvent? = none
 
+// What should get the focus, if the browser has handed a press to the wrong box.
+var meant: Text? = none
+
 fn press(event: PointerEvent) {
-  grip = @pressed.take()
+  var grip = @pressed.take()
   @tap = none
+  @meant = none
   if event.button > 1 { return }
+  at = camera.place_at(event.x, event.y)
+
+  // A socket's element is larger than it looks, and may lie over another box.
+  if grip is some(given) and dragging.grip_at(at) is some(seen) and seen.node() != given.node() {
+    grip = seen
+    @meant = "box-{seen.node()}"
+  }
+
   typing.finish()
   pointing.follow(none)
   @pointers.press(event)
@@ -36,7 +48,7 @@ fn press(event: PointerEvent) {
   // A second finger turns any drag into a pinch.
   dragging.cancel()
   if grip is some(held) and event.button == 0 and @pointers.count() == 1 {
-    dragging.begin(held, camera.place_at(event.x, event.y))
+    dragging.begin(held, at)
   }
 
   @is_panning = not dragging.is_holding
@@ -57,6 +69,7 @@ fn lift(event: PointerEvent) {
   // socket, but a tap may be meant for a wire.
   if @pointers.lift(event) and (@is_panning or (event.touch and pointing.is_on_bare_wire(event))) {
     @tap = event
+    @meant = "board"
     dragging.cancel()
     editor.select(none)
   }
@@ -64,11 +77,11 @@ fn lift(event: PointerEvent) {
   dragging.finish(is_on_board(event))
 }
 
-// A finger's tap is followed by a mouse's events, which would focus that nearby box, and select it.
-fn keep_focus_off_boxes(event: PointerEvent) {
-  if @tap is none { return }
+// The focus selects a box, and moves at `mousedown`. For a finger, that comes after it has lifted.
+fn redirect_focus(event: PointerEvent) {
+  id = @meant.take() else return
   event.prevent_default()
-  Window.focus("board")
+  Window.focus(id)
 }
 
 // The board hears a drag wherever it goes, even over the notices and buttons that cover it.
@@ -109,7 +122,7 @@ pub view Board() {
       on.pointerdown={press(event)}
       on.pointermove={move(event)}
       on.pointerup={lift(event)}
-      on.mousedown={keep_focus_off_boxes(event)}
+      on.mousedown={redirect_focus(event)}
       on.click={if @tap.take() is some(tap) { pointing.open_menu(tap) }}
       on.pointerleave={pointing.follow(none)}
       on.pointercancel={

@@ -96,9 +96,7 @@ view Sockets(node: Node, on.grab: Grip) {
       class.unwired={node.inputs[index] is none}
       style.top="{layout.inlet_top(node, index)}px"
       class.willing={dragging.willing_inlets.has(inlet)}
-      on.pointerdown={on.grab(
-        if node.inputs[index] is some(from) { :wire_from(from, inlet) } else { :wire_to(inlet) }
-      )}
+      on.pointerdown={on.grab(dragging.grip_of_inlet(node, inlet))}
     >
       <span>{socket.label}</span>
     </div>
