@@ -236,8 +236,12 @@ limit on how many are kept.
   2048. At that size a color box takes 25 MB until the last box that reads it is drawn.
 - Every graph can be saved at all four sizes, so a wide one may be too much for a small device. By
   hand, 100 color boxes side by side took 85 s and 3.5 GB to save at 2048.
-- A recipe has at most 200 boxes, and with that many, starting a wire took up to 2 s. One that's
-  written by hand may list them in any order.
+- A recipe has at most 200 boxes, and one that's written by hand may list them in any order.
+- Among 200 boxes, starting a wire or dropping it usually freezes the page for about half a second.
+  In the worst graph that's been found, starting one took 3 to 4 s and dropping it 3 s. That's a chain
+  of 197 Blends with nothing feeding it, each wired twice to the one before, that ends in a Bands.
+- *Show the whole graph* zooms out to 15% at most, so it can't fit a very wide or tall graph, and
+  shows its middle. At 1440 by 900, a row fits up to 39 boxes, spaced as in the examples.
 - Tabs share one recipe, and a change in one clears the others' undo history.
 
 ## The code
