@@ -38,10 +38,10 @@ It's written in Stet, whose pages are experimental. It has only been tried in Ch
 
 ## The rules
 
-The proofs stop at the code that draws a recipe, gives its verdicts and edits it. That the page
-hands that code the current recipe and shows its answers is only tested, as are its buttons,
-gestures and undo. A proof says nothing about code that panics or runs out of memory, except where a
-rule here says so.
+Most of the proofs stop at the code that draws a recipe, gives its verdicts and edits it. That the
+page hands that code the current recipe and shows its answers is only tested, as are its buttons,
+gestures and undo, unless a rule here says more. A proof says nothing about code that panics or runs
+out of memory, except where a rule here says so.
 
 Each box describes an endless picture, and its tile is one square of that. The proofs about Slant
 and about a box's edges are about the endless picture. Turning it into pixels is only tested.
@@ -158,8 +158,8 @@ pattern's own hard line doesn't count, even along an edge.
 `views/board.stet`).
 - Only tested: while a menu is open, no key without Ctrl or Command changes the recipe, apart from
   choosing an item. Delete on an earlier texture asks to remove that.
-- A wire goes to what you see under it, in either direction: the socket, or else the box. On the bare
-  board, one that just misses the side of a box goes to the nearest box.
+- A wire goes to what you see under it, in either direction: the socket, or else the box. On the
+  bare board, one that just misses the side of a box goes to the nearest box.
   - Proved: if it's let go over a box, the box that's picked is drawn at that place, and is that one
     or in front of it.
   - Tested, in random crowds of boxes: that the browser draws them where that proof takes them to
@@ -238,8 +238,8 @@ limit on how many are kept.
   hand, 100 color boxes side by side took 85 s and 3.5 GB to save at 2048.
 - A recipe has at most 200 boxes, and one that's written by hand may list them in any order.
 - Among 200 boxes, starting a wire or dropping it usually freezes the page for about half a second.
-  In the worst graph that's been found, starting one took 3 to 4 s and dropping it 3 s. That's a chain
-  of 197 Blends with nothing feeding it, each wired twice to the one before, that ends in a Bands.
+  In the worst graph that's been found, starting one took 3 to 4 s and dropping it 3 s. That's a
+  chain of 197 unfed Blends, each wired twice to the one before, that ends in a Bands.
 - *Show the whole graph* zooms out to 15% at most, so it can't fit a very wide or tall graph, and
   shows its middle. At 1440 by 900, a row fits up to 39 boxes, spaced as in the examples.
 - Tabs share one recipe, and a change in one clears the others' undo history.

@@ -7,8 +7,8 @@ import ./graph/recipe { Recipe }
 import ./layout { overlap }
 import ./room { runs_right }
 import ./steps {
-  click_wire, healed, mark, middle_of_wire, point_at_wire, open_example, open_page, open_recipe, saved_recipe, select, selected, thumbnail,
-  verdict, work_done,
+  click_wire, healed, mark, middle_of_wire, point_at_wire, open_example, open_page, open_recipe,
+  saved_recipe, select, selected, thumbnail, verdict, work_done,
 }
 import ./texture/op { Op }
 

@@ -91,7 +91,9 @@ fn drop_wire(from: Id, lifted: Inlet?, at: Place) {
   }
 }
 
-fn stack() -> List<Node> { layout.stacked(editor.recipe.graph.nodes, editor.selected?.id) }
+fn stack() -> List<Node> {
+  layout.stacked(editor.recipe.graph.nodes, editor.selected?.id)
+}
 
 fn inlets_for(from: Id, lifted: Inlet?) -> List<Inlet> {
   var graph = copy editor.recipe.graph
