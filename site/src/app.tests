@@ -1,7 +1,7 @@
 import test_tabs { css, role, wait }
 import ./examples { blank, examples }
 import ./graph/node { Node }
-import ./steps { drag, open_example, open_page, saved_recipe }
+import ./steps { choose_box, drag, open_example, open_page, saved_recipe }
 import ./texture/op { Op }
 
 with test_tabs
@@ -34,7 +34,7 @@ test "a menu or a dialog acts on the recipe as it is now, whatever another tab h
   tab.store(:unsent, "recipe", examples[0].to_json())
   drag(tab, "#outlet-2", "#board")
   tab.store(:unsent, "recipe", other.to_json())
-  tab.click(role(:menuitem, "Blur"))
+  choose_box(tab, "Blur")
   added = saved_recipe(tab).graph.get(other.graph.nodes.size)
   expect added is some(blur) and blur.inputs[0] == other.graph.get(2)?.id
 }

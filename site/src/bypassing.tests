@@ -8,8 +8,8 @@ import ./graph/recipe { Recipe }
 import ./painter { paint_once }
 import ./png_reader { decode }
 import ./steps {
-  enter, healed, mark, open_example, open_page, open_recipe, save_png, saved_recipe, select,
-  thumbnail, verdict, work_done,
+  choose_example, drop_file, enter, healed, mark, open_example, open_page, open_row, save_png,
+  saved_recipe, select, thumbnail, verdict, work_done,
 }
 import ./texture/blend { Blend }
 import ./texture/noise { Noise }
@@ -26,12 +26,6 @@ fn press_b(tab: BrowserTab) {
 fn bypassed(tab: BrowserTab) -> List<Text> { tab.texts(css(".box:has(.tag) .name")) }
 
 fn pixels(recipe: Recipe) -> List<u8> { paint_once(recipe.graph.nodes, recipe.seed, 256).rgba }
-
-// Opens a graph with its boxes in a row.
-fn open_graph(graph: Graph) -> BrowserTab {
-  nodes = List.filled_by(graph.nodes.size, at => Node { ..graph.nodes[at], x: 184 * at })
-  open_recipe(Recipe { name: "Row", seed: 1, graph: Graph.of(nodes) })
-}
 
 test "B takes the healing away again, and two Undos give the example exactly" {
   set_time_limit(120s)
@@ -62,14 +56,11 @@ test "Walnut's Blend is bypassed, edited, saved, opened and switched back on" {
 
   var rewired = named("Walnut")
   rewired.graph.connect(2, Inlet { node: 5, socket: 0 })
-  file = save_png(tab)
+  file = save_png(tab).body
   expect decode(file).rgba == pixels(rewired)
 
-  tab.click("Examples")
-  tab.click("New texture")
-  tab.add_file("saved.png", "image/png", file)
-  tab.drop_files(css("#board"), ["saved.png"])
-  wait(1s)
+  choose_example(tab, "New texture")
+  drop_file(tab, "saved.png", file)
   select(tab, 4)
   expect bypassed(tab) == ["Blend 4"] and tab.is_checked("Bypass")
   tab.click("Bypass")
@@ -83,7 +74,7 @@ test "Walnut's Blend is bypassed, edited, saved, opened and switched back on" {
     if node.id == 4 { node.op = :blend(Blend { amount: 30 }) }
   }
 
-  expect decode(save_png(tab)).rgba == pixels(Recipe { ..rewired, graph: Graph.of(nodes) })
+  expect decode(save_png(tab).body).rgba == pixels(Recipe { ..rewired, graph: Graph.of(nodes) })
 }
 
 test "a bypassed Blur isn't a step, and a bypassed Levels with no input leaves a mask empty" {
@@ -95,7 +86,7 @@ test "a bypassed Blur isn't a step, and a bypassed Levels with no input leaves a
   finish(edit graph, put(edit graph, Op(:blend), [base, put(edit graph, tilt, [noise])]))
   var without_mask = copy graph
   graph.connect(put(edit graph, Op(:levels)), Inlet { node: 5, socket: 2 })
-  tab = open_graph(graph)
+  tab = open_row(graph)
   expect verdict(tab) == "Transform 4 breaks the guarantee."
   select(tab, 2)
   press_b(tab)
@@ -105,19 +96,23 @@ test "a bypassed Blur isn't a step, and a bypassed Levels with no input leaves a
   expect thumbnail(tab, 6) == TestColor { r: 128, g: 128, b: 128, a: 255 }
   expect mark(tab, 6) == "Repeats cleanly"
   without_mask.remove(2)
-  expect decode(save_png(tab)).rgba == paint_once(without_mask.nodes, 1, 256).rgba
+  expect decode(save_png(tab).body).rgba == paint_once(without_mask.nodes, 1, 256).rgba
 }
 
 test "a bypassed box isn't offered for mending, and with no input it makes no tile" {
   set_time_limit(120s)
   var graph = Graph()
   finish(edit graph, put(edit graph, :transform(Transform { angle: 30 })))
-  tab = open_graph(graph)
+  tab = open_row(graph)
   select(tab, 1)
   expect tab.is_visible("Mend this box") and tab.count(css(".culprit")) == 1
   press_b(tab)
   expect not tab.is_visible("Mend this box") and tab.count(css(".culprit")) == 0
   expect verdict(tab) == "There's no tile yet."
+}
+
+fn written_with_bypass(recipe: Recipe, id: Int) -> Text {
+  recipe.to_json().replace("\"id\":{id},", "\"id\":{id},\"bypass\":\"on\",")
 }
 
 test "a box of another kind has no switch, and neither B nor a file can bypass it" {
@@ -131,17 +126,10 @@ test "a box of another kind has no switch, and neither B nor a file can bypass i
   tab.press("b")
   expect tab.is_visible("This box can't be bypassed.") and tab.is_disabled("Undo")
 
-  for id in [5, 4] {
-    text = walnut.to_json().replace("\"id\":{id},", "\"id\":{id},\"bypass\":\"on\",")
-    tab.add_file("{id}.json", "application/json", text)
-  }
-
-  tab.drop_files(css("#board"), ["5.json"])
-  wait(1s)
+  drop_file(tab, "5.json", written_with_bypass(walnut, 5))
   expect tab.is_visible("5.json isn't a recipe that this page can read.")
   expect saved_recipe(tab) == walnut
-  tab.drop_files(css("#board"), ["4.json"])
-  wait(1s)
+  drop_file(tab, "4.json", written_with_bypass(walnut, 4))
   expect bypassed(tab) == ["Blend 4"]
 }
 

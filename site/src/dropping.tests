@@ -6,7 +6,7 @@ import ./graph/graph { Graph }
 import ./graph/node { Id, Node, final_id }
 import ./graph/recipe { Recipe }
 import ./steps {
-  drag, enter, kept_recipe, pull, middle_of, open_example, open_recipe, select, selected,
+  drag, enter, kept_recipe, middle_of, open_example, open_recipe, pull, select, selected,
 }
 import ./texture/op { Op }
 

@@ -4,7 +4,9 @@ import ./graph/edits { finish, put }
 import ./graph/graph { Graph }
 import ./graph/node { Node }
 import ./graph/recipe { Recipe }
-import ./steps { enter, guaranteed, healed, mark, open_recipe, select, verdict }
+import ./steps {
+  enter, guaranteed, healed, mark, open_recipe, open_row, save_png, save_warnings, select, verdict,
+}
 import ./texture/op { Op }
 import ./texture/stripes { Stripes }
 import ./texture/tone { Threshold }
@@ -17,8 +19,7 @@ fn open_chain(first: Op, rest: [Op]) -> BrowserTab {
   var last = put(edit graph, first)
   for op in rest { last = put(edit graph, op, [last]) }
   finish(edit graph, last)
-  nodes = List.filled_by(graph.nodes.size, at => Node { ..graph.nodes[at], x: 184 * at })
-  open_recipe(Recipe { name: "Chain", seed: 1, graph: Graph.of(nodes) })
+  open_row(graph)
 }
 
 // This tile is white at its left edge and black at its right.
@@ -44,12 +45,8 @@ test "a tile with a hard line down its edge is called healed, until its seam is 
 
 test "the Save dialog gives the same note, and saves as usual" {
   tab = open_hard_edge()
-  tab.click("Save")
-  expect tab.texts(css("dialog .alert")) == ["{healed} {advice}"]
-  tab.type("Size", "256 × 256 pixels")
-  tab.click("Save PNG")
-  wait(2s)
-  expect tab.downloads().map(file => file.name) == ["chain-256.png"]
+  expect save_warnings(tab) == ["{healed} {advice}"]
+  expect save_png(tab).name == "row-256.png" and tab.downloads().size == 1
 }
 
 test "a healed box has a mark of its own, and its wire stays solid" {

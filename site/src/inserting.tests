@@ -7,8 +7,8 @@ import ./graph/recipe { Recipe }
 import ./layout { overlap }
 import ./room { runs_right }
 import ./steps {
-  click_wire, healed, mark, middle_of_wire, point_at_wire, open_example, open_page, open_recipe,
-  saved_recipe, select, selected, thumbnail, verdict, work_done,
+  choose_box, click_wire, healed, mark, middle_of_wire, open_example, open_page, open_recipe,
+  point_at_wire, saved_recipe, select, selected, thumbnail, verdict, work_done,
 }
 import ./texture/op { Op }
 
@@ -17,11 +17,6 @@ with test_tabs
 const gray_filters: List<Text> = [
   "Blend", "Warp", "Blur", "Threshold", "Levels", "Bands", "Transform", "Heal edges",
 ]
-
-fn choose(tab: BrowserTab, kind: Str) {
-  tab.click(role(:menuitem, kind))
-  wait(1s)
-}
 
 fn inputs(tab: BrowserTab, ids: [Id]) -> List<[Id?; 3]> {
   graph = saved_recipe(tab).graph
@@ -52,7 +47,7 @@ test "Insert after takes over every wire that leaves a box, and the final tile d
   select(tab, 2)
   tab.click("Insert after")
   expect tab.texts(role(:menuitem)) == gray_filters
-  choose(tab, "Blur")
+  choose_box(tab, "Blur")
   expect selected(tab) == "Blur 11" and work_done(tab) == "Redrew 8 of 12 boxes"
   expect inputs(tab, [11, 4, 5]) == [[2, none, none], [1, 11, none], [3, 11, none]]
   select(tab, 0)
@@ -77,7 +72,7 @@ test "a box that's inserted off the edge of the window is brought into view" {
   select(tab, 0)
   for _ in 0..3 { tab.click("Zoom in") }
   tab.click("Insert a box into the wire to Source")
-  choose(tab, "Blur")
+  choose_box(tab, "Blur")
   (board, added) = (tab.bounding_box(css("#board")), tab.bounding_box(css("#box-6")))
   expect board.x <= added.x and added.x + added.width <= board.x + board.width
 }
@@ -96,7 +91,7 @@ test "with 200 boxes, Heal it and the menus are refused, and nothing changes" {
   } else {
     tab.focus(css("#box-1"))
     tab.click("Insert after")
-    tab.click(role(:menuitem, "Colorize"))
+    choose_box(tab, "Colorize")
   }
 
   expect tab.is_visible("There's no room for more boxes in this recipe.")
@@ -113,7 +108,7 @@ test "a wire lights up under the pointer, and a click on it inserts into that wi
 
   click_wire(tab, 2, 4, 1)
   expect tab.texts(role(:menuitem)) == gray_filters
-  choose(tab, "Blur")
+  choose_box(tab, "Blur")
   expect selected(tab) == "Blur 11" and work_done(tab) == "Redrew 5 of 12 boxes"
   expect inputs(tab, [11, 4, 5]) == [[2, none, none], [1, 11, none], [3, 2, none]]
   tab.click("Undo")
@@ -127,7 +122,7 @@ test "a Grayscale in Walnut's last wire turns the tile gray, until it's deleted"
   click_wire(tab, 5, 0, 0)
   expect tab.texts(role(:menuitem))
     == ["Blend", "Warp", "Blur", "Transform", "Heal edges", "Light", "Grayscale"]
-  choose(tab, "Grayscale")
+  choose_box(tab, "Grayscale")
   expect thumbnail(tab, 0).r == thumbnail(tab, 0).b and tab.count(css("#inlet-0-0.gray")) == 1
   tab.press("delete")
   wait(1s)

@@ -3,7 +3,10 @@ import random
 import test_tabs { BrowserTab, css, wait }
 import ./examples { blank, named }
 import ./graph/recipe { Recipe }
-import ./steps { earlier_textures, enter, open_example, open_page, saved_recipe }
+import ./steps {
+  choose_example, drop_recipe, earlier_textures, enter, open_by_button, open_example, open_page,
+  saved_recipe,
+}
 
 with test_tabs
 
@@ -16,17 +19,6 @@ fn open_own_walnut() -> BrowserTab {
   tab = open_example("Walnut")
   enter(tab, "Seed", "777")
   tab
-}
-
-fn choose(tab: BrowserTab, item: Str) {
-  tab.click("Examples")
-  tab.click(item)
-}
-
-fn drop(tab: BrowserTab, opened: Recipe, on: Str = "#board") {
-  name = "{opened.file_stem()}-{opened.seed}.json"
-  tab.add_file(name, "application/json", opened.to_json())
-  tab.drop_files(css(on), [name])
 }
 
 fn is_asked(tab: BrowserTab) -> Bool {
@@ -43,13 +35,9 @@ test "with storage full the page asks, and Cancel leaves the texture open" {
   tab = open_own_walnut()
   tab.set_storage_full(true)
   match each(Way.all) {
-    :menu => choose(tab, "Cobblestones")
-    :drop => drop(tab, named("Cobblestones"))
-    :button => {
-      tab.add_file("stones.json", "application/json", named("Cobblestones").to_json())
-      tab.click("Open")
-      tab.type(css("input[type=file]"), "stones.json")
-    }
+    :menu => choose_example(tab, "Cobblestones")
+    :drop => drop_recipe(tab, named("Cobblestones"))
+    :button => open_by_button(tab, named("Cobblestones"))
   }
 
   expect is_asked(tab) and not says_kept(tab)
@@ -64,7 +52,7 @@ test "Open anyway calls nothing kept and can be undone, and with room again noth
   set_time_limit(120s)
   tab = open_own_walnut()
   tab.set_storage_full(true)
-  choose(tab, "Cobblestones")
+  choose_example(tab, "Cobblestones")
   expect is_asked(tab)
   tab.click("Open anyway")
   expect saved_recipe(tab) == named("Cobblestones")
@@ -73,7 +61,7 @@ test "Open anyway calls nothing kept and can be undone, and with room again noth
   expect saved_recipe(tab) == own_walnut()
 
   tab.set_storage_full(false)
-  choose(tab, "Cobblestones")
+  choose_example(tab, "Cobblestones")
   expect not is_asked(tab) and says_kept(tab)
   tab.reload()
   expect saved_recipe(tab) == named("Cobblestones") and earlier_textures(tab) == [own_label]
@@ -82,14 +70,14 @@ test "Open anyway calls nothing kept and can be undone, and with room again noth
 test "opening something over an unchanged example asks nothing, even with storage full" {
   tab = open_example("Walnut")
   tab.set_storage_full(true)
-  choose(tab, "Cobblestones")
+  choose_example(tab, "Cobblestones")
   expect not is_asked(tab) and saved_recipe(tab) == named("Cobblestones")
 }
 
 test "a reload just after opening something finds the texture open or listed" {
   set_time_limit(120s)
   tab = open_own_walnut()
-  choose(tab, "Cobblestones")
+  choose_example(tab, "Cobblestones")
   tab.reload()
   wait(1s)
   expect saved_recipe(tab) == own_walnut() or earlier_textures(tab) == [own_label]
@@ -98,10 +86,10 @@ test "a reload just after opening something finds the texture open or listed" {
 test "a texture that's already kept isn't asked about, even with storage full" {
   set_time_limit(120s)
   tab = open_own_walnut()
-  choose(tab, "Cobblestones")
+  choose_example(tab, "Cobblestones")
   tab.click("Undo")
   tab.set_storage_full(true)
-  choose(tab, "Cobblestones")
+  choose_example(tab, "Cobblestones")
   expect not is_asked(tab) and earlier_textures(tab) == [own_label]
 }
 
@@ -109,7 +97,7 @@ test "Open anyway doesn't give up a texture that another tab has made meanwhile"
   set_time_limit(120s)
   tab = open_own_walnut()
   tab.set_storage_full(true)
-  choose(tab, "Cobblestones")
+  choose_example(tab, "Cobblestones")
   expect is_asked(tab)
   tab.set_storage_full(false)
   enter(open_page(), "Seed", "778")
@@ -123,9 +111,9 @@ test "a file that's dropped on the question doesn't get round it" {
   set_time_limit(120s)
   tab = open_own_walnut()
   tab.set_storage_full(true)
-  choose(tab, "Cobblestones")
+  choose_example(tab, "Cobblestones")
   expect is_asked(tab)
-  drop(tab, blank, on: "dialog")
+  drop_recipe(tab, blank, on: "dialog")
   tab.click("Cancel")
   wait(1s)
   expect saved_recipe(tab) == own_walnut()
@@ -144,7 +132,7 @@ test "however storage fills and empties, her work is kept or asked about, and wh
     match rng.below(10) {
       0..=3 => {
         opened = if rng.below(2) == 0 { blank } else { Recipe { ..blank, seed: own_seed + step } }
-        if opened == blank { choose(tab, blank.name) } else { drop(tab, opened) }
+        if opened == blank { choose_example(tab, blank.name) } else { drop_recipe(tab, opened) }
         is_at_risk = seed >= own_seed and is_full and not kept.has(label)
         expect is_asked(tab) == is_at_risk
         cancels = is_at_risk and rng.below(2) == 0

@@ -5,8 +5,8 @@ import ./examples { final_tile, named }
 import ./painter { paint_once }
 import ./png_reader { decode }
 import ./steps {
-  drag, enter, guaranteed, healed, mark, open_example, open_page, save_png, saved_recipe, select,
-  verdict, work_done,
+  choose_example, drag, drop_file, enter, guaranteed, healed, mark, open_example, open_page,
+  save_png, saved_recipe, select, verdict, work_done,
 }
 
 with test_tabs
@@ -23,12 +23,6 @@ fn slants(tab: BrowserTab, ids: [Int]) -> List<Text> {
   })
 }
 
-fn drop(tab: BrowserTab, name: Str, file: [u8]) {
-  tab.add_file(name, "application/octet-stream", file)
-  tab.drop_files(css("#board"), [name])
-  wait(1s)
-}
-
 fn open_plain_noise() -> BrowserTab {
   tab = open_example("New texture")
   drag(tab, "#outlet-1", "#box-0")
@@ -39,7 +33,7 @@ fn open_plain_noise() -> BrowserTab {
 fn red_at(rgba: [u8], column: Int, row: Int) -> Int { rgba[4 * (256 * row + column)] }
 
 fn four_shades(tab: BrowserTab) -> List<Int> {
-  rgba = decode(save_png(tab)).rgba
+  rgba = decode(save_png(tab).body).rgba
   [(40, 0), (100, 64), (20, 160), (200, 224)].map(((column, row)) => red_at(rgba, column, row))
 }
 
@@ -76,10 +70,10 @@ test "Walnut's grain is slanted, which redraws only what's downstream, and is un
   expect work_done(tab) == "Redrew 5 of 6 boxes"
   set_slant(tab, 3, "100")
   expect work_done(tab) == "Redrew 4 of 6 boxes" and verdict(tab) == guaranteed
-  rgba = decode(save_png(tab)).rgba
+  rgba = decode(save_png(tab).body).rgba
   expect 3 * change_along(rgba, 1) < min(change_along(rgba, 0), change_along(rgba, -1))
   for _ in 0..2 { tab.click("Undo") }
-  expect decode(save_png(tab)).rgba == paint_once(walnut.graph.nodes, walnut.seed, 256).rgba
+  expect decode(save_png(tab).body).rgba == paint_once(walnut.graph.nodes, walnut.seed, 256).rgba
 }
 
 test "a typed slant is brought within the limits, and reaches a duplicate, a reload and a tab" {
@@ -109,14 +103,13 @@ test "a slanted tile opens again with the same pixels, but not with a slant of 1
   set_time_limit(240s)
   tab = open_example("Walnut")
   for id in [1, 3] { set_slant(tab, id, "100") }
-  file = save_png(tab)
-  tab.click("Examples")
-  tab.click("Leopard")
-  drop(tab, "slanted.png", file)
-  expect slants(tab, [1, 3]) == ["100", "100"] and decode(save_png(tab)) == decode(file)
+  file = save_png(tab).body
+  choose_example(tab, "Leopard")
+  drop_file(tab, "slanted", file)
+  expect slants(tab, [1, 3]) == ["100", "100"] and decode(save_png(tab).body) == decode(file)
 
   slanted = saved_recipe(tab)
-  drop(tab, "101.json", slanted.to_json().replace(`3,"slant":100`, `3,"slant":101`))
+  drop_file(tab, "101.json", slanted.to_json().replace(`3,"slant":100`, `3,"slant":101`))
   expect tab.is_visible("101.json isn't a recipe that this page can read.")
   expect saved_recipe(tab) == slanted
 }
@@ -137,7 +130,7 @@ const old_marble: Text = `{"name":"Green marble","seed":21,"graph":{"nodes":[{"i
 test "an older Green marble opens with a slant of 0, and with the pixels that it had" {
   set_time_limit(120s)
   tab = open_page()
-  drop(tab, "marble.json", old_marble)
+  drop_file(tab, "marble.json", old_marble)
   expect slants(tab, [2]) == ["0"]
   expect crc.crc32(0, final_tile(saved_recipe(tab)).rgba()) == 2085242409
 }

@@ -1,6 +1,9 @@
 // Steps and questions that the page tests share.
-import test_tabs { BrowserTab, TestColor, css, open_blank_tab, wait }
+import test_tabs { BrowserTab, TestColor, TestFile, becomes_true, css, open_blank_tab, role, wait }
+import ./graph/graph { Graph }
+import ./graph/node { Node }
 import ./graph/recipe { Recipe }
+import ./texture/plane { Side }
 
 pub fn open_page() -> BrowserTab {
   tab = open_blank_tab()
@@ -12,18 +15,60 @@ pub fn open_page() -> BrowserTab {
 
 pub fn open_example(name: Str) -> BrowserTab {
   tab = open_page()
-  tab.click("Examples")
-  tab.click(name)
+  choose_example(tab, name)
   wait(1s)
   tab
 }
 
 pub fn open_recipe(opened: Recipe) -> BrowserTab {
   tab = open_page()
-  tab.add_file("recipe.json", "application/json", opened.to_json())
-  tab.drop_files(css("#board"), ["recipe.json"])
-  wait(1s)
+  drop_recipe(tab, opened)
   tab
+}
+
+// Opens a graph with its boxes in a row.
+pub fn open_row(graph: Graph) -> BrowserTab {
+  nodes = List.filled_by(graph.nodes.size, at => Node { ..graph.nodes[at], x: 184 * at })
+  open_recipe(Recipe { name: "Row", seed: 1, graph: Graph.of(nodes) })
+}
+
+// Clicks anything in the Examples menu. This doesn't wait, so that a test can act straight after.
+pub fn choose_example(tab: BrowserTab, item: Str) {
+  tab.click("Examples")
+  tab.click(item)
+}
+
+// Picks from a menu of boxes that's already open.
+pub fn choose_box(tab: BrowserTab, kind: Str) {
+  tab.click(role(:menuitem, kind))
+  wait(1s)
+}
+
+fn add_file(tab: BrowserTab, name: Str, contents: [u8]) {
+  content_type = match name.cut_last('.').1 {
+    some("json") => "application/json"
+    some("png") => "image/png"
+    else => "application/octet-stream"
+  }
+
+  tab.add_file(name, content_type, contents)
+}
+
+pub fn drop_file(tab: BrowserTab, name: Str, contents: [u8], on: Str = "#board") {
+  add_file(tab, name, contents)
+  tab.drop_files(css(on), [name])
+  wait(1s)
+}
+
+pub fn drop_recipe(tab: BrowserTab, dropped: Recipe, on: Str = "#board") {
+  drop_file(tab, "recipe.json", dropped.to_json(), on: on)
+}
+
+pub fn open_by_button(tab: BrowserTab, opened: Recipe) {
+  add_file(tab, "recipe.json", opened.to_json())
+  tab.click("Open")
+  tab.type(css("input[type=file]"), "recipe.json")
+  wait(1s)
 }
 
 pub const guaranteed = "Guaranteed to repeat cleanly."
@@ -93,18 +138,41 @@ pub fn click_wire(tab: BrowserTab, from: Int, to: Int, socket: Int) {
   tab.pointer_up()
 }
 
-pub fn save_png(tab: BrowserTab) -> List<u8> {
+// Saves from the Save dialog, whose button has to download just one file and close it.
+fn save_by(tab: BrowserTab, button: Str) -> TestFile {
+  before = tab.downloads().size
+  tab.click(button)
+  expect becomes_true(2s, () => tab.count(css("dialog")) == 0)
+  [file] = tab.downloads()[before..] else panic("one file should be saved")
+  file
+}
+
+fn begin_saving(tab: BrowserTab, name: Str?) {
   tab.click("Save")
-  tab.type("Size", "256 × 256 pixels")
-  tab.click("Save PNG")
-  wait(2s)
-  tab.downloads().last()?.body else panic("a tile should be saved")
+  if name is some(typed) { tab.type("Name", typed) }
+}
+
+pub fn save_png(tab: BrowserTab, side: Side = 256, name: Str? = none) -> TestFile {
+  begin_saving(tab, name)
+  tab.type("Size", "{side} × {side} pixels")
+  save_by(tab, "Save PNG")
+}
+
+pub fn save_json(tab: BrowserTab, name: Str? = none) -> TestFile {
+  begin_saving(tab, name)
+  save_by(tab, "Recipe only")
 }
 
 pub fn saved_recipe(tab: BrowserTab) -> Recipe {
+  recipe.from_file(save_json(tab).body) else panic("a recipe should be saved")
+}
+
+// What the Save dialog says of the tile.
+pub fn save_warnings(tab: BrowserTab) -> List<Text> {
   tab.click("Save")
-  tab.click("Recipe only")
-  recipe.from_file(tab.downloads().last()?.body else []) else panic("a recipe should be saved")
+  warnings = tab.texts(css("dialog .alert"))
+  tab.click("Cancel")
+  warnings
 }
 
 // This reads the recipe without touching the page.

@@ -1,6 +1,7 @@
 import test_tabs { css, role, wait }
 import ../steps {
-  drag, guaranteed, healed, open_example, open_page, saved_recipe, select, thumbnail, verdict,
+  choose_box, drag, guaranteed, healed, open_example, open_page, saved_recipe, select, thumbnail,
+  verdict,
 }
 
 with test_tabs
@@ -27,8 +28,7 @@ test "a wire that's dropped on the board offers the boxes that would take it" {
   drag(tab, "#outlet-5", "#board", x: 700.0, y: 120.0)
   expect tab.texts(role(:menuitem))
     == ["Blend", "Warp", "Blur", "Transform", "Heal edges", "Light", "Grayscale"]
-  tab.click(role(:menuitem, "Transform"))
-  wait(1s)
+  choose_box(tab, "Transform")
   expect tab.texts(css("#box-6 .name")) == ["Transform 6"] and tab.value("Source") == "5"
 }
 
@@ -37,7 +37,7 @@ test "a box that's picked for a wire is still added after Undo has taken the wir
   tab.click("Add Dots")
   drag(tab, "#outlet-2", "#board")
   tab.press("ctrl+z")
-  tab.click(role(:menuitem, "Blur"))
+  choose_box(tab, "Blur")
   expect not tab.is_visible("That wire would make a loop.")
   expect tab.texts(css(".box .name")) == ["Final tile", "Noise 1", "Blur 2"]
 }
@@ -46,7 +46,7 @@ test "a right click adds a box where the pointer is" {
   tab = open_example("Walnut")
   tab.point_at(css("#board"), 700.0, 120.0)
   tab.right_click(css("#board"))
-  tab.click(role(:menuitem, "Dots"))
+  choose_box(tab, "Dots")
   expect (tab.bounding_box(css("#box-6")).x - 700.0).abs() < 2.0
 }
 

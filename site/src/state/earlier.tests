@@ -1,14 +1,8 @@
 import test_tabs { BrowserTab, css, open_blank_tab, role, wait }
 import ../examples { blank }
-import ../steps { earlier_textures, enter, open_page, saved_recipe, select }
+import ../steps { choose_example, earlier_textures, enter, open_page, saved_recipe, select }
 
 with test_tabs
-
-fn choose(tab: BrowserTab, item: Str) {
-  tab.click("Examples")
-  tab.click(item)
-  wait(1s)
-}
 
 // The bin of an entry, counting from 0 for the newest.
 fn bin(place: Int) -> Text { css(".entry:nth-of-type({place + 1}) [aria-label^=Remove]") }
@@ -31,20 +25,20 @@ test "of two entries with one label, just the chosen one goes, in every tab and 
   twin = "Cobblestones, seed 31, 11 boxes"
   tab = open_page()
   enter(tab, "Seed", "31")
-  choose(tab, "Walnut")
-  choose(tab, "Cobblestones")
+  choose_example(tab, "Walnut")
+  choose_example(tab, "Cobblestones")
   enter(tab, "Seed", "31")
   select(tab, 4)
   enter(tab, "Amount, exactly", "40")
-  choose(tab, "Walnut")
+  choose_example(tab, "Walnut")
   second = open_page()
 
-  choose(tab, bin(0))
+  choose_example(tab, bin(0))
   expect tab.has_text(css("dialog"), twin)
   tab.click("Cancel")
   expect earlier_textures(tab) == [twin, twin]
 
-  choose(tab, bin(0))
+  choose_example(tab, bin(0))
   tab.click("Remove")
   wait(1s)
   expect saved_recipe(tab).name == "Walnut"
@@ -52,7 +46,7 @@ test "of two entries with one label, just the chosen one goes, in every tab and 
 
   tab.reload()
   expect earlier_textures(tab) == [twin]
-  choose(tab, twin)
+  choose_example(tab, twin)
   select(tab, 4)
   expect tab.value("Amount") == "16"
 }
@@ -61,7 +55,7 @@ test "keys remove the last entry and its heading, and leave the open recipe and 
   set_time_limit(120s)
   tab = open_page()
   store_earlier(tab, numbered(1))
-  choose(tab, label(0))
+  choose_example(tab, label(0))
   enter(tab, "Seed", "31")
   tab.click("Undo")
 
@@ -102,14 +96,14 @@ test "a yes takes the entry that was asked about, whatever another tab has done 
   set_time_limit(240s)
   (tab, other) = (open_page(), open_page())
   store_earlier(tab, numbered(3))
-  choose(tab, "Remove {label(1)}")
+  choose_example(tab, "Remove {label(1)}")
 
   also_removed = each(0..3)
-  choose(other, "Remove {label(also_removed)}")
+  choose_example(other, "Remove {label(also_removed)}")
   other.click("Remove")
-  choose(other, "New texture")
+  choose_example(other, "New texture")
   enter(other, "Seed", "3")
-  choose(other, "Walnut")
+  choose_example(other, "Walnut")
 
   tab.click("Remove")
   wait(1s)
@@ -120,11 +114,11 @@ test "a yes takes the entry that was asked about, whatever another tab has done 
 test "a texture that's still open when its entry goes is kept afresh if it's opened over" {
   tab = open_page()
   store_earlier(tab, numbered(1))
-  choose(tab, label(0))
-  choose(tab, bin(0))
+  choose_example(tab, label(0))
+  choose_example(tab, bin(0))
   tab.click("Remove")
   expect earlier_textures(tab) == []
-  choose(tab, "Walnut")
+  choose_example(tab, "Walnut")
   expect earlier_textures(tab) == [label(0)]
 }
 
@@ -138,11 +132,11 @@ test "an earlier texture that can't be read keeps its place, to be downloaded or
   tab.reload()
   expect earlier_textures(tab) == [label(2), unread, label(0)]
 
-  choose(tab, unread)
+  choose_example(tab, unread)
   [file] = tab.downloads() else panic("one file should be saved")
   expect file.name == "unread-recipe.txt" and file.text() == text
 
-  choose(tab, bin(1))
+  choose_example(tab, bin(1))
   tab.click("Remove")
   expect earlier_textures(tab) == [label(2), label(0)]
   tab.reload()

@@ -1,6 +1,8 @@
 import random
 import test_tabs { css, open_blank_tab, wait }
-import ../steps { earlier_textures, enter, open_example, open_page, saved_recipe }
+import ../steps {
+  choose_example, drop_recipe, earlier_textures, enter, open_example, open_page, saved_recipe,
+}
 
 with test_tabs
 
@@ -16,8 +18,7 @@ test "the work is still there after a reload, as it was after the last undo" {
 test "opening an example over one's own work can be undone, and the page says so" {
   tab = open_page()
   enter(tab, "Seed", "31")
-  tab.click("Examples")
-  tab.click("Walnut")
+  choose_example(tab, "Walnut")
   expect tab.is_visible(
     "The texture that you had is kept under Examples. Undo also brings it back."
   )
@@ -42,8 +43,7 @@ test "one's own work can be had back after an example is opened in another tab" 
   open_example("Walnut").close()
   expect tab.value("Seed") == "12" and tab.is_disabled("Undo")
   expect earlier_textures(tab) == ["Cobblestones, seed 31, 11 boxes"]
-  tab.click("Examples")
-  tab.click("Cobblestones, seed 31, 11 boxes")
+  choose_example(tab, "Cobblestones, seed 31, 11 boxes")
   expect saved_recipe(tab) == work
 }
 
@@ -60,15 +60,8 @@ test "whatever is done in two tabs, all the work that was opened over is on offe
     choice = rng.below(7)
     if choice <= 1 and seed >= own_seed { replaced.add("New texture, seed {seed}, 2 boxes") }
     match choice {
-      0 => {
-        tab.click("Examples")
-        tab.click("New texture")
-      }
-      1 => {
-        file = Recipe { ..blank, seed: own_seed + step }
-        tab.add_file("{step}.json", "application/json", file.to_json())
-        tab.drop_files(css("#board"), ["{step}.json"])
-      }
+      0 => choose_example(tab, "New texture")
+      1 => drop_recipe(tab, Recipe { ..blank, seed: own_seed + step })
       2 => tab.reload()
       3 | 4 => if tab.is_enabled("Undo") { tab.click("Undo") }
       else => enter(tab, "Seed", "{own_seed + step}")

@@ -4,7 +4,10 @@ import ../examples { examples }
 import ../graph/graph { Graph }
 import ../graph/node { Node, final_id, most_nodes }
 import ../png_reader { Decoded, decode }
-import ../steps { enter, open_example, open_page, open_recipe, thumbnail }
+import ../steps {
+  choose_example, drop_file, drop_recipe, enter, open_by_button, open_example, open_page,
+  open_recipe, save_json, save_png, save_warnings, thumbnail,
+}
 import ../texture/op { Op }
 
 with test_tabs
@@ -13,42 +16,27 @@ test "a saved tile opens again as the same graph, with the same pixels" {
   tab = open_example("Walnut")
   enter(tab, "Seed", "345")
   before = thumbnail(tab, 0)
-  tab.click("Save")
-  tab.type("Name", "My desk")
-  tab.type("Size", "256 × 256 pixels")
-  tab.click("Save PNG")
-  wait(2s)
-  [saved] = tab.downloads() else panic("one file should be saved")
+  saved = save_png(tab, name: "My desk")
   expect saved.name == "my-desk-256.png" and saved.body.be32(16) == 256
 
-  tab.click("Examples")
-  tab.click("New texture")
-  tab.add_file(saved.name, "image/png", saved.body)
-  tab.drop_files(css("#board"), [saved.name])
-  wait(1s)
+  choose_example(tab, "New texture")
+  drop_file(tab, saved.name, saved.body)
   expect tab.value("Seed") == "345" and tab.count(css(".box")) == 6
   expect thumbnail(tab, 0) == before
 }
 
 test "a recipe can be saved alone, and a seam is mentioned first" {
   tab = open_example("Dunes with a seam")
-  tab.click("Save")
-  expect tab.is_visible("This tile may show a seam, because of Stripes 1.")
-  tab.click("Recipe only")
-  [saved] = tab.downloads() else panic("one file should be saved")
+  expect save_warnings(tab) == ["This tile may show a seam, because of Stripes 1."]
+  saved = save_json(tab)
   expect saved.name == "dunes-with-a-seam.json"
   expect recipe.from_file(saved.body) == examples.last()
 }
 
 test "a file with no recipe is refused, and the work stays" {
   tab = open_page()
-  tab.add_file("list.json", "application/json", "[1, 2]")
-  tab.add_file("photo.png", "image/png", png.assemble(1, [], ""))
-  for name in ["list.json", "photo.png"] {
-    tab.drop_files(css("#board"), [name])
-    wait(200ms)
-  }
-
+  drop_file(tab, "list.json", "[1, 2]")
+  drop_file(tab, "photo.png", png.assemble(1, [], ""))
   expect tab.is_visible("list.json isn't a recipe that this page can read.")
   expect tab.is_visible("photo.png has no recipe in it that this page can read.")
   expect tab.count(css(".box")) == 11 and tab.is_disabled("Undo")
@@ -71,46 +59,28 @@ test "a save that's pressed twice makes one file, and one that's canceled makes 
 test "a recipe that's dropped on the Save dialog is saved under its own name" {
   tab = open_page()
   tab.click("Save")
-  tab.add_file("walnut.json", "application/json", examples[1].to_json())
-  tab.drop_files(css("dialog"), ["walnut.json"])
-  wait(1s)
+  drop_recipe(tab, examples[1], on: "dialog")
   tab.click("Recipe only")
   expect tab.downloads().map(file => file.name) == ["walnut.json"]
 }
 
 test "the Open button takes a recipe, and takes the same one again" {
   tab = open_page()
-  tab.add_file("walnut.json", "application/json", examples[1].to_json())
   for _ in 0..2 {
     enter(tab, "Seed", "500")
-    tab.click("Open")
-    tab.type(css("input[type=file]"), "walnut.json")
-    wait(1s)
+    open_by_button(tab, examples[1])
     expect tab.value("Seed") == "12"
   }
 }
 
 test "a saved tile's pixels follow the seed, and are the same each time" {
   tab = open_example("Walnut")
-  for seed in ["5", "6", "5"] {
+  pixels = ["5", "6", "5"].map(seed => {
     enter(tab, "Seed", seed)
-    tab.click("Save")
-    tab.type("Size", "256 × 256 pixels")
-    tab.click("Save PNG")
-    wait(2s)
-  }
+    concat([save_png(tab).body.cut_bytes("IDAT").1 else []])
+  })
 
-  pixels = tab.downloads().map(file => concat([file.body.cut_bytes("IDAT").1 else []]))
   expect pixels[0] != pixels[1] and pixels[0] == pixels[2]
-}
-
-fn save_and_decode(tab: BrowserTab, side: Side) -> Decoded {
-  earlier = tab.downloads().size
-  tab.click("Save")
-  tab.type("Size", "{side} × {side} pixels")
-  tab.click("Save PNG")
-  expect becomes_true(10s, () => tab.count(css("dialog")) == 0)
-  decode(tab.downloads()[earlier].body)
 }
 
 // The page draws as Wasm, and this test as native code, so those have to agree too.
@@ -118,10 +88,9 @@ test "each example's PNG decodes to the pixels of its final tile" {
   set_time_limit(120s)
   tab = open_page()
   for example in examples {
-    tab.click("Examples")
-    tab.click(example.name)
+    choose_example(tab, example.name)
     drawn = painter.paint_once(example.graph.nodes, example.seed, 256)
-    expect save_and_decode(tab, 256) == Decoded { side: 256, rgba: drawn.rgba }
+    expect decode(save_png(tab).body) == Decoded { side: 256, rgba: drawn.rgba }
   }
 }
 
@@ -131,7 +100,7 @@ test "every kind of box is saved right at each size that's offered" {
   tab = open_recipe(saved)
   for side in [256, 512, 1024, 2048] {
     drawn = painter.paint_once(saved.graph.nodes, saved.seed, side)
-    expect save_and_decode(tab, side) == Decoded { side, rgba: drawn.rgba }
+    expect decode(save_png(tab, side: side).body) == Decoded { side, rgba: drawn.rgba }
   }
 }
 
@@ -150,5 +119,5 @@ test "the largest graph is saved in color at the largest size" {
   chain[final_id].op = :output
   chain[1] = Node { id: 1, op: Op(:colorize) }
   tab = open_recipe(Recipe { name: "Long", seed: 1, graph: Graph.of(chain) })
-  expect save_and_decode(tab, 2048).side == 2048
+  expect decode(save_png(tab, side: 2048).body).side == 2048
 }

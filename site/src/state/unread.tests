@@ -1,6 +1,6 @@
 import test_tabs { BrowserTab, css, wait }
 import ../examples { blank, examples }
-import ../steps { open_page, saved_recipe }
+import ../steps { choose_example, open_page, saved_recipe }
 
 with test_tabs
 
@@ -88,8 +88,7 @@ test "the notice outlasts time, downloads, other notices and another tab's work"
   expect offered(tab) == "not a recipe"
   for _ in 0..4 {
     tab.click("Try another seed")
-    tab.click("Examples")
-    tab.click("New texture")
+    choose_example(tab, "New texture")
   }
 
   tab.store(:unsent, "recipe", "nor is this")

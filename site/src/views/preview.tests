@@ -1,5 +1,5 @@
 import test_tabs { css, wait }
-import ../steps { drag, guaranteed, open_example, open_page, verdict }
+import ../steps { drag, drop_file, guaranteed, open_example, open_page, verdict }
 
 with test_tabs
 
@@ -22,9 +22,7 @@ const listed_backward = `{"name":"","seed":1,"graph":{"nodes":[`
 
 test "the same box is named however a recipe lists its boxes, and after one is moved" {
   tab = open_page()
-  tab.add_file("backward.json", "application/json", listed_backward)
-  tab.drop_files(css("#board"), ["backward.json"])
-  wait(1s)
+  drop_file(tab, "backward.json", listed_backward)
   expect verdict(tab) == "Stripes 1 breaks the guarantee."
   drag(tab, "#box-3", "#board")
   expect verdict(tab) == "Stripes 1 breaks the guarantee."
