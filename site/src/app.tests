@@ -1,4 +1,4 @@
-import test_tabs { css, role, wait }
+import test_tabs { css, wait }
 import ./examples { blank, examples }
 import ./graph/node { Node }
 import ./steps { choose_box, drag, open_example, open_page, saved_recipe }

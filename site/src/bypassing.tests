@@ -3,7 +3,7 @@ import test_tabs { BrowserTab, TestColor, css, wait }
 import ./examples { named }
 import ./graph/edits { finish, put }
 import ./graph/graph { Graph }
-import ./graph/node { Inlet, Node }
+import ./graph/node { Inlet }
 import ./graph/recipe { Recipe }
 import ./painter { paint_once }
 import ./png_reader { decode }

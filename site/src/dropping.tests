@@ -6,15 +6,11 @@ import ./graph/graph { Graph }
 import ./graph/node { Id, Node, final_id }
 import ./graph/recipe { Recipe }
 import ./steps {
-  drag, enter, kept_recipe, middle_of, open_example, open_recipe, pull, select, selected,
+  drag, enter, inputs, kept_recipe, middle_of, open_example, open_recipe, pull, select, selected,
 }
 import ./texture/op { Op }
 
 with test_tabs
-
-fn inputs(tab: BrowserTab, id: Id) -> [Id?; 3] {
-  kept_recipe(tab).graph.get(id)?.inputs else panic("the box should be there")
-}
 
 // Drags from the middle of an element to a point of the window.
 fn drag_to(tab: BrowserTab, from: Str, to: (F64, F64)) {
@@ -33,13 +29,13 @@ fn open_walnut_moving(id: Id, keys: [Str]) -> BrowserTab {
 test "a wire that's dropped on a socket doesn't go to the box beside it" {
   tab = open_walnut_moving(5, ["right", "right", "up", "up"])
   drag_to(tab, "#outlet-3", middle_of(tab, "#inlet-0-0"))
-  expect inputs(tab, 0) == [3, none, none] and inputs(tab, 5) == [4, none, none]
+  expect inputs(kept_recipe(tab), [0, 5]) == [[3, none, none], [4, none, none]]
 }
 
 test "nor does one that's drawn backward" {
   tab = open_walnut_moving(2, ["left", "left", "up", "up"])
   drag_to(tab, "#inlet-4-2", middle_of(tab, "#outlet-1"))
-  expect inputs(tab, 4) == [2, 3, 1]
+  expect inputs(kept_recipe(tab), [4]) == [[2, 3, 1]]
 }
 
 test "a wire that's let go over the preview doesn't go to a box that's hidden behind it" {
@@ -56,13 +52,13 @@ test "a wire that's pulled out goes back from over the preview, and is removed o
   drag_to(tab, "#inlet-0-0", middle_of(tab, ".verdict"))
   expect kept_recipe(tab) == named("Walnut") and tab.count(css(".wire")) == 5
   drag(tab, "#inlet-0-0", "#board")
-  expect inputs(tab, 0) == [none, none, none]
+  expect inputs(kept_recipe(tab), [0]) == [[none, none, none]]
 }
 
 test "a socket takes a wire even where a neighbor's output overlaps it" {
   tab = open_walnut_moving(5, ["right", "right"])
   drag_to(tab, "#outlet-3", middle_of(tab, "#inlet-0-0"))
-  expect inputs(tab, 0) == [3, none, none] and inputs(tab, 5) == [4, none, none]
+  expect inputs(kept_recipe(tab), [0, 5]) == [[3, none, none], [4, none, none]]
 }
 
 test "a drag from a box's edge moves it, and doesn't pull out the wire of the box beside it" {
@@ -73,7 +69,7 @@ test "a drag from a box's edge moves it, and doesn't pull out the wire of the bo
   tab.pointer_down()
   tab.point_at(css(".studio"), x - 15.0, y + 200.0)
   tab.pointer_up()
-  expect inputs(tab, 0) == [5, none, none] and tab.is_focused(css("#box-5"))
+  expect inputs(kept_recipe(tab), [0]) == [[5, none, none]] and tab.is_focused(css("#box-5"))
   expect tab.bounding_box(css("#box-5")).y > y
 }
 
@@ -86,7 +82,7 @@ test "a wire goes to what's under it after the board has been scrolled, not to w
   pull(tab, "#outlet-3", "#board", x: board.width / 2.0, y: board.height / 2.0)
   tab.scroll_by(css("#board"), right.0 - left.0, 0.0)
   tab.pointer_up()
-  expect inputs(tab, 0) == [3, none, none] and inputs(tab, 5) == [4, none, none]
+  expect inputs(kept_recipe(tab), [0, 5]) == [[3, none, none], [4, none, none]]
 }
 
 test "no wire does anything when it's let go on something other than the board" {

@@ -2,7 +2,6 @@
 import test_tabs { BrowserTab, css, wait }
 import ./graph/edits { finish, put }
 import ./graph/graph { Graph }
-import ./graph/node { Node }
 import ./graph/recipe { Recipe }
 import ./steps {
   enter, guaranteed, healed, mark, open_recipe, open_row, save_png, save_warnings, select, verdict,

@@ -1,14 +1,15 @@
 // Putting a box into a chain, on the page.
-import test_tabs { BrowserTab, css, open_blank_tab, role, wait }
+import test_tabs { css, role, wait }
 import ./examples { named }
 import ./graph/graph { Graph }
-import ./graph/node { Id, Node, final_id, most_nodes }
+import ./graph/node { Node, final_id, most_nodes }
 import ./graph/recipe { Recipe }
 import ./layout { overlap }
 import ./room { runs_right }
 import ./steps {
-  choose_box, click_wire, healed, mark, middle_of_wire, open_example, open_page, open_recipe,
-  point_at_wire, saved_recipe, select, selected, thumbnail, verdict, work_done,
+  choose_box, click_wire, healed, inputs, mark, middle_of_wire, open_example, open_on_touch_screen,
+  open_page, open_recipe, pan_from, point_at_wire, saved_recipe, select, selected, tap_wire,
+  thumbnail, verdict, work_done,
 }
 import ./texture/op { Op }
 
@@ -18,11 +19,6 @@ const gray_filters: List<Text> = [
   "Blend", "Warp", "Blur", "Threshold", "Levels", "Bands", "Transform", "Heal edges",
 ]
 
-fn inputs(tab: BrowserTab, ids: [Id]) -> List<[Id?; 3]> {
-  graph = saved_recipe(tab).graph
-  ids.map(id => graph.get(id)?.inputs else panic("the box should be there"))
-}
-
 test "Heal it puts Heal edges after the named box, tidily, in one step" {
   set_time_limit(120s)
   tab = open_example("Dunes with a seam")
@@ -30,7 +26,7 @@ test "Heal it puts Heal edges after the named box, tidily, in one step" {
   wait(1s)
   expect selected(tab) == "Heal edges 6" and work_done(tab) == "Redrew 5 of 7 boxes"
   expect verdict(tab) == healed and mark(tab, 0) == "Healed seam from Stripes 1"
-  expect inputs(tab, [6, 3]) == [[1, none, none], [6, 2, none]]
+  expect inputs(saved_recipe(tab), [6, 3]) == [[1, none, none], [6, 2, none]]
   graph = saved_recipe(tab).graph
   for node in graph.nodes {
     expect graph.nodes.all(other => other == node or not overlap(node, other))
@@ -49,7 +45,7 @@ test "Insert after takes over every wire that leaves a box, and the final tile d
   expect tab.texts(role(:menuitem)) == gray_filters
   choose_box(tab, "Blur")
   expect selected(tab) == "Blur 11" and work_done(tab) == "Redrew 8 of 12 boxes"
-  expect inputs(tab, [11, 4, 5]) == [[2, none, none], [1, 11, none], [3, 11, none]]
+  expect inputs(saved_recipe(tab), [11, 4, 5]) == [[2, none, none], [1, 11, none], [3, 11, none]]
   select(tab, 0)
   expect not tab.is_visible("Insert after")
 }
@@ -63,7 +59,7 @@ test "each wired input has a button that inserts into its wire, and it works by 
   for key in ["tab", "enter", "l", "enter"] { tab.press(key) }
   wait(1s)
   expect selected(tab) == "Levels 6" and tab.is_focused(css("#box-6"))
-  expect inputs(tab, [6, 4]) == [[3, none, none], [2, 6, none]]
+  expect inputs(saved_recipe(tab), [6, 4]) == [[3, none, none], [2, 6, none]]
 }
 
 test "a box that's inserted off the edge of the window is brought into view" {
@@ -110,7 +106,7 @@ test "a wire lights up under the pointer, and a click on it inserts into that wi
   expect tab.texts(role(:menuitem)) == gray_filters
   choose_box(tab, "Blur")
   expect selected(tab) == "Blur 11" and work_done(tab) == "Redrew 5 of 12 boxes"
-  expect inputs(tab, [11, 4, 5]) == [[2, none, none], [1, 11, none], [3, 2, none]]
+  expect inputs(saved_recipe(tab), [11, 4, 5]) == [[2, none, none], [1, 11, none], [3, 2, none]]
   tab.click("Undo")
   expect saved_recipe(tab) == named("Cobblestones")
 }
@@ -131,29 +127,18 @@ test "a Grayscale in Walnut's last wire turns the tile gray, until it's deleted"
 
 test "a tap on a wire opens its menu, and picks nothing from it" {
   set_time_limit(120s)
-  tab = open_blank_tab()
-  tab.add_touch_screen()
-  tab.resize(each(1180, 390), 740)
-  tab.visit("/")
-  wait(1s)
-  (x, y) = middle_of_wire(tab, 6, 10, 0)
-  tab.finger_down(css("#board"), x, y - 10.0)
-  tab.finger_up()
-  wait(1s)
+  tab = open_on_touch_screen(width: each(1180, 390), height: 740)
+  tap_wire(tab, 6, 10, 0, above_by: 10.0)
   expect tab.count(css(".box")) == 11
   tab.tap(role(:menuitem, "Blur"))
-  expect selected(tab) == "Blur 11" and inputs(tab, [10]) == [[11, 9, none]]
+  expect selected(tab) == "Blur 11" and inputs(saved_recipe(tab), [10]) == [[11, 9, none]]
 }
 
 test "a drag from a wire still pans the board, and a right click on one still adds a box" {
   set_time_limit(120s)
   tab = open_page()
   before = tab.bounding_box(css("#box-1"))
-  (x, y) = middle_of_wire(tab, 6, 10, 0)
-  tab.point_at(css("#board"), x, y)
-  tab.pointer_down()
-  tab.point_at(css("#board"), x + 60.0, y)
-  tab.pointer_up()
+  pan_from(tab, middle_of_wire(tab, 6, 10, 0), 60.0)
   expect (tab.bounding_box(css("#box-1")).x - before.x).round() == 60.0
   expect tab.count(role(:menuitem)) == 0
   tab.right_click(css("#board"))

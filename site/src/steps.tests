@@ -1,7 +1,7 @@
 // Steps and questions that the page tests share.
 import test_tabs { BrowserTab, TestColor, TestFile, becomes_true, css, open_blank_tab, role, wait }
 import ./graph/graph { Graph }
-import ./graph/node { Node }
+import ./graph/node { Id, Node, Wires }
 import ./graph/recipe { Recipe }
 import ./texture/plane { Side }
 
@@ -30,6 +30,25 @@ pub fn open_recipe(opened: Recipe) -> BrowserTab {
 pub fn open_row(graph: Graph) -> BrowserTab {
   nodes = List.filled_by(graph.nodes.size, at => Node { ..graph.nodes[at], x: 184 * at })
   open_recipe(Recipe { name: "Row", seed: 1, graph: Graph.of(nodes) })
+}
+
+// This is a phone, unless it's given another size.
+pub fn open_on_touch_screen(
+  example: Str? = none,
+  width: Int = 390,
+  height: Int = 844,
+) -> BrowserTab {
+  tab = open_blank_tab()
+  tab.add_touch_screen()
+  tab.resize(width, height)
+  tab.visit("/")
+  if example is some(name) {
+    tab.tap("Examples")
+    tab.tap(name)
+  }
+
+  wait(1s)
+  tab
 }
 
 // Clicks anything in the Examples menu. This doesn't wait, so that a test can act straight after.
@@ -138,6 +157,40 @@ pub fn click_wire(tab: BrowserTab, from: Int, to: Int, socket: Int) {
   tab.pointer_up()
 }
 
+pub fn right_click_board(tab: BrowserTab, x: F64, y: F64) {
+  tab.point_at(css("#board"), x, y)
+  tab.right_click(css("#board"))
+}
+
+// Drags the board to the right, from a point in its own pixels.
+pub fn pan_from(tab: BrowserTab, at: (F64, F64), across: F64) {
+  tab.point_at(css("#board"), at.0, at.1)
+  tab.pointer_down()
+  tab.point_at(css("#board"), at.0 + across, at.1)
+  tab.pointer_up()
+}
+
+// Fingers go by the window's pixels.
+pub fn put_down(tab: BrowserTab, at: (F64, F64), finger: Int = 1) {
+  tab.finger_down(css(".studio"), at.0, at.1, finger: finger)
+}
+
+pub fn slide(tab: BrowserTab, to: (F64, F64), finger: Int = 1) {
+  tab.finger_move(css(".studio"), to.0, to.1, finger: finger)
+}
+
+pub fn tap_at(tab: BrowserTab, at: (F64, F64)) {
+  put_down(tab, at)
+  tab.finger_up()
+}
+
+pub fn tap_wire(tab: BrowserTab, from: Int, to: Int, socket: Int, above_by: F64 = 0.0) {
+  (x, y) = middle_of_wire(tab, from, to, socket)
+  tab.finger_down(css("#board"), x, y - above_by)
+  tab.finger_up()
+  wait(1s)
+}
+
 // Saves from the Save dialog, whose button has to download just one file and close it.
 fn save_by(tab: BrowserTab, button: Str) -> TestFile {
   before = tab.downloads().size
@@ -178,6 +231,11 @@ pub fn save_warnings(tab: BrowserTab) -> List<Text> {
 // This reads the recipe without touching the page.
 pub fn kept_recipe(tab: BrowserTab) -> Recipe {
   recipe.from_file(tab.stored(:unsent, "recipe") else "") else panic("a recipe should be kept")
+}
+
+// What feeds each socket of these boxes.
+pub fn inputs(recipe: Recipe, ids: [Id]) -> List<Wires> {
+  ids.map(id => recipe.graph.get(id)?.inputs else panic("the box should be there"))
 }
 
 // The textures of one's own that the page offers to open again.

@@ -1,47 +1,18 @@
 // Fingers on the board.
-import test_tabs { BrowserTab, css, open_blank_tab, role, wait }
+import test_tabs { BrowserTab, css, role, wait }
 import ./examples { blank, named }
 import ./graph/node { Node }
 import ./layout { Place, box_height, box_width, places_along }
-import ./steps { kept_recipe, middle_of, middle_of_wire, saved_recipe, selected }
+import ./steps {
+  kept_recipe, middle_of, open_on_touch_screen, put_down, saved_recipe, selected, slide, tap_at,
+  tap_wire,
+}
 
 with test_tabs
 
-fn open_on_touch_screen(example: Str, width: Int = 390, height: Int = 844) -> BrowserTab {
-  tab = open_blank_tab()
-  tab.add_touch_screen()
-  tab.resize(width, height)
-  tab.visit("/")
-  tab.tap("Examples")
-  tab.tap(example)
-  wait(1s)
-  tab
-}
-
-// Fingers go by the window's pixels.
-fn put_down(tab: BrowserTab, at: (F64, F64), finger: Int = 1) {
-  tab.finger_down(css(".studio"), at.0, at.1, finger: finger)
-}
-
-fn slide(tab: BrowserTab, to: (F64, F64), finger: Int = 1) {
-  tab.finger_move(css(".studio"), to.0, to.1, finger: finger)
-}
-
-fn tap_at(tab: BrowserTab, at: (F64, F64)) {
-  put_down(tab, at)
-  tab.finger_up()
-}
-
-fn tap_wire(tab: BrowserTab, from: Int, to: Int, socket: Int) {
-  (x, y) = middle_of_wire(tab, from, to, socket)
-  tab.finger_down(css("#board"), x, y)
-  tab.finger_up()
-  wait(1s)
-}
-
 test "on a phone, a tap on each of Walnut's wires opens that wire's menu, and selects nothing" {
   set_time_limit(120s)
-  tab = open_on_touch_screen("Walnut")
+  tab = open_on_touch_screen(example: "Walnut")
   for index, (from, to, socket) in [(1, 2, 0), (2, 4, 0), (3, 4, 1), (4, 5, 0), (5, 0, 0)] {
     tap_wire(tab, from, to, socket)
     expect tab.count(role(:menu)) == 1 and tab.count(css(".wire:nth-child({index + 1}).lit")) == 1
@@ -58,7 +29,7 @@ test "on a phone, a tap on each of Walnut's wires opens that wire's menu, and se
 
 test "on a phone, a tap selects a box and a finger drags a wire, even at the smallest zoom" {
   set_time_limit(120s)
-  tab = open_on_touch_screen("Walnut")
+  tab = open_on_touch_screen(example: "Walnut")
   for _ in 0..each(0, 5) { tab.tap("Zoom out") }
   tap_at(tab, middle_of(tab, "#box-2 .thumbnail"))
   expect selected(tab) == "Bands 2" and tab.count(role(:menu)) == 0
@@ -82,7 +53,7 @@ test "at any zoom, a tap opens the menu of the wire that it's on, or selects the
   set_time_limit(300s)
   (example, width, height, zooms_out) =
     each(("Cobblestones", 390, 844, 0), ("Walnut", 390, 844, 5), ("Walnut", 1024, 768, 0))
-  tab = open_on_touch_screen(example, width: width, height: height)
+  tab = open_on_touch_screen(example: example, width: width, height: height)
   for _ in 0..zooms_out { tab.tap("Zoom out") }
   nodes = named(example).graph.nodes
 
@@ -143,7 +114,7 @@ fn expect_pinch_to_work(tab: BrowserTab) {
 
 test "after a phone is turned with a finger on the board, a box can be dragged, and two fingers zoom" {
   set_time_limit(120s)
-  tab = open_on_touch_screen("Walnut")
+  tab = open_on_touch_screen(example: "Walnut")
   put_down(tab, (200.0, 420.0))
   tab.resize(844, 390)
   wait(1s)
@@ -158,7 +129,7 @@ test "whatever interrupts whatever a finger holds, nothing changes and the next 
   set_time_limit(300s)
   interruption = each(Interruption.all)
   var size = if interruption == :turn_tablet { (1180, 820) } else { (390, 844) }
-  tab = open_on_touch_screen("Walnut", width: size.0, height: size.1)
+  tab = open_on_touch_screen(example: "Walnut", width: size.0, height: size.1)
   for held in ["#board", "#box-2", "#outlet-2", "#inlet-2-0"] {
     for is_canceled in [false, true] {
       tab.tap("Show the whole graph")

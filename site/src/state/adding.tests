@@ -1,7 +1,7 @@
 import test_tabs { css, role, wait }
 import ../steps {
-  choose_box, drag, guaranteed, healed, open_example, open_page, saved_recipe, select, thumbnail,
-  verdict,
+  choose_box, drag, guaranteed, healed, open_example, open_page, right_click_board, saved_recipe,
+  select, thumbnail, verdict,
 }
 
 with test_tabs
@@ -44,8 +44,7 @@ test "a box that's picked for a wire is still added after Undo has taken the wir
 
 test "a right click adds a box where the pointer is" {
   tab = open_example("Walnut")
-  tab.point_at(css("#board"), 700.0, 120.0)
-  tab.right_click(css("#board"))
+  right_click_board(tab, 700.0, 120.0)
   choose_box(tab, "Dots")
   expect (tab.bounding_box(css("#box-6")).x - 700.0).abs() < 2.0
 }

@@ -1,7 +1,10 @@
 import test_tabs { BrowserTab, css, role }
 import ../examples { named }
 import ../graph/node { Node }
-import ../steps { click_wire, drag, guaranteed, open_example, pull, saved_recipe, select, verdict }
+import ../steps {
+  click_wire, drag, guaranteed, open_example, pull, right_click_board, saved_recipe, select,
+  verdict,
+}
 
 with test_tabs
 
@@ -81,10 +84,7 @@ fn open_walnut_at(menu: Menu) -> BrowserTab {
   match menu {
     :insert_after => tab.click("Insert after")
     :examples => tab.click("Examples")
-    :right_click => {
-      tab.point_at(css("#board"), 700.0, 120.0)
-      tab.right_click(css("#board"))
-    }
+    :right_click => right_click_board(tab, 700.0, 120.0)
     :dropped_wire => drag(tab, "#outlet-2", "#board")
     :wire => click_wire(tab, 2, 4, 0)
     :input => tab.click("Insert a box into the wire to Mask")

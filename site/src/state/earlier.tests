@@ -1,6 +1,8 @@
-import test_tabs { BrowserTab, css, open_blank_tab, role, wait }
+import test_tabs { BrowserTab, css, role, wait }
 import ../examples { blank }
-import ../steps { choose_example, earlier_textures, enter, open_page, saved_recipe, select }
+import ../steps {
+  choose_example, earlier_textures, enter, open_on_touch_screen, open_page, saved_recipe, select,
+}
 
 with test_tabs
 
@@ -78,10 +80,7 @@ test "keys remove the last entry and its heading, and leave the open recipe and 
 
 test "on a phone, a finger can remove the oldest of many, however long its name" {
   set_time_limit(120s)
-  tab = open_blank_tab()
-  tab.add_touch_screen()
-  tab.resize(390, 800)
-  tab.visit("/")
+  tab = open_on_touch_screen(height: 800)
   store_earlier(tab, [Recipe { ..blank, name: "Oak".repeat(40) }] + numbered(30))
   tab.tap("Examples")
   oldest = tab.bounding_box(bin(30))

@@ -1,4 +1,4 @@
-import test_tabs { BrowserTab, becomes_true, css, wait }
+import test_tabs { css, wait }
 import ../every_kind { every_kind }
 import ../examples { examples }
 import ../graph/graph { Graph }

@@ -1,5 +1,5 @@
 import test_tabs { css }
-import ../steps { open_example, open_page, thumbnail }
+import ../steps { mark, open_example, open_page, pan_from, thumbnail }
 
 with test_tabs
 
@@ -7,7 +7,7 @@ test "every box shows its own picture, and says whether that repeats" {
   tab = open_example("Dunes with a seam")
   expect tab.texts(css(".box .name"))
     == ["Final tile", "Stripes 1", "Noise 2", "Warp 3", "Colorize 4", "Light 5"]
-  marks = [1, 2, 5].map(id => tab.attribute(css("#box-{id} .mark"), "aria-label") else "")
+  marks = [1, 2, 5].map(id => mark(tab, id))
   expect marks
     == ["May have a seam from Stripes 1", "Repeats cleanly", "May have a seam from Stripes 1"]
 
@@ -27,10 +27,7 @@ test "wires run from socket to socket, and those that carry a seam are marked" {
 test "the board pans and zooms, and can show the whole graph again" {
   tab = open_page()
   before = tab.bounding_box(css("#box-1"))
-  tab.point_at(css("#board"), 400.0, 10.0)
-  tab.pointer_down()
-  tab.point_at(css("#board"), 460.0, 10.0)
-  tab.pointer_up()
+  pan_from(tab, (400.0, 10.0), 60.0)
   expect (tab.bounding_box(css("#box-1")).x - before.x).round() == 60.0
   tab.click("Zoom in")
   expect (tab.bounding_box(css("#box-1")).width - before.width * 1.25).abs() < 0.5

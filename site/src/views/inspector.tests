@@ -1,5 +1,8 @@
-import test_tabs { BrowserTab, TestColor, css, open_blank_tab, role, wait }
-import ../steps { drag, enter, guaranteed, open_example, open_page, select, thumbnail, verdict }
+import test_tabs { BrowserTab, TestColor, css, role, wait }
+import ../steps {
+  drag, enter, guaranteed, open_example, open_on_touch_screen, open_page, select, thumbnail,
+  verdict,
+}
 import ../texture/kind { Kind }
 
 with test_tabs
@@ -69,10 +72,7 @@ test "a number that's left half typed goes to its own box, and not to the next o
 type Departure = tap_a_box | drag_a_box | tap_the_board | add_a_box | turn_the_tablet
 
 fn half_typed_on_a_tablet() -> BrowserTab {
-  tab = open_blank_tab()
-  tab.add_touch_screen()
-  tab.resize(1180, 740)
-  tab.visit("/")
+  tab = open_on_touch_screen(width: 1180, height: 740)
   tab.tap(css("#box-2 header"))
   tab.type("Columns, exactly", "9")
   tab

@@ -1,4 +1,4 @@
-import test_tabs { css, wait }
+import test_tabs { css }
 import ../steps { drag, drop_file, guaranteed, open_example, open_page, verdict }
 
 with test_tabs
