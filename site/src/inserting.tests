@@ -7,9 +7,8 @@ import ./graph/recipe { Recipe }
 import ./layout { overlap }
 import ./room { runs_right }
 import ./steps {
-  choose_box, click_wire, healed, inputs, mark, middle_of_wire, open_example, open_on_touch_screen,
-  open_page, open_recipe, pan_from, point_at_wire, saved_recipe, select, selected, tap_wire,
-  thumbnail, verdict, work_done,
+  choose_box, click_wire, healed, inputs, mark, open_example, open_page, open_recipe, point_at_wire,
+  saved_recipe, select, selected, thumbnail, verdict, work_done,
 }
 import ./texture/op { Op }
 
@@ -123,26 +122,6 @@ test "a Grayscale in Walnut's last wire turns the tile gray, until it's deleted"
   tab.press("delete")
   wait(1s)
   expect thumbnail(tab, 0) == before and tab.count(css("#inlet-0-0.color")) == 1
-}
-
-test "a tap on a wire opens its menu, and picks nothing from it" {
-  set_time_limit(120s)
-  tab = open_on_touch_screen(width: each(1180, 390), height: 740)
-  tap_wire(tab, 6, 10, 0, above_by: 10.0)
-  expect tab.count(css(".box")) == 11
-  tab.tap(role(:menuitem, "Blur"))
-  expect selected(tab) == "Blur 11" and inputs(saved_recipe(tab), [10]) == [[11, 9, none]]
-}
-
-test "a drag from a wire still pans the board, and a right click on one still adds a box" {
-  set_time_limit(120s)
-  tab = open_page()
-  before = tab.bounding_box(css("#box-1"))
-  pan_from(tab, middle_of_wire(tab, 6, 10, 0), 60.0)
-  expect (tab.bounding_box(css("#box-1")).x - before.x).round() == 60.0
-  expect tab.count(role(:menuitem)) == 0
-  tab.right_click(css("#board"))
-  expect tab.texts(role(:menuitem)).has("Dots")
 }
 
 test "a wire's menu closes if another tab takes the wire away" {

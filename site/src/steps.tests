@@ -114,6 +114,10 @@ pub fn thumbnail(tab: BrowserTab, id: Int, across: F64 = 0.3, down: F64 = 0.3) -
 
 pub fn select(tab: BrowserTab, id: Int) { tab.click(css("#box-{id} header")) }
 
+pub fn is_wired(tab: BrowserTab, inlet: Str) -> Bool {
+  tab.count(css("{inlet}:not(.unwired)")) == 1
+}
+
 pub fn enter(tab: BrowserTab, field: Str, text: Str) {
   tab.type(field, text)
   tab.press("enter")

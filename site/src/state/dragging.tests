@@ -1,52 +1,11 @@
-// In the Walnut example, Noise 1 feeds Bands 2. That and Noise 3 feed Blend 4, and then come
-// Colorize 5 and the final tile.
-import test_tabs { BrowserTab, css }
-import ../steps { drag, open_example, pull, thumbnail, verdict }
+// Moving a box, and calling off a drag. Where a wire goes is in dropping.tests.
+import test_tabs { BrowserTab, css, role, wait }
+import ../examples { blank, named }
+import ../steps {
+  drag, is_wired, kept_recipe, middle_of, open_example, open_on_touch_screen, pull, put_down, slide,
+}
 
 with test_tabs
-
-fn is_wired(tab: BrowserTab, inlet: Str) -> Bool { tab.count(css("{inlet}:not(.unwired)")) == 1 }
-
-test "a wire that's dragged to a socket replaces the one that was there" {
-  tab = open_example("Walnut")
-  expect thumbnail(tab, 0) != thumbnail(tab, 2)
-  drag(tab, "#outlet-2", "#inlet-0-0")
-  expect thumbnail(tab, 0) == thumbnail(tab, 2) and tab.count(css(".wire")) == 5
-}
-
-test "a wire that's dropped on a box goes to its empty socket, and can be drawn backward too" {
-  tab = open_example("Walnut")
-  drag(tab, "#outlet-1", "#box-4", x: 70.0)
-  expect is_wired(tab, "#inlet-4-2")
-  tab.click("Undo")
-  expect not is_wired(tab, "#inlet-4-2")
-  drag(tab, "#inlet-4-2", "#box-1")
-  expect is_wired(tab, "#inlet-4-2")
-}
-
-test "only the sockets that would take a wire stand out" {
-  tab = open_example("Walnut")
-  pull(tab, "#outlet-4", "#board")
-  expect tab.count(css(".willing")) == 2
-  expect tab.count(css("#inlet-5-0.willing, #inlet-0-0.willing")) == 2
-}
-
-test "a loop and a wire of the wrong medium are refused, with the reason" {
-  tab = open_example("Dunes with a seam")
-  drag(tab, "#outlet-4", "#inlet-3-0")
-  expect tab.is_visible("That wire would make a loop.")
-  drag(tab, "#inlet-5-0", "#inlet-5-1")
-  expect tab.has_text(css(".toasts"), "Gray and color sockets don't join.")
-  expect tab.count(css(".wire")) == 6
-}
-
-test "a wire that's pulled off is removed, and one that's only clicked stays" {
-  tab = open_example("Walnut")
-  tab.click(css("#inlet-0-0"))
-  expect is_wired(tab, "#inlet-0-0")
-  drag(tab, "#inlet-0-0", "#board")
-  expect not is_wired(tab, "#inlet-0-0") and verdict(tab) == "There's no tile yet."
-}
 
 test "a box follows the pointer at any zoom, and its move can be undone" {
   tab = open_example("Walnut")
@@ -84,8 +43,80 @@ test "a touch that's canceled, or joined by another finger, puts the wire back" 
   expect is_wired(tab, "#inlet-5-0") and tab.count(css(".loose")) == 0
 }
 
-test "a wire that's moved to another socket leaves the first" {
-  tab = open_example("Walnut")
-  drag(tab, "#inlet-4-1", "#inlet-4-2")
-  expect is_wired(tab, "#inlet-4-2") and not is_wired(tab, "#inlet-4-1")
+// Drags Bands 2 down, and expects that it alone moves.
+fn expect_drag_to_work(tab: BrowserTab) {
+  var wanted = tab.bounding_boxes(css(".box"))
+  wanted[2].y += 30.0
+  (x, y) = middle_of(tab, "#box-2")
+  put_down(tab, (x, y))
+  slide(tab, (x, y + 30.0))
+  tab.finger_up()
+  wait(1s)
+  for id, box in tab.bounding_boxes(css(".box")) {
+    if id == 2 {
+      expect (box.x - wanted[id].x).abs() < 2.0 and (box.y - wanted[id].y).abs() < 2.0
+    } else {
+      expect box == wanted[id]
+    }
+  }
+}
+
+fn expect_pinch_to_work(tab: BrowserTab) {
+  before = tab.bounding_box(css("#box-2")).width
+  (x, y) = middle_of(tab, "#board")
+  put_down(tab, (x - 40.0, y))
+  put_down(tab, (x + 40.0, y), finger: 2)
+  slide(tab, (x + 120.0, y), finger: 2)
+  for finger in [1, 2] { tab.finger_up(finger: finger) }
+  expect (tab.bounding_box(css("#box-2")).width - 2.0 * before).abs() < 2.0
+}
+
+test "after a phone is turned with a finger on the board, a box can be dragged, and two fingers zoom" {
+  set_time_limit(120s)
+  tab = open_on_touch_screen(example: "Walnut")
+  put_down(tab, (200.0, 420.0))
+  tab.resize(844, 390)
+  wait(1s)
+  if each(true, false) { tab.finger_up() } else { tab.cancel_touch() }
+  expect_drag_to_work(tab)
+  expect_pinch_to_work(tab)
+}
+
+type Interruption = turn_phone | turn_tablet | dialog | other_tab
+
+test "whatever interrupts whatever a finger holds, nothing changes and the next drag works" {
+  set_time_limit(300s)
+  interruption = each(Interruption.all)
+  var size = if interruption == :turn_tablet { (1180, 820) } else { (390, 844) }
+  tab = open_on_touch_screen(example: "Walnut", width: size.0, height: size.1)
+  for held in ["#board", "#box-2", "#outlet-2", "#inlet-2-0"] {
+    for is_canceled in [false, true] {
+      tab.tap("Show the whole graph")
+      board = tab.bounding_box(css("#board"))
+      bare = (board.x + board.width / 2.0, board.y + 25.0)
+      put_down(tab, if held == "#board" { (bare.0 - 40.0, bare.1) } else { middle_of(tab, held) })
+      slide(tab, bare)
+      match interruption {
+        :turn_phone | :turn_tablet => {
+          size = (size.1, size.0)
+          tab.resize(size.0, size.1)
+        }
+        :dialog => tab.press("ctrl+s")
+        :other_tab => tab.store(:unsent, "recipe", blank.to_json())
+      }
+
+      wait(1s)
+      if is_canceled { tab.cancel_touch() } else { tab.finger_up() }
+
+      // Another tab only takes the box away, so a new wire is still dropped, and offers boxes.
+      is_dropped = interruption == :other_tab and held == "#outlet-2" and not is_canceled
+      expect tab.count(css(".loose")) == 0 and (tab.count(role(:menu)) == 1) == is_dropped
+      expect kept_recipe(tab) == if interruption == :other_tab { blank } else { named("Walnut") }
+      if interruption == :dialog or is_dropped { tab.press("escape") }
+      tab.store(:unsent, "recipe", named("Walnut").to_json())
+      tab.tap("Show the whole graph")
+      expect_drag_to_work(tab)
+      tab.tap("Undo")
+    }
+  }
 }
