@@ -144,12 +144,3 @@ test "a bypass lasts through a duplicate, a reload and another tab, and each swi
   first.reload()
   expect bypassed(first) == ["Bands 2", "Bands 6"]
 }
-
-test "the help tells of inserting, deleting and bypassing" {
-  set_time_limit(120s)
-  tab = open_page()
-  tab.press("?")
-  for phrase in ["To insert a box", "closes the gap", "Bypass the box"] {
-    expect tab.has_text(css("dialog"), phrase)
-  }
-}

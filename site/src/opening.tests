@@ -1,4 +1,4 @@
-// Opening something over a texture of one's own, when the browser may not be able to keep that.
+// Opening something over a texture of one's own, which is kept first or else asked about.
 import random
 import test_tabs { BrowserTab, css, wait }
 import ./examples { blank, named }
@@ -27,6 +27,29 @@ fn is_asked(tab: BrowserTab) -> Bool {
 }
 
 fn says_kept(tab: BrowserTab) -> Bool { tab.screen().contains("is kept") }
+
+test "opening an example over one's own work can be undone, and the page says so" {
+  tab = open_page()
+  enter(tab, "Seed", "31")
+  choose_example(tab, "Walnut")
+  expect tab.is_visible(
+    "The texture that you had is kept under Examples. Undo also brings it back."
+  )
+  tab.click("Undo")
+  expect tab.value("Seed") == "31" and tab.count(css(".box")) == 11
+}
+
+test "one's own work can be had back after an example is opened in another tab" {
+  set_time_limit(120s)
+  tab = open_page()
+  enter(tab, "Seed", "31")
+  work = saved_recipe(tab)
+  open_example("Walnut").close()
+  expect tab.value("Seed") == "12" and tab.is_disabled("Undo")
+  expect earlier_textures(tab) == ["Cobblestones, seed 31, 11 boxes"]
+  choose_example(tab, "Cobblestones, seed 31, 11 boxes")
+  expect saved_recipe(tab) == work
+}
 
 type Way = menu | drop | button
 
@@ -121,6 +144,30 @@ test "a file that's dropped on the question doesn't get round it" {
 
 // No example has a seed this high, so such a seed marks one's own work.
 const own_seed = 100
+
+test "whatever is done in two tabs, all the work that was opened over is on offer, and only once" {
+  set_time_limit(240s)
+  var rng = random.new(each(1, 2)), replaced = Set<Text>()
+  tabs = [open_example("New texture"), open_page()]
+  for step in 0..30 {
+    tab = tabs[rng.below(2)]
+    seed = tab.value("Seed").to_int() else panic("the seed is a number")
+    choice = rng.below(7)
+    if choice <= 1 and seed >= own_seed { replaced.add("New texture, seed {seed}, 2 boxes") }
+    match choice {
+      0 => choose_example(tab, "New texture")
+      1 => drop_recipe(tab, Recipe { ..blank, seed: own_seed + step })
+      2 => tab.reload()
+      3 | 4 => if tab.is_enabled("Undo") { tab.click("Undo") }
+      else => enter(tab, "Seed", "{own_seed + step}")
+    }
+
+    wait(1s)
+  }
+
+  expect replaced.size >= 3
+  for tab in tabs { expect earlier_textures(tab) == replaced.keys().reversed() }
+}
 
 test "however storage fills and empties, her work is kept or asked about, and what's listed lasts" {
   set_time_limit(240s)

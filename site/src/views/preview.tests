@@ -1,32 +1,7 @@
 import test_tabs { css }
-import ../steps { drag, drop_file, guaranteed, open_example, open_page, verdict }
+import ../steps { open_example }
 
 with test_tabs
-
-test "the page opens on a tile that's guaranteed" { expect verdict(open_page()) == guaranteed }
-
-test "a tile with a seam has its first culprit named, and not the boxes that pass the seam on" {
-  tab = open_example("Dunes with a seam")
-  expect verdict(tab) == "Stripes 1 breaks the guarantee."
-  expect tab.texts(css(".verdict p"))
-    == ["It ends partway through a stripe, so its left and right edges may not meet."]
-  tab.click("Mend it")
-  expect verdict(tab) == guaranteed and tab.value("Across, exactly") == "2"
-}
-
-const listed_backward = `{"name":"","seed":1,"graph":{"nodes":[`
-  + `{"id":2,"op":{"kind":"gradient"},"y":192},`
-  + `{"id":1,"op":{"kind":"stripes","tenths_across":45}},`
-  + `{"id":3,"op":{"kind":"blend"},"inputs":[2,1,null],"x":184},`
-  + `{"id":0,"op":{"kind":"output"},"inputs":[3,null,null],"x":368}]}}`
-
-test "the same box is named however a recipe lists its boxes, and after one is moved" {
-  tab = open_page()
-  drop_file(tab, "backward.json", listed_backward)
-  expect verdict(tab) == "Stripes 1 breaks the guarantee."
-  drag(tab, "#box-3", "#board")
-  expect verdict(tab) == "Stripes 1 breaks the guarantee."
-}
 
 test "the grid has as many tiles as it says, and their edges can be marked" {
   tab = open_example("Glazed tiles")

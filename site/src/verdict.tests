@@ -1,16 +1,42 @@
-// What the page says of a tile whose seam is hidden by Heal edges.
+// What the page says of the final tile, in the preview and in the Save dialog.
 import test_tabs { BrowserTab, css, wait }
 import ./graph/edits { finish, put }
 import ./graph/graph { Graph }
 import ./graph/recipe { Recipe }
 import ./steps {
-  enter, guaranteed, healed, mark, open_recipe, open_row, save_png, save_warnings, select, verdict,
+  drag, drop_file, enter, guaranteed, healed, mark, open_example, open_page, open_recipe, open_row,
+  save_png, save_warnings, select, verdict,
 }
 import ./texture/op { Op }
 import ./texture/stripes { Stripes }
 import ./texture/tone { Threshold }
 
 with test_tabs
+
+test "the page opens on a tile that's guaranteed" { expect verdict(open_page()) == guaranteed }
+
+test "a tile with a seam has its first culprit named, and not the boxes that pass the seam on" {
+  tab = open_example("Dunes with a seam")
+  expect verdict(tab) == "Stripes 1 breaks the guarantee."
+  expect tab.texts(css(".verdict p"))
+    == ["It ends partway through a stripe, so its left and right edges may not meet."]
+  tab.click("Mend it")
+  expect verdict(tab) == guaranteed and tab.value("Across, exactly") == "2"
+}
+
+const listed_backward = `{"name":"","seed":1,"graph":{"nodes":[`
+  + `{"id":2,"op":{"kind":"gradient"},"y":192},`
+  + `{"id":1,"op":{"kind":"stripes","tenths_across":45}},`
+  + `{"id":3,"op":{"kind":"blend"},"inputs":[2,1,null],"x":184},`
+  + `{"id":0,"op":{"kind":"output"},"inputs":[3,null,null],"x":368}]}}`
+
+test "the same box is named however a recipe lists its boxes, and after one is moved" {
+  tab = open_page()
+  drop_file(tab, "backward.json", listed_backward)
+  expect verdict(tab) == "Stripes 1 breaks the guarantee."
+  drag(tab, "#box-3", "#board")
+  expect verdict(tab) == "Stripes 1 breaks the guarantee."
+}
 
 // Opens these boxes in a row, with the last one wired to the final tile.
 fn open_chain(first: Op, rest: [Op]) -> BrowserTab {
