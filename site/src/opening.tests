@@ -71,6 +71,21 @@ test "with storage full the page asks, and Cancel leaves the texture open" {
   expect saved_recipe(tab) == own_walnut() and earlier_textures(tab) == []
 }
 
+test "Escape at the question leaves the texture open, and with room again it's kept" {
+  set_time_limit(120s)
+  tab = open_own_walnut()
+  tab.set_storage_full(true)
+  choose_example(tab, "Cobblestones")
+  expect is_asked(tab)
+  tab.press("escape")
+  expect tab.value("Seed") == "777" and earlier_textures(tab) == []
+
+  tab.set_storage_full(false)
+  choose_example(tab, "Cobblestones")
+  expect not is_asked(tab) and saved_recipe(tab) == named("Cobblestones")
+  expect earlier_textures(tab) == [own_label]
+}
+
 test "Open anyway calls nothing kept and can be undone, and with room again nothing is asked" {
   set_time_limit(120s)
   tab = open_own_walnut()

@@ -3,6 +3,7 @@ import test_tabs { BrowserTab, css, wait }
 import ./graph/edits { finish, put }
 import ./graph/graph { Graph }
 import ./graph/recipe { Recipe }
+import ./png_reader { Decoded, decode }
 import ./steps {
   drag, drop_file, enter, guaranteed, healed, mark, open_example, open_page, open_recipe, open_row,
   save_png, save_warnings, select, verdict,
@@ -22,6 +23,36 @@ test "a tile with a seam has its first culprit named, and not the boxes that pas
     == ["It ends partway through a stripe, so its left and right edges may not meet."]
   tab.click("Mend it")
   expect verdict(tab) == guaranteed and tab.value("Across, exactly") == "2"
+}
+
+test "with nothing wired to the final tile, the Save dialog says so, and saves plain gray" {
+  tab = open_example("New texture")
+  expect tab.texts(css(".verdict p"))
+    == ["Drag a wire from the socket on the right of any box to the final tile."]
+  expect save_warnings(tab) == ["Nothing is wired to the final tile, so it's plain gray."]
+  file = save_png(tab)
+  expect file.name == "new-texture-256.png"
+  gray = List.filled_by(256 * 256 * 4, at => if at % 4 == 3 { u8(255) } else { u8(128) })
+  expect decode(file.body) == Decoded { side: 256, rgba: gray }
+}
+
+test "a twill of 7 threads is named in the preview and the Save dialog, and is mended to 8" {
+  set_time_limit(120s)
+  tab = open_example("New texture")
+  tab.click("Add Weave")
+  drag(tab, "#outlet-2", "#box-0")
+  select(tab, 2)
+  tab.click("twill")
+  enter(tab, "Threads, exactly", "7")
+  expect verdict(tab) == "Weave 2 breaks the guarantee."
+  expect tab.texts(css(".verdict p"))
+    == ["Its 7 threads aren't a multiple of the pattern's 4, so its opposite edges may not meet."]
+  expect save_warnings(tab) == ["This tile may show a seam, because of Weave 2."]
+
+  tab.click("Mend it")
+  expect tab.value("Threads") == "8" and verdict(tab) == guaranteed and save_warnings(tab) == []
+  expect tab.texts(css(".verdict p"))
+    == ["No box leaves a seam that reaches the final tile, whatever the seed."]
 }
 
 const listed_backward = `{"name":"","seed":1,"graph":{"nodes":[`

@@ -2,7 +2,7 @@ import test_tabs { BrowserTab, css, role }
 import ../examples { named }
 import ../graph/node { Node }
 import ../steps {
-  click_wire, drag, guaranteed, open_example, pull, right_click_board, saved_recipe, select,
+  click_wire, drag, enter, guaranteed, open_example, pull, right_click_board, saved_recipe, select,
   verdict,
 }
 
@@ -118,6 +118,16 @@ test "no plain key reaches the recipe from any menu" {
 
   tab.press("escape")
   expect saved_recipe(tab) == named("Walnut")
+}
+
+test "undo and redo work while a menu is open, and leave it open" {
+  tab = open_example("Walnut")
+  enter(tab, "Seed", "777")
+  tab.click("Examples")
+  for (keys, seed) in [("ctrl+z", "12"), ("ctrl+shift+z", "777")] {
+    tab.press(keys)
+    expect tab.value("Seed") == seed and tab.count(role(:menu)) == 1
+  }
 }
 
 test "undo works while a slider has the focus" {

@@ -2,7 +2,8 @@
 import test_tabs { BrowserTab, css, role, wait }
 import ../examples { blank, named }
 import ../steps {
-  drag, is_wired, kept_recipe, middle_of, open_example, open_on_touch_screen, pull, put_down, slide,
+  drag, is_wired, kept_recipe, middle_of, open_example, open_on_touch_screen, pull, put_down,
+  saved_recipe, slide,
 }
 
 with test_tabs
@@ -27,6 +28,17 @@ test "Escape calls off a drag, and the rest of that drag does nothing" {
     tab.pointer_up()
     expect tab.bounding_box(css("#box-5")) == before and is_wired(tab, "#inlet-5-0")
   }
+}
+
+test "resizing the window puts back a wire that the mouse has pulled out" {
+  tab = open_example("Walnut")
+  pull(tab, "#inlet-0-0", "#board")
+  expect tab.count(css(".loose")) == 1 and not is_wired(tab, "#inlet-0-0")
+  tab.resize(1200, 800)
+  wait(1s)
+  tab.pointer_up()
+  expect tab.count(css(".loose")) == 0 and tab.count(css(".wire")) == 5
+  expect saved_recipe(tab) == named("Walnut")
 }
 
 test "a touch that's canceled, or joined by another finger, puts the wire back" {

@@ -5,11 +5,14 @@ import test_tabs { BrowserTab, css, role }
 import ../examples { named }
 import ../graph/node { Id, final_id }
 import ../steps {
-  drag, enter, inputs, is_wired, kept_recipe, middle_of, open_example, pull, thumbnail, verdict,
+  drag, enter, guaranteed, inputs, is_wired, kept_recipe, middle_of, open_example, pull,
+  saved_recipe, thumbnail, verdict,
 }
 import ./crowd { open_crowd, open_walnut_moving, sights }
 
 with test_tabs
+
+const notices = ".toasts [data-kind]"
 
 // Drags from the middle of an element to a point of the window.
 fn drag_to(tab: BrowserTab, from: Str, to: (F64, F64)) {
@@ -65,6 +68,29 @@ test "a wire that's moved to another socket leaves the first" {
   expect is_wired(tab, "#inlet-4-2") and not is_wired(tab, "#inlet-4-1")
 }
 
+test "a wire that's drawn backward does nothing on the board or the final tile, and can't loop" {
+  set_time_limit(120s)
+  tab = open_example("Walnut")
+  drag(tab, "#inlet-4-2", "#board")
+  expect tab.count(role(:menu)) == 0
+  drag_to(tab, "#inlet-4-2", middle_of(tab, "#box-0 .thumbnail"))
+  expect tab.count(css(notices)) == 0
+  drag_to(tab, "#inlet-4-2", middle_of(tab, "#box-5 .thumbnail"))
+  expect tab.count(css(notices)) == 1 and tab.is_visible("That wire would make a loop.")
+  expect saved_recipe(tab) == named("Walnut")
+}
+
+test "a wire that's dropped on a box with no empty socket goes to the nearest one" {
+  set_time_limit(120s)
+  tab = open_example("Dunes with a seam")
+  side = tab.bounding_box(css("#box-3 .thumbnail")).width
+  drag(tab, "#outlet-2", "#box-3 .thumbnail", x: side / 2.0, y: 8.0)
+  expect inputs(kept_recipe(tab), [3]) == [[2, 2, none]] and verdict(tab) == guaranteed
+  tab.click("Undo")
+  drag(tab, "#outlet-1", "#box-3 .thumbnail", x: side / 2.0, y: side - 8.0)
+  expect inputs(kept_recipe(tab), [3]) == [[1, 1, none]]
+}
+
 test "a wire that's dropped on a socket doesn't go to the box beside it" {
   tab = open_walnut_moving(5, ["right", "right", "up", "up"])
   drag_to(tab, "#outlet-3", middle_of(tab, "#inlet-0-0"))
@@ -117,7 +143,7 @@ test "no wire does anything when it's let go on something other than the board" 
   tab = open_example("Walnut")
   enter(tab, "Seed", "none")
   for _ in 0..2 { tab.click("Zoom in") }
-  others = [".toasts [data-kind]", ".zoom", ".shelves", ".seed", ".grid", "#settings"]
+  others = [notices, ".zoom", ".shelves", ".seed", ".grid", "#settings"]
   for held in ["#outlet-3", "#inlet-4-0", "#inlet-4-2"] {
     for other in others {
       drag_to(tab, held, middle_of(tab, other))

@@ -5,8 +5,8 @@ import ../graph/graph { Graph }
 import ../graph/node { Node, final_id, most_nodes }
 import ../png_reader { Decoded, decode }
 import ../steps {
-  choose_example, drop_file, drop_recipe, enter, open_by_button, open_example, open_page,
-  open_recipe, save_json, save_png, save_warnings, thumbnail,
+  choose_example, drop_file, drop_recipe, earlier_textures, enter, open_by_button, open_example,
+  open_page, open_recipe, save_json, save_png, save_warnings, thumbnail,
 }
 import ../texture/op { Op }
 
@@ -31,6 +31,21 @@ test "a recipe can be saved alone, and a seam is mentioned first" {
   saved = save_json(tab)
   expect saved.name == "dunes-with-a-seam.json"
   expect recipe.from_file(saved.body) == examples.last()
+}
+
+test "a name that's typed in the Save dialog is dropped by Cancel, and taken by saving" {
+  set_time_limit(120s)
+  tab = open_example("Walnut")
+  tab.click("Save")
+  tab.type("Name", "Desk")
+  tab.click("Cancel")
+  tab.click("Save")
+  expect tab.value("Name") == "Walnut"
+  tab.click("Cancel")
+
+  expect save_json(tab, name: "Desk").name == "desk.json"
+  choose_example(tab, "Leopard")
+  expect earlier_textures(tab) == ["Desk, seed 12, 6 boxes"]
 }
 
 test "a file with no recipe is refused, and the work stays" {

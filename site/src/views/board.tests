@@ -35,6 +35,19 @@ test "the board pans and zooms, and can show the whole graph again" {
   expect tab.bounding_box(css("#box-1")) == before
 }
 
+test "zooming stops at 250% and at 15%, and F shows the graph as it was at first" {
+  set_time_limit(120s)
+  tab = open_example("Walnut")
+  before = tab.bounding_box(css("#box-2"))
+  for (button, presses, width) in [("Zoom in", 12, "320.0"), ("Zoom out", 20, "19.2")] {
+    for _ in 0..presses { tab.click(button) }
+    expect tab.bounding_box(css("#box-2")).width.to_fixed(1) == width
+  }
+
+  tab.press("f")
+  expect tab.bounding_box(css("#box-2")) == before
+}
+
 test "each socket shows whether it's for gray or for color" {
   tab = open_example("Dunes with a seam")
   for socket in ["#outlet-4", "#inlet-5-0", "#outlet-5", "#inlet-0-0"] {
