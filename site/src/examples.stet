@@ -2,6 +2,7 @@
 import ./graph/graph { Graph }
 import ./graph/node { Id, Node, RecipeSeed, final_id }
 import ./graph/recipe { Recipe }
+import ./layout { column_spacing }
 import ./texture/blend { Blend }
 import ./texture/blur { Blur }
 import ./texture/bricks { Bricks }
@@ -157,14 +158,14 @@ fn recipe(name: Str, seed: RecipeSeed, nodes: List<Node>) -> Recipe {
   Recipe { name, seed, graph: Graph.of(nodes) catch _ { panic("an example is wired wrongly") } }
 }
 
-// Places a node on a grid whose rows are half as high as a box.
+// Places a node on a grid, in which a box and the gap below it take two rows.
 fn at(column: Int, row: Int, id: Id, op: Op, from: [Id] = [], medium: Medium = :gray) -> Node {
   Node {
     id,
     op,
     inputs: [from.get(0), from.get(1), from.get(2)],
     medium,
-    x: column * 184,
+    x: column * column_spacing,
     y: row * 96,
   }
 }

@@ -4,7 +4,7 @@ import ./examples { named }
 import ./graph/graph { Graph }
 import ./graph/node { Node, final_id, most_nodes }
 import ./graph/recipe { Recipe }
-import ./layout { overlap }
+import ./layout { column_spacing, overlap }
 import ./room { runs_right }
 import ./steps {
   choose_box, click_wire, healed, inputs, mark, open_example, open_page, open_recipe, point_at_wire,
@@ -75,7 +75,7 @@ test "a box that's inserted off the edge of the window is brought into view" {
 test "with 200 boxes, Heal it and the menus are refused, and nothing changes" {
   set_time_limit(240s)
   var nodes = List.filled_by(most_nodes, id => {
-    Node { id, op: Op(:gradient), x: id % 20 * 184, y: id / 20 * 192 }
+    Node { id, op: Op(:gradient), x: id % 20 * column_spacing, y: id / 20 * 192 }
   })
 
   nodes[final_id] = Node { id: final_id, op: :output, inputs: [1, none, none] }

@@ -11,8 +11,8 @@ const socket_spacing = 34
 const socket_radius = 9
 const lit_radius = 12
 
-// The room that's left round a new box.
-pub const clearance = 32
+// From one column of boxes to the next, in the examples and where room is made for a box.
+pub const column_spacing = box_width + 56
 
 // How near a wire has to be dropped to count as being on something.
 const reach = socket_spacing / 2
@@ -144,42 +144,3 @@ pub fn is_at_outlet(node: Node, at: Place) -> Bool {
 }
 
 fn distance(a: Place, b: Place) -> Int { max((a.x - b.x).abs(), (a.y - b.y).abs()) }
-
-// Moves a node to a nearby place where it covers none of the others or their wires, searching
-// outward in square rings.
-pub fn moved_clear_of(others: [Node], node: Node) -> Node {
-  avoided = wires(others)
-  var ring = 0
-  loop {
-    for (x, y) in square_ring(ring) {
-      var moved = node
-      moved.move_by(x * clearance, y * clearance)
-      if others.any(other => is_crowding(moved, other)) { continue }
-      if not avoided.any(((_, curve)) => is_on_wire(moved, curve)) { return moved }
-    }
-
-    ring += 1
-  }
-}
-
-// The middles of the sides come first, since they're the nearest.
-fn square_ring(radius: Int) -> List<(Int, Int)> {
-  List
-    .filled_by(radius + 1, step => step)
-    .flat_map(step => [step, -step])
-    .flat_map(along => [(along, radius), (along, -radius), (radius, along), (-radius, along)])
-}
-
-pub fn is_crowding(a: Node, b: Node) -> Bool {
-  (a.x - b.x).abs() < box_width + clearance and (a.y - b.y).abs() < box_height + clearance
-}
-
-// A wire that only passes by a socket would look wired in too.
-pub fn is_on_wire(node: Node, curve: Curve) -> Bool {
-  curve.crosses(Area {
-    x: node.x - reach,
-    y: node.y - reach,
-    width: box_width + 2 * reach,
-    height: box_height + 2 * reach,
-  })
-}

@@ -104,3 +104,30 @@ test "a wire that only runs left to right once boxes have moved doesn't decide w
   ])
   expect_tidy(graph, :after(1))
 }
+
+test "a new box that's put anywhere in an example is moved off its boxes and wires" (x: u8, y: u8) {
+  for example in examples {
+    nodes = example.graph.nodes
+    wanted = Node { id: 99, op: Op(:dots), x: 4 * Int(x), y: 2 * Int(y) }
+    moved = moved_clear_of(nodes, wanted)
+    expect not covers_a_wire(moved, nodes) and not nodes.any(node => overlap(node, moved))
+  }
+}
+
+test "a copy of any box in an example is moved off its boxes and wires" {
+  nodes = each(examples).graph.nodes
+  for original in nodes {
+    moved = moved_clear_of(nodes, original)
+    expect not covers_a_wire(moved, nodes) and not nodes.any(node => overlap(node, moved))
+  }
+}
+
+test "a box may sit in the corner that a wire curves away from" {
+  nodes = [
+    Node { id: 1, op: Op(:noise) },
+    Node { id: 0, op: :output, inputs: [1, none, none], x: 1000, y: 1000 },
+  ]
+
+  wanted = Node { id: 2, op: Op(:dots), x: 800, y: 100 }
+  expect moved_clear_of(nodes, wanted) == wanted
+}

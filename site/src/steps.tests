@@ -3,6 +3,7 @@ import test_tabs { BrowserTab, TestColor, TestFile, becomes_true, css, open_blan
 import ./graph/graph { Graph }
 import ./graph/node { Id, Node, Wires }
 import ./graph/recipe { Recipe }
+import ./layout { column_spacing }
 import ./texture/plane { Side }
 
 pub fn open_page() -> BrowserTab {
@@ -28,7 +29,7 @@ pub fn open_recipe(opened: Recipe) -> BrowserTab {
 
 // Opens a graph with its boxes in a row.
 pub fn open_row(graph: Graph) -> BrowserTab {
-  nodes = List.filled_by(graph.nodes.size, at => Node { ..graph.nodes[at], x: 184 * at })
+  nodes = List.filled_by(graph.nodes.size, at => Node { ..graph.nodes[at], x: column_spacing * at })
   open_recipe(Recipe { name: "Row", seed: 1, graph: Graph.of(nodes) })
 }
 

@@ -3,6 +3,7 @@ import widgets/floating { Anchor }
 import ../graph/graph { Gap }
 import ../graph/node { Id, Node, final_id, variations }
 import ../layout { Place }
+import ../room
 import ../texture/kind { Kind }
 import ../texture/op { Op }
 import ./camera
@@ -38,12 +39,12 @@ pub fn add_in_view(kind: Kind) {
   middle = camera.place_at(camera.frame.width / 2.0, camera.frame.height / 2.0)
   var node = fresh(kind)
   node.move_by(middle.x - layout.box_width / 2, middle.y - layout.box_height / 2)
-  add(layout.moved_clear_of(editor.recipe.graph.nodes, node))
+  add(room.moved_clear_of(editor.recipe.graph.nodes, node))
 }
 
 pub fn duplicate_selected() {
   if editor.selected is some(node) and node.id != final_id {
-    add(layout.moved_clear_of(editor.recipe.graph.nodes, node))
+    add(room.moved_clear_of(editor.recipe.graph.nodes, node))
   }
 }
 
