@@ -1,6 +1,7 @@
 // A box or a wire that's being dragged. The recipe doesn't change until it's let go, so a drag
 // that's interrupted leaves no trace.
 import ../graph/node { Id, Inlet, Node, final_id }
+import ../hits
 import ../layout { Place }
 import ./adding
 import ./editor
@@ -25,9 +26,9 @@ pub fn grip_of_inlet(node: Node, inlet: Inlet) -> Grip {
 
 // The socket or the box that's drawn at a place.
 pub fn grip_at(at: Place) -> Grip? {
-  node = try stack().last_where(it => layout.is_drawn_at(it, at))
-  if layout.inlet_at(node, at) is some(inlet) { return grip_of_inlet(node, inlet) }
-  if layout.is_at_outlet(node, at) { :wire_from(node.id, none) } else { :box(node.id) }
+  node = try stack().last_where(it => hits.is_drawn_at(it, at))
+  if hits.inlet_at(node, at) is some(inlet) { return grip_of_inlet(node, inlet) }
+  if hits.is_at_outlet(node, at) { :wire_from(node.id, none) } else { :box(node.id) }
 }
 
 data Drag { grip: Grip, start: Place, at: Place, has_moved: Bool = false }
@@ -73,16 +74,16 @@ pub fn finish(is_on_board: Bool) {
     _ if not is_on_board => {}
     :wire_from(from, lifted) => drop_wire(from, lifted, ended.at)
     :wire_to(to) => {
-      giver = layout.target_at(stack(), ended.at, :outlet) else return
+      giver = hits.target_at(stack(), ended.at, :outlet) else return
       if giver.id != to.node and giver.id != final_id { editor.connect(giver.id, to) }
     }
   }
 }
 
 fn drop_wire(from: Id, lifted: Inlet?, at: Place) {
-  if layout.target_at(stack(), at, :inlet) is some(node) {
+  if hits.target_at(stack(), at, :inlet) is some(node) {
     if node.id == from { return }
-    to = layout.inlet_for(node, at, inlets_for(from, lifted)) else return
+    to = hits.inlet_for(node, at, inlets_for(from, lifted)) else return
     editor.connect(from, to, lifted: lifted)
   } else if lifted is some(inlet) {
     editor.disconnect(inlet)

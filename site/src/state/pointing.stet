@@ -1,7 +1,7 @@
 // The wire that's under the pointer, and the menu that a click on it opens.
 import widgets/floating { Anchor }
 import ../graph/node { Inlet }
-import ../layout
+import ../hits
 import ./camera
 import ./editor
 
@@ -31,13 +31,13 @@ pub fn close_menu() { @menu = none }
 // Whether the pointer is on a wire, and clear of the boxes and sockets as they're drawn.
 pub fn is_on_bare_wire(event: PointerEvent) -> Bool {
   at = camera.place_at(event.x, event.y)
-  not editor.recipe.graph.nodes.any(node => layout.is_drawn_at(node, at))
+  not editor.recipe.graph.nodes.any(node => hits.is_drawn_at(node, at))
     and wire_under(event) is not none
 }
 
 fn wire_under(event: PointerEvent) -> Inlet? {
   radius = camera.span_of(if event.touch { finger_slack } else { mouse_slack })
-  layout.wire_at(editor.recipe.graph.nodes, camera.place_at(event.x, event.y), radius)
+  hits.wire_at(editor.recipe.graph.nodes, camera.place_at(event.x, event.y), radius)
 }
 
 // Undo or another tab may remove the wire while its menu is open.
