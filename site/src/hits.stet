@@ -88,10 +88,10 @@ fn is_in_square(middle: Place, at: Place) -> Bool {
 
 // The socket at the end of the nearest wire that's within `radius`.
 pub fn wire_at(nodes: [Node], at: Place, radius: Int) -> Inlet? {
-  near = layout.wires(nodes).filter(((_, curve)) => curve.crosses(square_round(at, radius)))
+  near = layout.wires(nodes).filter(wire => wire.curve.crosses(square_round(at, radius)))
   for tried in 0..=radius {
-    for (to, curve) in near {
-      if curve.crosses(square_round(at, tried)) { return to }
+    for wire in near {
+      if wire.curve.crosses(square_round(at, tried)) { return wire.to }
     }
   }
 

@@ -1,6 +1,7 @@
 // Where boxes, sockets and wires are drawn on the board.
 import ./curve { Curve }
 import ./graph/node { Id, Inlet, Node }
+import ./texture/tile { Medium }
 
 pub const box_width = 128
 pub const title_height = 28
@@ -30,12 +31,20 @@ pub fn inlet(node: Node, socket: Int) -> Place {
   Place { x: node.x, y: node.y + inlet_top(node, socket) }
 }
 
-// Each wire's curve, with the socket at which it ends.
-pub fn wires(nodes: [Node]) -> List<(Inlet, Curve)> {
+// A wire is known by the socket at which it ends. It's not in use if a bypassed box ignores that.
+pub data Wire { key to: Inlet, from: Id, medium: Medium, is_in_use: Bool, curve: Curve }
+
+pub fn wires(nodes: [Node]) -> List<Wire> {
   nodes.flat_map(node => {
     node.inlets().filter_map(to => {
       giver = try nodes.first_where(other => node.inputs[to.socket] == other.id)
-      (to, Curve(outlet(giver), inlet(node, to.socket)))
+      Wire {
+        to,
+        from: giver.id,
+        medium: giver.gives(),
+        is_in_use: node.inputs_in_use()[to.socket] is not none,
+        curve: Curve(outlet(giver), inlet(node, to.socket)),
+      }
     })
   })
 }

@@ -18,8 +18,8 @@ pub fn places_along(path: Str) -> List<Place> {
 }
 
 pub fn covers_a_wire(node: Node, others: [Node]) -> Bool {
-  wires(others).any(((_, curve)) => {
-    places_along(curve.path()).any(at => {
+  wires(others).any(wire => {
+    places_along(wire.curve.path()).any(at => {
       0 <= at.x - node.x <= box_width and 0 <= at.y - node.y <= box_height
     })
   })

@@ -1,7 +1,6 @@
 // Where a new box goes. One that's inserted into a chain may move others aside.
-import ./curve { Curve }
-import ./graph/node { Id, Inlet, Node, board_limit }
-import ./layout { Area, box_height, box_width, column_spacing }
+import ./graph/node { Id, Node, board_limit }
+import ./layout { Area, Wire, box_height, box_width, column_spacing }
 
 // The room that's left between a new box and the others.
 const clearance = 32
@@ -129,7 +128,7 @@ fn crowds_any(node: Node, others: [Node]) -> Bool {
   })
 }
 
-fn is_on_any(node: Node, wires: [(Inlet, Curve)]) -> Bool {
+fn is_on_any(node: Node, wires: [Wire]) -> Bool {
   area = Area {
     x: node.x - wire_margin,
     y: node.y - wire_margin,
@@ -137,5 +136,5 @@ fn is_on_any(node: Node, wires: [(Inlet, Curve)]) -> Bool {
     height: box_height + 2 * wire_margin,
   }
 
-  wires.any(((_, curve)) => curve.crosses(area))
+  wires.any(wire => wire.curve.crosses(area))
 }

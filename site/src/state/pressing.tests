@@ -117,8 +117,8 @@ test "at any zoom, a tap opens the menu of the wire that it's on, or selects the
   // Box 1 is at the board's origin.
   origin = tab.bounding_box(css("#box-1"))
   scale = origin.width / F64(box_width)
-  for (_, curve) in layout.wires(nodes) {
-    clear = places_along(curve.path()).filter(at => nodes.all(node => is_clear_of(node, at)))
+  for wire in layout.wires(nodes) {
+    clear = places_along(wire.curve.path()).filter(at => nodes.all(node => is_clear_of(node, at)))
     for at in [clear[0], clear[clear.size / 2], clear[clear.size - 1]] {
       tap_at(tab, (origin.x + F64(at.x) * scale, origin.y + F64(at.y) * scale))
       expect tab.count(role(:menu)) == 1

@@ -3,7 +3,7 @@ import browser
 import icons
 import page
 import extra/gestures
-import ../graph/node { Inlet, Node }
+import ../graph/node { Node }
 import ../layout
 import ../state/adding
 import ../state/camera
@@ -151,17 +151,14 @@ pub view Board() {
 
 view Wires(nodes: [Node]) {
   <svg class="wires" aria-hidden="true">
-    for node in nodes {
-      for socket, input in node.inputs key socket {
-        from = nodes.first_where(other => input == other.id) else continue
-        <path
-          class="wire {from.gives().name}"
-          class.seamed={editor.verdicts.get(from.id) is some(:seamed(_))}
-          class.unused={node.inputs_in_use()[socket] is none}
-          class.lit={pointing.lit_wire == Inlet { node: node.id, socket }}
-          d={layout.wire_path(layout.outlet(from), layout.inlet(node, socket))}
-        />
-      }
+    for wire in layout.wires(nodes) {
+      <path
+        class="wire {wire.medium.name}"
+        class.seamed={editor.verdicts.get(wire.from) is some(:seamed(_))}
+        class.unused={not wire.is_in_use}
+        class.lit={pointing.lit_wire == wire.to}
+        d={wire.curve.path()}
+      />
     }
     if dragging.loose_wire is some(path) { <path class="wire loose" d={path}/> }
   </svg>
