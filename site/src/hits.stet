@@ -3,7 +3,7 @@
 // The box is chosen first, and for that a socket is round, as it's drawn, so that it takes nothing
 // from a neighbor that shows beside it. Then one of that box's sockets is chosen. No neighbor can
 // lose by that, so there each socket has a larger square, and the squares meet with no gap.
-import ./graph/node { Inlet, Node, final_id }
+import ./graph/node { Id, Inlet, Node, final_id }
 import ./layout { Area, Place, box_height, box_width, inlet, lit_radius, outlet, socket_radius }
 
 // From the middle of a socket to the sides of its square.
@@ -11,6 +11,23 @@ const half_square = layout.socket_spacing / 2
 
 // How far a dropped wire may miss the side of a box by.
 const near_miss = 17
+
+// What can be pressed on a box.
+pub type Part = body(Id) | inlet(Inlet) | outlet(Id)
+
+pub fn Part.node(self) -> Id {
+  match self {
+    :body(id) | :outlet(id) => id
+    :inlet(to) => to.node
+  }
+}
+
+// What shows at a place. `stack` has the boxes from the back to the front.
+pub fn part_at(stack: [Node], at: Place) -> Part? {
+  node = try stack.last_where(it => is_drawn_at(it, at))
+  if inlet_at(node, at) is some(to) { return :inlet(to) }
+  if is_at_outlet(node, at) { :outlet(node.id) } else { :body(node.id) }
+}
 
 // The kind of socket that a wire's loose end can go to.
 pub type End = inlet | outlet
@@ -38,7 +55,7 @@ pub fn target_at(stack: [Node], at: Place, sought: End) -> Node? {
   stack.reversed().min_by(node => squared_distance(nearest_place(node, at), at))
 }
 
-pub fn is_drawn_at(node: Node, at: Place) -> Bool {
+fn is_drawn_at(node: Node, at: Place) -> Bool {
   covers(node, at) or End.all.any(end => has_socket_at(node, end, at, socket_radius))
 }
 
@@ -74,11 +91,11 @@ pub fn inlet_for(node: Node, at: Place, willing: [Inlet]) -> Inlet? {
     else inlets.min_by(it => (not willing.has(it), (inlet(node, it.socket).y - at.y).abs()))
 }
 
-pub fn inlet_at(node: Node, at: Place) -> Inlet? {
+fn inlet_at(node: Node, at: Place) -> Inlet? {
   node.inlets().first_where(it => is_in_square(inlet(node, it.socket), at))
 }
 
-pub fn is_at_outlet(node: Node, at: Place) -> Bool {
+fn is_at_outlet(node: Node, at: Place) -> Bool {
   node.id != final_id and is_in_square(outlet(node), at)
 }
 

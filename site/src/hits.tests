@@ -18,3 +18,13 @@ test "a near miss goes to the nearest box, whichever is in front" {
   picked = [-18, -17, 137, 139, 293, 294].map(x => target_at(stack, Place { x, y: 20 }, sought)?.id)
   expect picked == [none, 1, 1, 2, 2, none]
 }
+
+test "a socket is round where it could take a press from a neighbor, and square on its own box" {
+  nodes = [Node { id: 1, op: Op(:blur) }, Node { id: 2, op: Op(:blur), x: 132 }]
+  socket = Part.inlet(Inlet { node: 2, socket: 0 })
+
+  // The socket's middle is at (132, 92), just to the right of the first box.
+  places = [(124, 92), (124, 112), (130, 108), (149, 109), (150, 109)]
+  expect places.map(((x, y)) => part_at(nodes, Place { x, y }))
+    == [socket, Part.body(1), none, socket, Part.body(2)]
+}

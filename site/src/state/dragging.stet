@@ -1,35 +1,16 @@
 // A box or a wire that's being dragged. The recipe doesn't change until it's let go, so a drag
 // that's interrupted leaves no trace.
 import ../graph/node { Id, Inlet, Node, final_id }
-import ../hits
+import ../hits { Part }
 import ../layout { Place }
 import ./adding
 import ./editor
 
-pub type Grip =
+type Grip =
   | box(Id)
   // A wire from a box's outlet, which may have been pulled out of a socket.
   | wire_from(Id, lifted: Inlet?)
   | wire_to(Inlet)
-
-// The box that's pressed to take hold of this.
-pub fn Grip.node(self) -> Id {
-  match self {
-    :box(id) | :wire_from(id, none) => id
-    :wire_from(_, some(inlet)) | :wire_to(inlet) => inlet.node
-  }
-}
-
-pub fn grip_of_inlet(node: Node, inlet: Inlet) -> Grip {
-  if node.inputs[inlet.socket] is some(from) { :wire_from(from, inlet) } else { :wire_to(inlet) }
-}
-
-// The socket or the box that's drawn at a place.
-pub fn grip_at(at: Place) -> Grip? {
-  node = try stack().last_where(it => hits.is_drawn_at(it, at))
-  if hits.inlet_at(node, at) is some(inlet) { return grip_of_inlet(node, inlet) }
-  if hits.is_at_outlet(node, at) { :wire_from(node.id, none) } else { :box(node.id) }
-}
 
 data Drag { grip: Grip, start: Place, at: Place, has_moved: Bool = false }
 
@@ -56,7 +37,18 @@ pub live willing_outlets: List<Id> = if @grip is some(:wire_to(to)) { outlets_fo
 
 pub live loose_wire = loose_wire_path()
 
-pub fn begin(held: Grip, at: Place) { @drag = Drag { grip: held, start: at, at } }
+pub fn begin(held: Part, at: Place) { @drag = Drag { grip: grip_on(held), start: at, at } }
+
+fn grip_on(part: Part) -> Grip {
+  match part {
+    :body(id) => :box(id)
+    :outlet(id) => :wire_from(id, none)
+    :inlet(to) => {
+      from = editor.recipe.graph.get(to.node)?.inputs[to.socket] else return :wire_to(to)
+      :wire_from(from, to)
+    }
+  }
+}
 
 pub fn move_to(at: Place) {
   if @drag is some(drag) { @drag = Drag { ..drag, at, has_moved: true } }
@@ -92,7 +84,8 @@ fn drop_wire(from: Id, lifted: Inlet?, at: Place) {
   }
 }
 
-fn stack() -> List<Node> {
+// The boxes from the back to the front, as they were before any drag.
+pub fn stack() -> List<Node> {
   layout.stacked(editor.recipe.graph.nodes, editor.selected?.id)
 }
 

@@ -28,14 +28,7 @@ pub fn open_menu(event: PointerEvent) {
 
 pub fn close_menu() { @menu = none }
 
-// Whether the pointer is on a wire, and clear of the boxes and sockets as they're drawn.
-pub fn is_on_bare_wire(event: PointerEvent) -> Bool {
-  at = camera.place_at(event.x, event.y)
-  not editor.recipe.graph.nodes.any(node => hits.is_drawn_at(node, at))
-    and wire_under(event) is not none
-}
-
-fn wire_under(event: PointerEvent) -> Inlet? {
+pub fn wire_under(event: PointerEvent) -> Inlet? {
   radius = camera.span_of(if event.touch { finger_slack } else { mouse_slack })
   hits.wire_at(editor.recipe.graph.nodes, camera.place_at(event.x, event.y), radius)
 }

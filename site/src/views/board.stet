@@ -1,5 +1,4 @@
 // The board on which boxes are wired together.
-import browser
 import icons
 import page
 import extra/gestures
@@ -7,87 +6,14 @@ import ../graph/node { Node }
 import ../layout
 import ../state/adding
 import ../state/camera
-import ../state/dragging { Grip }
+import ../state/dragging
 import ../state/editor
 import ../state/pictures
 import ../state/pointing
-import ../state/typing
+import ../state/pressing
 import ./icon_button { IconButton }
 import ./node_box { NodeBox }
 import ./palette { AddMenu, InsertMenu, Palette }
-
-var pointers = gestures.Pointers.new()
-var is_panning = false
-
-// A box notes here what was pressed, just before the press reaches the board.
-var pressed: Grip? = none
-
-// A tap on the bare board waits here for its click, which could otherwise land on a wire's menu.
-var tap: PointerEvent? = none
-
-// What should get the focus, if the browser has handed a press to the wrong box.
-var meant: Text? = none
-
-fn press(event: PointerEvent) {
-  var grip = @pressed.take()
-  @tap = none
-  @meant = none
-  if event.button > 1 { return }
-  at = camera.place_at(event.x, event.y)
-
-  // A socket's element is larger than it looks, and may lie over another box.
-  if grip is some(given) and dragging.grip_at(at) is some(seen) and seen.node() != given.node() {
-    grip = seen
-    @meant = "box-{seen.node()}"
-  }
-
-  typing.finish()
-  pointing.follow(none)
-  @pointers.press(event)
-
-  // A second finger turns any drag into a pinch.
-  dragging.cancel()
-  if grip is some(held) and event.button == 0 and @pointers.count() == 1 {
-    dragging.begin(held, at)
-  }
-
-  @is_panning = not dragging.is_holding
-}
-
-fn move(event: PointerEvent) {
-  pointing.follow(if event.target_is_self and @pointers.count() == 0 { event } else { none })
-  motion = @pointers.move(event) else return
-  if @is_panning {
-    camera.follow(motion)
-  } else {
-    dragging.move_to(camera.place_at(event.x, event.y))
-  }
-}
-
-fn lift(event: PointerEvent) {
-  // The browser hands a touch to a box that's only near the finger. That helps with grabbing a
-  // socket, but a tap may be meant for a wire.
-  if @pointers.lift(event) and (@is_panning or (event.touch and pointing.is_on_bare_wire(event))) {
-    @tap = event
-    @meant = "board"
-    dragging.cancel()
-    editor.select(none)
-  }
-
-  dragging.finish(is_on_board(event))
-}
-
-// The focus selects a box, and moves at `mousedown`. For a finger, that comes after it has lifted.
-fn redirect_focus(event: PointerEvent) {
-  id = @meant.take() else return
-  event.prevent_default()
-  Window.focus(id)
-}
-
-// The board hears a drag wherever it goes, even over the notices and buttons that cover it.
-fn is_on_board(event: PointerEvent) -> Bool {
-  document.element_from_point(event.client_x, event.client_y)?.closest("#board") is not none
-}
 
 // Scrolling brings another place under a wire's loose end.
 fn scroll(event: PointerEvent) {
@@ -104,7 +30,7 @@ fn resize(rect: page.Rect) {
 pub view Board() {
   task follow_frame {
     // Turning a phone makes the board afresh, and this one won't hear the old one's fingers lift.
-    @pointers = gestures.Pointers.new()
+    pressing.forget_pointers()
     await page.watch_rect("#board", found => if found is some(rect) { resize(rect) })
   }
 
@@ -119,16 +45,13 @@ pub view Board() {
       class.on-wire={pointing.lit_wire is not none}
       role="presentation"
       tabindex="-1"
-      on.pointerdown={press(event)}
-      on.pointermove={move(event)}
-      on.pointerup={lift(event)}
-      on.mousedown={redirect_focus(event)}
-      on.click={if @tap.take() is some(tap) { pointing.open_menu(tap) }}
+      on.pointerdown={pressing.press(event)}
+      on.pointermove={pressing.move(event)}
+      on.pointerup={pressing.lift(event)}
+      on.pointercancel={pressing.cancel(event)}
+      on.mousedown={pressing.place_focus(event)}
+      on.click={pressing.finish_tap()}
       on.pointerleave={pointing.follow(none)}
-      on.pointercancel={
-        @pointers.cancel(event)
-        dragging.cancel()
-      }
       on.contextmenu.prevent={
         if event.target_is_self { adding.make_offer(camera.place_at(event.x, event.y)) }
       }
@@ -138,7 +61,7 @@ pub view Board() {
         <Wires nodes={dragging.nodes}/>
         // In the order of their ids, boxes keep their places in the document as they're rewired.
         for node in dragging.nodes.sorted_by(it => it.id) {
-          <NodeBox node={node} on.grab={@pressed = @pressed else value}/>
+          <NodeBox node={node}/>
         }
       </div>
     </div>

@@ -4,15 +4,16 @@ import ../graph/node { Id, Inlet, Node, final_id }
 import ../graph/seams { Verdict }
 import ../layout
 import ../state/camera
-import ../state/dragging { Grip }
+import ../state/dragging
 import ../state/editor
 import ../state/pictures
+import ../state/pressing
 import ../words
 import ./tiles { Tiles }
 
 const arrow_step = 24
 
-pub view NodeBox(node: Node, on.grab: Grip) {
+pub view NodeBox(node: Node) {
   <div
     id="box-{node.id}"
     class="box"
@@ -27,7 +28,7 @@ pub view NodeBox(node: Node, on.grab: Grip) {
     aria-label={node.name()}
     aria-current={editor.selected?.id == node.id}
     tabindex="0"
-    on.pointerdown={on.grab(:box(node.id))}
+    on.pointerdown={pressing.hand_to(:body(node.id))}
     on.focus={take_focus(node)}
     on.keydown={hear(node, event)}
   >
@@ -40,7 +41,7 @@ pub view NodeBox(node: Node, on.grab: Grip) {
     </div>
     if node.is_bypassed() { <span class="tag">"Bypassed"</span> }
     if pictures.drafts.get(node.id) is some(draft) { <div key={draft.stamp} class="flash"></div> }
-    <Sockets node={node} on.grab={on.grab(value)}/>
+    <Sockets node={node}/>
   </div>
 }
 
@@ -86,7 +87,7 @@ view SeamMark(verdict: Verdict) {
   </span>
 }
 
-view Sockets(node: Node, on.grab: Grip) {
+view Sockets(node: Node) {
   for index, socket in node.op.kind().sockets() key index {
     medium = node.takes(index) else continue
     inlet = Inlet { node: node.id, socket: index }
@@ -96,7 +97,7 @@ view Sockets(node: Node, on.grab: Grip) {
       class.unwired={node.inputs[index] is none}
       style.top="{layout.inlet_top(node, index)}px"
       class.willing={dragging.willing_inlets.has(inlet)}
-      on.pointerdown={on.grab(dragging.grip_of_inlet(node, inlet))}
+      on.pointerdown={pressing.hand_to(:inlet(inlet))}
     >
       <span>{socket.label}</span>
     </div>
@@ -107,7 +108,7 @@ view Sockets(node: Node, on.grab: Grip) {
       class="socket outlet {node.gives().name}"
       class.willing={dragging.willing_outlets.has(node.id)}
       style.top="{layout.outlet_top}px"
-      on.pointerdown={on.grab(:wire_from(node.id, none))}
+      on.pointerdown={pressing.hand_to(:outlet(node.id))}
     ></div>
   }
 }
