@@ -6,8 +6,7 @@ import ../graph/recipe { Recipe }
 import ../painter
 import ../png
 import ../texture/plane { Side }
-import ./camera
-import ./editor
+import ./keeping/opening
 
 // The largest tile that the page saves is well under this.
 const largest_file = 32_000_000
@@ -29,21 +28,20 @@ pub fn save_recipe(saved: Recipe) {
   Files.download(Files.from_bytes("{saved.file_stem()}.json", "application/json", saved.to_json()))
 }
 
+// Work that the browser kept and this page can't read, which its owner may yet be able to rescue.
+pub fn save_unread(text: [u8]) {
+  Files.download(Files.from_bytes("unread-recipe.txt", "text/plain", text))
+}
+
 pub action open_file(file: File) {
   restart if running
 
   bytes = if Files.size(file) <= largest_file { await Files.read_bytes(file) else [] } else { [] }
   if recipe.from_file(bytes) is some(found) {
-    open(found)
+    opening.open(found)
   } else if png.is_png(bytes) {
     toasts.show("{Files.name(file)} has no recipe in it that this page can read.", kind: :error)
   } else {
     toasts.show("{Files.name(file)} isn't a recipe that this page can read.", kind: :error)
   }
-}
-
-pub action open(other: Recipe) {
-  queue if running
-
-  if await editor.open(other) { camera.fit() }
 }

@@ -3,12 +3,13 @@ import uploads
 import widgets/menus
 import ../examples { blank, examples }
 import ../state/commands
-import ../state/earlier
 import ../state/editor
 import ../state/files
+import ../state/keeping/earlier
+import ../state/keeping/opening
+import ../state/pictures
 import ./icon_button { IconButton }
 import ./tiles { Tiles }
-import ../state/pictures
 
 pub view TopBar() {
   <header>
@@ -51,14 +52,14 @@ view Examples() {
   <menus.Menu>
     view label() { "Examples" <Icon name={icons.chevron_down}/> }
     for example in examples key example.name {
-      <menus.MenuItem on.click={files.open(example)}>
+      <menus.MenuItem on.click={opening.open(example)}>
         <span class="swatch" aria-hidden="true">
           <Tiles picture={pictures.swatches.get(example.name)} label=""/>
         </span>
         {example.name}
       </menus.MenuItem>
     }
-    <menus.MenuItem on.click={files.open(blank)}>
+    <menus.MenuItem on.click={opening.open(blank)}>
       <span class="swatch"><Icon name={icons.plus}/></span>
       {blank.name}
     </menus.MenuItem>
@@ -83,7 +84,7 @@ view EarlierTextures() {
 }
 
 fn choose(entry: earlier.Entry) {
-  if entry.work is some(work) { files.open(work) } else { earlier.download_unread(entry) }
+  if entry.work is some(work) { opening.open(work) } else { earlier.download_unread(entry) }
 }
 
 // The menu closes, so the page would take these keys as meant for the selected box.

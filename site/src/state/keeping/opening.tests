@@ -1,9 +1,9 @@
 // Opening something over a texture of one's own, which is kept first or else asked about.
 import random
 import test_tabs { BrowserTab, css, wait }
-import ./examples { blank, named }
-import ./graph/recipe { Recipe }
-import ./steps {
+import ../../examples { blank, named }
+import ../../graph/recipe { Recipe }
+import ../../steps {
   choose_example, drop_recipe, earlier_textures, enter, open_by_button, open_example, open_page,
   saved_recipe,
 }

@@ -4,8 +4,8 @@ import page
 import storage
 import widgets/dialog
 import widgets/toasts
-import ../graph/recipe { Recipe }
-import ./unread
+import ../../graph/recipe { Recipe }
+import ../files
 
 // Two entries may have the same label, and another tab may shift them, so each is known by its id.
 // Its work is none if that can't be read.
@@ -16,19 +16,23 @@ pub fn Entry.label(self) -> Text {
   "{work.name}, seed {work.seed}, {work.graph.nodes.size.with_noun("box", "boxes")}"
 }
 
+const folder = "earlier"
+
 // An id begins with the time, so the ids sort by age.
-live kept = storage.records<Recipe>("earlier")
+live records = storage.records<Recipe>(folder)
 
-live ids = @kept.all.keys() + @kept.unreadable
-pub live newest_first = @ids.sorted().reversed().map(id => Entry { id, work: @kept.all.get(id) })
+live ids = @records.all.keys() + @records.unreadable
+pub live newest_first = @ids.sorted().reversed().map(id => Entry { id, work: @records.all.get(id) })
 
-fn file_of(id: Str) -> Text { "earlier/{id}" }
+// This has to be the very file in which `storage.records` stores a record. `keep` writes it, and
+// `download_unread` reads it, since the records can't say when one is on disk, or give its text.
+fn file_of(id: Str) -> Text { "{folder}/{id}" }
 
 // Returns whether the work is on disk.
 pub fn keep(work: Recipe) -> Bool {
   claim not result or Storage.get_file returned :found(_) or Storage.set_file returned true
 
-  await until not @kept.is_loading
+  await until not @records.is_loading
   id = if @newest_first.first_where(entry => entry.work == work) is some(listed) {
     listed.id
   } else {
@@ -41,7 +45,7 @@ pub fn keep(work: Recipe) -> Bool {
   // first.
   file = Files.from_bytes("recipe.json", "application/json", work.to_json())
   if not await Storage.set_file(file_of(id), file) { return false }
-  @kept.set(id, work)
+  @records.set(id, work)
   true
 }
 
@@ -54,7 +58,7 @@ pub action ask_to_remove(entry: Entry) {
     accept: "Remove",
     is_destructive: true,
   )
-  if is_sure { @kept.remove(entry.id) }
+  if is_sure { @records.remove(entry.id) }
 }
 
 pub action download_unread(entry: Entry) {
@@ -62,7 +66,7 @@ pub action download_unread(entry: Entry) {
 
   if await Storage.get_file(file_of(entry.id)) is :found(file)
       and await Files.read_bytes(file) is some(text) {
-    unread.download(text)
+    files.save_unread(text)
   } else {
     toasts.show("That couldn't be downloaded. Try reloading the page.", kind: :error)
   }

@@ -1,6 +1,6 @@
 import test_tabs { BrowserTab, css, role, wait }
-import ../examples { blank }
-import ../steps {
+import ../../examples { blank }
+import ../../steps {
   choose_example, earlier_textures, enter, open_on_touch_screen, open_page, saved_recipe, select,
 }
 
