@@ -5,8 +5,8 @@ import ./graph/graph { Graph }
 import ./graph/recipe { Recipe }
 import ./png_reader { Decoded, decode }
 import ./steps {
-  drag, drop_file, enter, guaranteed, healed, mark, open_example, open_page, open_recipe, open_row,
-  save_png, save_warnings, select, verdict,
+  choose_example, drag, drop_file, enter, guaranteed, healed, mark, open_example, open_page,
+  open_recipe, open_row, save_png, save_warnings, select, verdict,
 }
 import ./texture/op { Op }
 import ./texture/stripes { Stripes }
@@ -103,6 +103,31 @@ test "the Save dialog gives the same note, and saves as usual" {
   tab = open_hard_edge()
   expect save_warnings(tab) == ["{healed} {advice}"]
   expect save_png(tab).name == "row-256.png" and tab.downloads().size == 1
+}
+
+// The classes that color the preview's verdict, and then any warning in the Save dialog.
+fn tones(tab: BrowserTab) -> List<Text> {
+  tab.click("Save")
+  found = [".verdict", "dialog"].map(place => {
+    ["danger", "healed", "success", "warning"]
+      .filter(tone => tab.count(css("{place} .alert.{tone}")) == 1)
+      .join(" ")
+  })
+
+  tab.click("Cancel")
+  found
+}
+
+test "each verdict has its color, in the preview and in the Save dialog" {
+  set_time_limit(120s)
+  tab = open_example("Dunes with a seam")
+  expect tones(tab) == ["danger", "danger"]
+  tab.click("Heal it")
+  expect tones(tab) == ["healed", "healed"]
+  choose_example(tab, "Walnut")
+  expect tones(tab) == ["success", ""]
+  choose_example(tab, "New texture")
+  expect tones(tab) == ["", "warning"]
 }
 
 test "a healed box has a mark of its own, and its wire stays solid" {

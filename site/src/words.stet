@@ -1,6 +1,6 @@
 // The sentences in which the page explains itself.
 import ./graph/graph { Refusal }
-import ./graph/node { Node, largest_seed }
+import ./graph/node { Id, Node, largest_seed }
 import ./graph/seams { Verdict }
 import ./texture/kind { Kind }
 import ./texture/space { Seams }
@@ -45,10 +45,44 @@ pub fn verdict(found: Verdict) -> Text {
   }
 }
 
-pub const healed = "Healed, but not guaranteed."
+// `tone` is the class that colors it.
+pub data Alert { tone: Literal, text: Text }
 
-pub fn healed_advice(culprit: Node) -> Text {
-  "Heal edges hides a seam from {culprit.name()}. Look along the edges before you use it."
+// All that the page says of the final tile. The warning is for the Save dialog, and the rest is for
+// the preview.
+pub data Report { headline: Alert, detail: Text, to_mend: Id? = none, warning: Alert? = none }
+
+// There's no verdict if there's no tile.
+pub fn report(found: Verdict?) -> Report {
+  match found {
+    some(:seamed(culprit)) => Report {
+      headline: Alert { tone: "danger", text: "{culprit.name()} breaks the guarantee." },
+      detail: flaw(culprit) else "",
+      to_mend: culprit.id,
+      warning: Alert {
+        tone: "danger",
+        text: "This tile may show a seam, because of {culprit.name()}.",
+      },
+    }
+    some(:healed(culprit)) => {
+      headline = Alert { tone: "healed", text: "Healed, but not guaranteed." }
+      detail =
+        "Heal edges hides a seam from {culprit.name()}. Look along the edges before you use it."
+      Report { headline, detail, warning: Alert { ..headline, text: "{headline.text} {detail}" } }
+    }
+    some(:guaranteed) => Report {
+      headline: Alert { tone: "success", text: "Guaranteed to repeat cleanly." },
+      detail: "No box leaves a seam that reaches the final tile, whatever the seed.",
+    }
+    none => Report {
+      headline: Alert { tone: "", text: "There's no tile yet." },
+      detail: "Drag a wire from the socket on the right of any box to the final tile.",
+      warning: Alert {
+        tone: "warning",
+        text: "Nothing is wired to the final tile, so it's plain gray.",
+      },
+    }
+  }
 }
 
 // Says what's wrong with a node's own settings, if anything is.

@@ -4,7 +4,7 @@ import widgets/toasts
 import ../graph/graph { Gap, Graph, Refusal }
 import ../graph/node { Id, Inlet, Node, RecipeSeed, final_id, largest_seed }
 import ../graph/recipe { Recipe }
-import ../graph/seams
+import ../graph/seams { Verdict }
 import ../room
 import ../words
 import ./keeping/autosave
@@ -21,7 +21,8 @@ var tuning: Id? = none
 
 pub live selected = @recipe.graph.get(try @selected_id)
 pub live verdicts = seams.verdicts(@recipe.graph)
-pub live has_final_tile = @recipe.graph.is_supplied(Inlet { node: final_id, socket: 0 })
+live has_final_tile = @recipe.graph.is_supplied(Inlet { node: final_id, socket: 0 })
+pub live final_verdict: Verdict? = if @has_final_tile { @verdicts.get(final_id) } else { none }
 pub live can_undo = @history.can_undo()
 pub live can_redo = @history.can_redo()
 

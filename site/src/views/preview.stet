@@ -1,10 +1,9 @@
 // The final tile in a grid, and whether it's guaranteed to repeat.
 import icons
-import ../graph/node { Node, final_id }
 import ../state/adding
 import ../state/editor
 import ../state/pictures
-import ../words
+import ../words { Report }
 import ./icon_button { IconButton }
 import ./tiles { Tiles }
 import ./wallpaper { Wallpaper }
@@ -39,26 +38,7 @@ pub view Preview() {
       <Tiles picture={pictures.final_tile} label="The final tile, repeated" repeats={@repeats}/>
       if @shows_edges { <Edges repeats={@repeats}/> }
     </div>
-    <div class="verdict" role="status">
-      if editor.verdicts.get(final_id) is some(:seamed(culprit)) {
-        <Blame culprit={culprit}/>
-      } else if editor.verdicts.get(final_id) is some(:healed(culprit)) {
-        <div class="alert healed">
-          <strong>{words.healed}</strong>
-          <p>{words.healed_advice(culprit)}</p>
-        </div>
-      } else if editor.has_final_tile {
-        <div class="alert success">
-          <strong>"Guaranteed to repeat cleanly."</strong>
-          <p>"No box leaves a seam that reaches the final tile, whatever the seed."</p>
-        </div>
-      } else {
-        <div class="alert">
-          <strong>"There's no tile yet."</strong>
-          <p>"Drag a wire from the socket on the right of any box to the final tile."</p>
-        </div>
-      }
-    </div>
+    <div class="verdict" role="status"><Verdict report={words.report(editor.final_verdict)}/></div>
   </section>
 }
 
@@ -70,13 +50,15 @@ view Edges(repeats: Int) {
   </svg>
 }
 
-view Blame(culprit: Node) {
-  <div class="alert danger">
-    <strong>"{culprit.name()} breaks the guarantee."</strong>
-    <div class="remedies">
-      <button class="small" on.click={editor.mend(culprit.id)}>"Mend it"</button>
-      <button class="small" on.click={adding.insert(:heal, :after(culprit.id))}>"Heal it"</button>
-    </div>
-    <p>{words.flaw(culprit) else ""}</p>
+view Verdict(report: Report) {
+  <div class="alert {report.headline.tone}">
+    <strong>{report.headline.text}</strong>
+    if report.to_mend is some(culprit) {
+      <div class="remedies">
+        <button class="small" on.click={editor.mend(culprit)}>"Mend it"</button>
+        <button class="small" on.click={adding.insert(:heal, :after(culprit))}>"Heal it"</button>
+      </div>
+    }
+    <p>{report.detail}</p>
   </div>
 }

@@ -1,6 +1,5 @@
 import widgets/dialog
 import widgets/toasts
-import ../graph/node { final_id }
 import ../state/editor
 import ../state/files
 import ../state/pictures
@@ -53,12 +52,8 @@ pub view SaveDialog(on.close) {
           </select>
         </label>
       </div>
-      if editor.verdicts.get(final_id) is some(:seamed(culprit)) {
-        <p class="alert danger">"This tile may show a seam, because of {culprit.name()}."</p>
-      } else if editor.verdicts.get(final_id) is some(:healed(culprit)) {
-        <p class="alert healed">"{words.healed} {words.healed_advice(culprit)}"</p>
-      } else if not editor.has_final_tile {
-        <p class="alert warning">"Nothing is wired to the final tile, so it's plain gray."</p>
+      if words.report(editor.final_verdict).warning is some(warning) {
+        <p class="alert {warning.tone}">{warning.text}</p>
       }
       <p class="muted">
         "The recipe is saved inside the picture. Open the picture here to go on editing it."
