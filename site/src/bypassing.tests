@@ -1,4 +1,4 @@
-// Switching a box off and on, on the page.
+// Bypassing a box and bringing it back, on the page.
 import test_tabs { BrowserTab, TestColor, css, wait }
 import ./examples { named }
 import ./graph/edits { finish, put }

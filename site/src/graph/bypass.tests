@@ -1,11 +1,11 @@
-// Switching a node off, and on again.
+// Bypassing a node, and bringing it back.
 import ../texture/blend { Blend }
 import ../texture/kind { can_be_bypassed }
 import ../texture/op { Op }
 import ../texture/transform { Transform }
 import ../words
 import ./cache { Cache }
-import ./edits { feeds, finish, pick, put, switch }
+import ./edits { feeds, finish, pick, put, toggle_bypass }
 import ./graph { Graph, Refusal }
 import ./node { Id, Inlet, Node, final_id }
 import ./one_off
@@ -42,7 +42,7 @@ fn wired(parts: [Part; 9]) -> Graph {
       graph.connect(pick(graph, number).id, Inlet { node: id, socket }) catch _ { continue }
     }
 
-    if part.is_bypassed and can_be_bypassed(op.kind()) { switch(edit graph, id) }
+    if part.is_bypassed and can_be_bypassed(op.kind()) { toggle_bypass(edit graph, id) }
     finish(edit graph, id)
   }
 
@@ -74,12 +74,12 @@ test "with a node bypassed, every other has the pixels and verdict that it has w
   }
 }
 
-test "switching a node and switching it back restores every tile" (parts: [Part; 9]) {
+test "toggling a node's bypass twice restores every tile" (parts: [Part; 9]) {
   var graph = wired(parts), cache = drawn(graph)
   (before, tiles) = (copy graph, copy cache)
   for node in before.nodes.filter(it => can_be_bypassed(it.op.kind())) {
     for _ in 0..2 {
-      switch(edit graph, node.id)
+      toggle_bypass(edit graph, node.id)
       expect cache.update(graph, 1, 5).keys().all(id => feeds(graph, node.id, id))
     }
 
@@ -108,7 +108,7 @@ test "a bypassed node's settings and other sockets are no cause to redraw anythi
   (noise, dots) = (put(edit graph, Op(:noise)), put(edit graph, Op(:dots)))
   blend = put(edit graph, Op(:blend), [noise, dots])
   finish(edit graph, blend)
-  switch(edit graph, blend)
+  toggle_bypass(edit graph, blend)
   var cache = drawn(graph)
   graph.replace(Node {
     ..graph.get(blend) else panic("it's there"),
@@ -125,7 +125,7 @@ test "a bypassed node's other sockets still refuse a loop and the wrong medium" 
   var graph = Graph()
   warp = put(edit graph, Op(:warp))
   (blur, color) = (put(edit graph, Op(:blur), [warp]), put(edit graph, Op(:colorize)))
-  switch(edit graph, warp)
+  toggle_bypass(edit graph, warp)
   expect graph.connect(blur, Inlet { node: warp, socket: 1 }) fails Refusal.makes_a_loop
   expect graph.connect(color, Inlet { node: warp, socket: 1 }) fails Refusal.wrong_medium
 }

@@ -56,7 +56,7 @@ test "no edit redraws a node that isn't new or downstream of it" (changes: List<
     edited = match change {
       :add(_, _, _) => final_id
       :connect(_, to, _) | :disconnect(to, _) => pick(graph, to).id
-      :remove(which) | :mend(which) | :move(which) | :switch(which) => pick(graph, which).id
+      :remove(which) | :mend(which) | :move(which) | :toggle_bypass(which) => pick(graph, which).id
     }
 
     attempt(edit graph, change)

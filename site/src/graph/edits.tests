@@ -23,7 +23,7 @@ pub type Edit =
   | remove(u8)
   | mend(u8)
   | move(u8)
-  | switch(u8)
+  | toggle_bypass(u8)
 
 // Makes an edit, or as much of it as isn't refused.
 pub fn attempt(edit graph: Graph, change: Edit) {
@@ -38,12 +38,12 @@ pub fn attempt(edit graph: Graph, change: Edit) {
     :remove(which) => graph.remove(pick(graph, which).id)
     :mend(which) => graph.replace(Node { ..pick(graph, which), op: pick(graph, which).op.mended() })
     :move(which) => graph.replace(Node { ..pick(graph, which), x: which })
-    :switch(which) => graph.replace(pick(graph, which).switched())
+    :toggle_bypass(which) => graph.replace(pick(graph, which).with_bypass_toggled())
   } catch _ {}
 }
 
-pub fn switch(edit graph: Graph, id: Id) {
-  graph.replace(graph.get(id)?.switched() else panic("it's in the graph"))
+pub fn toggle_bypass(edit graph: Graph, id: Id) {
+  graph.replace(graph.get(id)?.with_bypass_toggled() else panic("it's in the graph"))
 }
 
 pub fn pick(graph: Graph, number: u8) -> Node { graph.nodes[number % graph.nodes.size] }

@@ -11,7 +11,7 @@ pub type Refusal = makes_a_loop | wrong_medium | no_such_node | too_many_nodes |
 pub type Graph { pub readonly nodes: List<Node> }
   claim @nodes.any(node => node.id == final_id)
   claim every at in 0..@nodes.size { is_well_wired(@nodes, at) }
-  claim @nodes.all(is_switched_fairly)
+  claim @nodes.all(is_bypassed_only_if_allowed)
   claim every later in 0..@nodes.size {
     every earlier in 0..later { is_listed_before(@nodes, earlier, later) }
   }
@@ -68,7 +68,7 @@ pub fn supplier(nodes: [Node], at: Size, socket: SocketIndex) -> Size? {
   if nodes[from].is_bypassed() { supplier(nodes, from, 0) } else { from }
 }
 
-fn is_switched_fairly(node: Node) -> Bool {
+fn is_bypassed_only_if_allowed(node: Node) -> Bool {
   not node.is_bypassed() or can_be_bypassed(node.op.kind())
 }
 
@@ -114,7 +114,7 @@ pub fn Graph.of(take nodes: List<Node>) -> Graph {
   nodes.sort_by(node => (depths[node.id], node.id))
   if not nodes.any(node => node.id == final_id) { fail Refusal.no_such_node }
   if not nodes.size.all_below(at => is_well_wired(nodes, at)) { fail Refusal.wrong_medium }
-  if not nodes.all(is_switched_fairly) { fail Refusal.cant_be_bypassed }
+  if not nodes.all(is_bypassed_only_if_allowed) { fail Refusal.cant_be_bypassed }
   prove every at in 0..nodes.size { depth_of(nodes, at) == depths[nodes[at].id] } by {
     depths_count_wires(nodes, depths, at)
   }

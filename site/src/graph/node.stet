@@ -25,7 +25,7 @@ pub type RecipeSeed = Int where 0 <= it <= largest_seed, "A seed is from 0 to 99
 pub const variations = 100
 pub type Variation = Int where 0 <= it < variations
 
-// A none isn't saved, so a recipe with nothing bypassed is written just as it always was.
+// This isn't a Bool, so that a node that isn't bypassed is saved with no mention of it.
 pub type Bypass = | on
 
 pub data Node is Json {
@@ -50,7 +50,7 @@ pub fn Node.gives(self) -> Medium { @op.kind().gives else @medium }
 
 pub fn Node.is_bypassed(self) -> Bool { @bypass is not none }
 
-pub fn Node.switched(self) -> Node {
+pub fn Node.with_bypass_toggled(self) -> Node {
   Node { ..self, bypass: if @is_bypassed() { none } else { :on } }
 }
 

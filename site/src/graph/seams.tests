@@ -6,7 +6,7 @@ import ../texture/tile { Tile }
 import ../texture/op { Op }
 import ../texture/stripes { Stripes }
 import ../texture/transform { Transform }
-import ./edits { Edit, built_by, feeds, finish, put, switch }
+import ./edits { Edit, built_by, feeds, finish, put, toggle_bypass }
 import ./node { Inlet, final_id }
 
 const uneven_stripes = Op.stripes(Stripes { tenths_across: 45 })
@@ -113,7 +113,7 @@ test "a bypassed Blur no longer moves a seam out of the healing's reach" {
   blur = put(edit graph, Op(:blur), [gradient])
   finish(edit graph, put(edit graph, Op(:heal), [blur]))
   expect blamed(graph, final_id) == gradient
-  switch(edit graph, blur)
+  toggle_bypass(edit graph, blur)
   expect healed_of(graph, final_id) == gradient
 }
 
@@ -124,9 +124,9 @@ test "a bypassed Warp ignores its guide's seam, and a bypassed Transform makes n
   warp = put(edit graph, Op(:warp), [tilted, gradient])
   finish(edit graph, warp)
   expect blamed(graph, final_id) == gradient
-  switch(edit graph, warp)
+  toggle_bypass(edit graph, warp)
   expect blamed(graph, final_id) == tilted
-  switch(edit graph, tilted)
+  toggle_bypass(edit graph, tilted)
   expect graph.nodes.all(
     node => (verdict_on(graph, node.id) == :guaranteed) == (node.id != gradient)
   )
@@ -143,7 +143,7 @@ test "a bypassed node isn't a step, and nor is what feeds only its other sockets
   }
 
   expect blamed(graph, final_id) == top
-  switch(edit graph, between)
+  toggle_bypass(edit graph, between)
   expect blamed(graph, final_id) == base
 }
 

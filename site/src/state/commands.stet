@@ -43,7 +43,7 @@ pub fn run(chosen: Action) {
     :redo => editor.step_forward()
     :duplicate => adding.duplicate_selected()
     :delete => editor.remove_selected()
-    :bypass => editor.switch_selected()
+    :bypass => editor.toggle_bypass_of_selected()
     :reseed => editor.shuffle_seed()
     :fit => camera.fit()
     :save => @open_dialog = :save

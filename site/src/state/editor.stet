@@ -87,9 +87,9 @@ pub fn remove_selected() {
   select(none)
 }
 
-pub fn switch_selected() {
+pub fn toggle_bypass_of_selected() {
   node = @selected else return
-  change_graph(graph => graph.replace(node.switched()))
+  change_graph(graph => graph.replace(node.with_bypass_toggled()))
 }
 
 pub fn move_by(id: Id, x: Int, y: Int) {

@@ -2,11 +2,8 @@ import ./colorize { Channel }
 import ./fixed { to_byte }
 import ./plane { Plane }
 
-// What a wire carries.
-pub table Medium | noun: Str {
-  gray           | "a gray mask"
-  color          | "a color picture"
-}
+// What a wire carries: a gray mask or a color picture.
+pub type Medium = gray | color
 
 // What a box puts out. Its planes are shared, so a copy costs nothing.
 pub type Tile {

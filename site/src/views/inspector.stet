@@ -64,7 +64,11 @@ view Details(node: Node) {
   if node.id != final_id {
     <div class="trials">
       if can_be_bypassed(node.op.kind()) {
-        <Switch label="Bypass" is_on={node.is_bypassed()} on.set={editor.switch_selected()}/>
+        <Switch
+          label="Bypass"
+          is_on={node.is_bypassed()}
+          on.set={editor.toggle_bypass_of_selected()}
+        />
       }
       <menus.Menu class="small" popup_label="Insert a box">
         view label() { <Icon name={icons.between_vertical_start}/>"Insert after" }
